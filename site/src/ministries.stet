@@ -1,0 +1,41 @@
+// The nine ministries, and the two officials who have desks in them. These are the same in every
+// game.
+
+pub type Wax = red | gold | blue
+
+// The ministries stand in a square, and are listed row by row.
+pub table Ministry | title: Str | wax: Wax {
+  fog              | "Fog"      | :gold
+  bells            | "Bells"    | :blue
+  keys             | "Keys"     | :red
+  rain             | "Rain"     | :red
+  forms            | "Forms"    | :gold
+  birds            | "Birds"    | :blue
+  ink              | "Ink"      | :blue
+  tea              | "Tea"      | :red
+  haste            | "Haste"    | :gold
+}
+
+pub fn Ministry.column(self) -> Int { Int(self) % 3 }
+pub fn Ministry.row(self) -> Int { Int(self) / 3 }
+
+// The ministries next door to this one, including those across a corner.
+pub fn Ministry.neighbors(self) -> List<Ministry> {
+  Ministry.all.filter(
+    other => max((other.column() - @column()).abs(), (other.row() - @row()).abs()) == 1
+  )
+}
+
+expect Ministry.ink.neighbors() == [:rain, :forms, :tea]
+expect Ministry.forms.neighbors().size == 8
+
+pub table Official | title: Str  | desk: Ministry {
+  clerk            | "Clerk"     | :ink
+  secretary        | "Secretary" | :keys
+}
+
+pub fn Official.rival(self) -> Official {
+  claim result != self
+
+  if self == :clerk { :secretary } else { :clerk }
+}

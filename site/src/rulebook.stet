@@ -1,0 +1,32 @@
+// A rulebook has the options that are printed at each ministry. It's what makes one game differ
+// from another.
+import ./ministries { Ministry, Wax }
+
+pub const lines_per_ministry = 4
+pub const option_count = 36
+
+// Which of a ministry's options is meant, counting from the top.
+pub type Line = Int where 0 <= it < lines_per_ministry
+
+pub type Action = forward(Ministry) | refer(Ministry) | settle
+
+// An option applies while the top seal's wax is listed in `under`, where none stands for a petition
+// that has no seals.
+pub data Option { action: Action, under: List<Wax?> }
+
+pub data Rulebook { options: List<Option> } where options.size == option_count
+
+// Where an option is, among all those in a rulebook.
+pub fn slot(ministry: Ministry, line: Line) -> Int {
+  claim 0 <= result < option_count
+
+  Int(ministry) * lines_per_ministry + line
+}
+
+pub proof fn slots_are_distinct(a: Ministry, a_line: Line, b: Ministry, b_line: Line) {
+  claim (slot(a, a_line) == slot(b, b_line)) == (a == b and a_line == b_line)
+}
+
+pub fn Rulebook.option(self, ministry: Ministry, line: Line) -> read Option {
+  @options[slot(ministry, line)]
+}
