@@ -9,15 +9,23 @@ pub type Petition {
   pub readonly turn: Official,
   // The ministry that issued each outstanding referral. The last is the top seal.
   pub readonly seals: List<Ministry>,
+  pub readonly options_left: Int,
   spent: [Bool; option_count],
 }
+  claim @options_left == @spent.count(is_spent => not is_spent)
 
 pub type Ending = granted(Official) | shelved
 
 pub fn Petition.new() -> Petition {
-  claim result.seals.is_empty() and result.options_left() == option_count
+  claim result.seals.is_empty() and result.options_left == option_count
 
-  Petition { at: :forms, turn: :clerk, seals: [], spent: [false; option_count] }
+  Petition {
+    at: :forms,
+    turn: :clerk,
+    seals: [],
+    options_left: option_count,
+    spent: [false; option_count],
+  }
 }
 
 pub fn Petition.top_wax(self) -> Wax? {
@@ -28,12 +36,6 @@ pub fn Petition.top_wax(self) -> Wax? {
 
 pub fn Petition.is_spent(self, ministry: Ministry, line: Line) -> Bool {
   @spent[slot(ministry, line)]
-}
-
-pub fn Petition.options_left(self) -> Int {
-  claim 0 <= result <= option_count
-
-  @spent.count(is_spent => not is_spent)
 }
 
 // A desk's owner wins no matter who sent the petition there.
@@ -97,12 +99,13 @@ pub fn Petition.after(self, book: Rulebook, line: Line) -> Petition {
     }
   }
 
-  claim result.options_left() == @options_left() - 1
+  claim result.options_left == @options_left - 1
   claim result.turn != @turn
 
-  var next = self
+  var next = copy self
   next.turn = @turn.rival()
   next.spent[slot(@at, line)] = true
+  next.options_left -= 1
   match book.option(@at, line).action {
     :forward(to) => next.at = to
     :refer(to) => {

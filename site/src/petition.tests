@@ -27,7 +27,7 @@ test "the desk's owner wins even if the rival delivers the petition, and then pl
 test "a used option is worn out, and a petition with none to use is shelved" {
   book = book_of([(:forms, [:forward(:tea)]), (:tea, [:forward(:forms)])])
   petition = petition_after(book, [0, 0])
-  expect petition.options_left() == 34
+  expect petition.options_left == 34
   expect petition.ending(book) == :shelved
 }
 
