@@ -1,16 +1,14 @@
 // Small rulebooks that are written by hand, for the tests to share.
 import ./ministries { Ministry, Wax }
 import ./petition { Petition }
-import ./rulebook { Action, Line, Option, Rulebook, option_count, slot }
-
-pub const any_seal: List<Wax?> = [none, :red, :gold, :blue]
+import ./rulebook { Action, Line, Option, Rulebook, option_count, slot, tops }
 
 // These actions apply under any seal. The lines that are left over never apply.
 pub fn book_of(ministries: [(Ministry, List<Action>)]) -> Rulebook {
   var options = List.filled(option_count, Option { action: :settle, under: [] })
   for (ministry, actions) in ministries {
     for line, action in actions {
-      options[slot(ministry, line)] = Option { action, under: any_seal }
+      options[slot(ministry, line)] = Option { action, under: tops }
     }
   }
 

@@ -39,3 +39,8 @@ pub fn Official.rival(self) -> Official {
 
   if self == :clerk { :secretary } else { :clerk }
 }
+
+// The official whose desk is in this ministry.
+pub fn Ministry.resident(self) -> Official? {
+  Official.all.first_where(official => official.desk == self)
+}

@@ -13,6 +13,7 @@ pub type Petition {
   spent: [Bool; option_count],
 }
   claim @options_left == @spent.count(is_spent => not is_spent)
+  claim @seals.size + @options_left <= option_count
 
 pub type Ending = granted(Official) | shelved
 
@@ -44,8 +45,7 @@ pub fn Petition.winner(self) -> Official? {
     (result == some(official)) == (@at == official.desk and @seals.is_empty())
   }
 
-  if not @seals.is_empty() { return none }
-  Official.all.first_where(official => official.desk == @at)
+  if @seals.is_empty() { @at.resident() } else { none }
 }
 
 // Whether this option, at the ministry where the petition is, may be used now.
@@ -82,7 +82,7 @@ pub fn Petition.ending(self, book: Rulebook) -> Ending? {
 
 // The petition as it is once this option has been used.
 pub fn Petition.after(self, book: Rulebook, line: Line) -> Petition {
-  proved require @can_use(book, line)
+  require @can_use(book, line)
 
   // Only the top of the stack ever changes, and a settled referral goes back to its issuer.
   claim match book.option(@at, line).action {

@@ -10,8 +10,10 @@ pub type Line = Int where 0 <= it < lines_per_ministry
 
 pub type Action = forward(Ministry) | refer(Ministry) | settle
 
-// An option applies while the top seal's wax is listed in `under`, where none stands for a petition
-// that has no seals.
+// What a ministry can find on top of a petition, where none stands for one that has no seals.
+pub const tops: List<Wax?> = [none, :red, :gold, :blue]
+
+// An option applies while what's on top is listed in `under`.
 pub data Option { action: Action, under: List<Wax?> }
 
 pub data Rulebook { options: List<Option> } where options.size == option_count
@@ -29,4 +31,9 @@ pub proof fn slots_are_distinct(a: Ministry, a_line: Line, b: Ministry, b_line: 
 
 pub fn Rulebook.option(self, ministry: Ministry, line: Line) -> read Option {
   @options[slot(ministry, line)]
+}
+
+pub fn Rulebook.printed_at(self, ministry: Ministry) -> [Option] {
+  first = slot(ministry, 0)
+  @options[first..first + lines_per_ministry]
 }

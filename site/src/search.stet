@@ -1,6 +1,6 @@
 // Looks ahead to the very end of the game, through every nested errand.
 import ./petition { Ending, Petition }
-import ./rulebook { Line, Rulebook, option_count }
+import ./rulebook { Line, Rulebook, lines_per_ministry, option_count }
 
 // A score is above zero for a win, below it for a loss, and zero if the petition is shelved. The
 // sooner the game is decided, the further it is from zero.
@@ -21,7 +21,7 @@ spec fn worth(book: Rulebook, petition: Petition) -> Int {
 
 spec fn minimax(book: Rulebook, petition: Petition, depth: Int) -> Int {
   decreases (max(depth, 0), 1)
-  claim -best_score <= result <= best_score
+  claim result.abs() <= petition.options_left + 1
 
   if depth <= 0 or petition.ending(book) is not none { return final_score(petition) }
   max(
@@ -33,8 +33,11 @@ spec fn minimax(book: Rulebook, petition: Petition, depth: Int) -> Int {
 // An option that can't be used is worth less than any that can.
 spec fn worth_of_line(book: Rulebook, petition: Petition, line: Line, depth: Int) -> Int {
   decreases (max(depth, 0), 0)
-  claim result <= best_score
-  claim (depth > 0 and petition.can_use(book, line)) == (result >= -best_score)
+  claim if depth > 0 and petition.can_use(book, line) {
+    result.abs() <= petition.options_left
+  } else {
+    result < -best_score
+  }
 
   if depth <= 0 or not petition.can_use(book, line) { return -best_score - 1 }
   -minimax(book, petition.after(book, line), depth - 1)
@@ -42,13 +45,17 @@ spec fn worth_of_line(book: Rulebook, petition: Petition, line: Line, depth: Int
 
 // Alpha-beta search, which skips the moves that can't matter between the two bounds.
 fn bounded_score(book: Rulebook, petition: Petition, low: Int, high: Int) -> Int {
-  proved require -best_score <= low < high <= best_score
+  proved require -best_score - 1 <= low < high <= best_score + 1
   decreases petition.options_left
   claim terminates
   claim result == worth(book, petition).clamp(low, high)
 
+  // This far into the game, no ending can score enough to come between the bounds.
+  if petition.options_left < low { return low }
+  if -petition.options_left > high { return high }
+
   var best = low, has_moved = false
-  for line in 0..4 {
+  for line in 0..lines_per_ministry {
     if not petition.can_use(book, line) { continue }
     has_moved = true
     best = -bounded_score(book, petition.after(book, line), -high, -best)
@@ -58,11 +65,16 @@ fn bounded_score(book: Rulebook, petition: Petition, low: Int, high: Int) -> Int
   if has_moved { best } else { final_score(petition).clamp(low, high) }
 }
 
-pub fn score(book: Rulebook, petition: Petition) -> Int {
+fn score(book: Rulebook, petition: Petition) -> Int {
   claim result == worth(book, petition)
-  claim terminates
 
   bounded_score(book, petition, -best_score, best_score)
+}
+
+// Whether the official whose turn it is can force a win in this many moves, counting both sides'.
+pub fn can_win_within(book: Rulebook, petition: Petition, moves: Size) -> Bool {
+  needed = max(petition.options_left - moves, 0) + 1
+  bounded_score(book, petition, needed - 1, needed) == needed
 }
 
 // How many of the options that are open now would throw away a win or a draw.
@@ -79,32 +91,41 @@ fn count_traps(book: Rulebook, petition: Petition) -> Int {
 // A perfect move. Of several, it's the one that gives the rival the most ways to go wrong.
 pub fn best_line(book: Rulebook, petition: Petition) -> Line? {
   claim (result is none) == (petition.ending(book) is not none)
-  claim if result is some(line) {
-    petition.can_use(book, line)
-      and -worth(book, petition.after(book, line)) == worth(book, petition)
-  }
+  claim if result is some(line) { is_perfect(book, petition, line) }
 
-  target = score(book, petition)
-  var best: Line? = none, most_traps = 0
-  for line in 0..4 {
+  lines = perfect_lines(book, petition)
+  if lines.size == 1 { return lines[0] }
+  lines.max_by(line => count_traps(book, petition.after(book, line)))
+}
+
+fn perfect_lines(book: Rulebook, petition: Petition) -> List<Line> {
+  claim every line: Line { result.has(line) == is_perfect(book, petition, line) }
+
+  // No move is worth more than the position, so it's enough to ask which are worth as much.
+  target = -score(book, petition)
+  var lines = List<Line>()
+  for line in 0..lines_per_ministry {
+    invariant every other: Line {
+      lines.has(other) == (other < line and is_perfect(book, petition, other))
+    }
+
     if not petition.can_use(book, line) { continue }
     next = petition.after(book, line)
-    if -score(book, next) != target { continue }
-    traps = count_traps(book, next)
-    if best is none or traps > most_traps {
-      best = line
-      most_traps = traps
-    }
+    if bounded_score(book, next, target, target + 1) == target { lines.push(line) }
   }
 
-  best
+  lines
+}
+
+spec fn is_perfect(book: Rulebook, petition: Petition, line: Line) -> Bool {
+  petition.can_use(book, line) and -worth(book, petition.after(book, line)) == worth(book, petition)
 }
 
 // How the game ends if both officials play perfectly from here.
 pub fn forecast(book: Rulebook, petition: Petition) -> Ending {
   claim if petition.ending(book) is some(ending) { result == ending }
 
-  outlook = score(book, petition)
+  outlook = bounded_score(book, petition, -1, 1)
   if outlook == 0 { return :shelved }
   :granted(if outlook > 0 { petition.turn } else { petition.turn.rival() })
 }
