@@ -1,0 +1,33 @@
+// The nine ministries, and the petition on its way among them.
+import ../game { Game }
+import ../ministries { Ministry }
+import ../petition { Petition }
+import ./building { Building }
+import ./seal { Seal }
+
+pub view Board(game: Game) {
+  <div class="board">
+    for ministry in Ministry.all {
+      <Building ministry={ministry} book={game.book} petition={game.petition}/>
+    }
+    <Token petition={game.petition}/>
+  </div>
+}
+
+view Token(petition: Petition) {
+  <div
+    class="token"
+    aria-hidden="true"
+    style.translate="{petition.at.column() * 100}% {petition.at.row() * 100}%"
+  >
+    <div class="leaf">
+      <svg viewBox="0 0 40 50">
+        <path class="sheet" d="M1 1h28l10 10v38H1z"/>
+        <path class="writing" d="M29 1v10h10M7 10h15M7 17h26M7 23h26M7 29h20M8 41q4-9 6-2t6-1 9 0"/>
+      </svg>
+      for height, ministry in petition.seals key (height, ministry) {
+        <Seal ministry={ministry} class="stacked" style.bottom="{4 + height * 14}%"/>
+      }
+    </div>
+  </div>
+}

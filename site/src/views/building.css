@@ -1,0 +1,50 @@
+/* Sizes are in hundredths of the board's width, so that it scales as one picture. */
+.building { position: relative; min-width: 0; padding: .3cqw 1cqw; font-size: 2.05cqw; line-height: 1; color: var(--ink) }
+
+.front { margin-inline: .5cqw; background: #e9dfc6; box-shadow: var(--lift); transition: background .4s, box-shadow .4s }
+[aria-current] .front { background: #fffaec; box-shadow: 0 0 0 .35cqw var(--brass), 0 0 5cqw .6cqw #ffd97a80 }
+
+h2 {
+  margin: 0;
+  font-size: 1.15em;
+  font-weight: 700;
+  line-height: 1;
+  padding-block: .34em;
+  letter-spacing: .06em;
+  text-align: center;
+  text-transform: uppercase;
+  color: var(--wax-dark);
+}
+h2 small { font-size: .76em; font-style: italic; font-weight: 400; letter-spacing: 0; line-height: 1; text-transform: none; color: inherit }
+
+.option {
+  display: flex;
+  align-items: center;
+  gap: .25em;
+  height: 1.92em;
+  padding-left: .3em;
+  border-top: 1px solid #2b241920;
+  white-space: nowrap;
+  color: var(--faded-ink);
+}
+.option.applies { color: var(--ink) }
+.words { flex: 1; min-width: 0 }
+.applies .words { font-weight: 700 }
+.verb { font-size: .92em; font-weight: 400 }
+.option.spent { background: repeating-linear-gradient(-50deg, #2b241924 0 1px, transparent 1px 5px) }
+.spent .words { font-weight: 400; text-decoration: line-through 2px }
+.spent > :global(*) { opacity: .38; filter: grayscale(1) }
+
+.conditions { display: flex; align-self: stretch }
+.conditions > span { display: grid; place-items: center; width: 1.14em; opacity: .6; transition: background .3s, opacity .3s }
+.conditions > .top { background: #2b241926; opacity: 1 }
+
+.steps { height: 1.3em; margin: 0; background: repeating-linear-gradient(#c9bb98 0 .36em, #9c8f70 .36em .434em); clip-path: polygon(2% 0, 98% 0, 100% 100%, 0 100%) }
+.desk { display: grid; place-items: center; background: var(--official); color: #fff; font-weight: 700; font-variant: small-caps; letter-spacing: .06em }
+
+@container (width < 520px) {
+  .building { padding: 1.4cqw .5cqw .4cqw; font-size: 3.1cqw }
+  h2 small, .verb { position: absolute; clip-path: inset(50%); width: 1px; overflow: hidden }
+  .option { height: 1.7em }
+  .desk { letter-spacing: 0 }
+}

@@ -1,0 +1,59 @@
+// One ministry on the board, with its options printed on its front.
+import ../ministries { Ministry, Wax }
+import ../petition { Petition }
+import ../rulebook { Action, Option, Rulebook, tops }
+import ../wording
+import ./marks { ActionMark, Dot }
+import ./roof { Roof }
+
+pub view Building(ministry: Ministry, book: Rulebook, petition: Petition) {
+  <section
+    id={ministry.name}
+    class="building wax-{ministry.wax.name}"
+    aria-label="Ministry of {ministry.title}"
+    aria-current={if petition.at == ministry { "location" }}
+  >
+    <Roof ministry={ministry}/>
+    <div class="front">
+      <h2><small>"Ministry of "</small>{ministry.title}</h2>
+      for line, option in book.printed_at(ministry) key line {
+        <div
+          class="option"
+          class.applies={option.under.has(petition.top_wax())}
+          class.spent={petition.is_spent(ministry, line)}
+        >
+          <ActionMark ministry={ministry} action={option.action}/>
+          <Words action={option.action}/>
+          <Conditions option={option} top={petition.top_wax()}/>
+        </div>
+      }
+    </div>
+    match ministry.resident() {
+      some(:clerk) => <p class="steps desk by-clerk">"Your desk"</p>
+      some(:secretary) => <p class="steps desk by-secretary">"Secretary’s desk"</p>
+      none => <div class="steps"></div>
+    }
+  </section>
+}
+
+// A phone has no room for the verb, so there the mark has to stand for it.
+view Words(action: Action) {
+  <span class="words">
+    match action {
+      :forward(to) => { <span class="verb">"Forward to "</span> {to.title} }
+      :refer(to) => { <span class="verb">"Refer to "</span> {to.title} }
+      :settle => "Settle"
+    }
+  </span>
+}
+
+// There's a column for each kind of seal, and the one for the top seal is shaded.
+view Conditions(option: Option, top: Wax?) {
+  <span class="conditions" role="img" aria-label={wording.condition_text(option)}>
+    for i, column in tops key i {
+      <span class.top={column == top}>
+        if option.under.has(column) { <Dot top={column}/> }
+      </span>
+    }
+  </span>
+}
