@@ -35,6 +35,9 @@ body {
 .by-clerk { --official: #1b7552; --official-light: #8fe3bb }
 .by-secretary { --official: #77398c; --official-light: #dcaef0 }
 
+.paper { padding: 1rem; border-radius: 3px; background: var(--paper); color: var(--ink); box-shadow: var(--lift), inset 0 0 2.5rem #b9a06a30 }
+.typed { margin: 0; font: 700 .78rem var(--font-typed); letter-spacing: .1em; text-transform: uppercase; color: var(--faded-ink) }
+
 @media (prefers-reduced-motion: reduce) {
   *, ::before, ::after { animation: none !important; transition: none !important }
 }

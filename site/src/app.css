@@ -1,4 +1,4 @@
-.office { max-width: 104rem; margin-inline: auto; padding: 0 1.25rem 1rem; color: var(--paper) }
+.office { max-width: 104rem; margin-inline: auto; padding: 0 1.25rem 1rem; background: none; color: var(--paper) }
 
 header { display: flex; flex-wrap: wrap; align-items: center; justify-content: space-between; gap: .5rem 1rem; padding-block: .7rem; margin-bottom: .9rem; border-bottom: 3px double #e6c37455 }
 h1 { margin: 0; font-size: clamp(1.15rem, 2.2vw, 1.7rem); font-weight: 700; letter-spacing: .1em; text-transform: uppercase; color: var(--brass) }
@@ -12,3 +12,6 @@ main {
   align-items: start;
 }
 .middle { grid-area: middle; position: relative }
+.left { grid-area: left }
+.right { grid-area: right }
+.left, .right { display: grid; grid-template-columns: minmax(0, 1fr); gap: 1rem }

@@ -1,12 +1,13 @@
-import ./cases { Case }
-import ./game { Game }
+import ./office
 import ./views/board { Board }
+import ./views/turn { Turn }
 
 view Page() {
   <div class="office light">
     <header><h1>"Referred " <em>"to Another"</em> " Ministry"</h1></header>
     <main>
-      <div class="middle"><Board game={Game(Case.goose.rulebook())}/></div>
+      <div class="middle"><Board game={office.game}/></div>
+      <div class="right"><Turn/></div>
     </main>
   </div>
 }

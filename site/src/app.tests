@@ -1,4 +1,5 @@
-import test_tabs { css, open_tab }
+import test_tabs { css, open_tab, wait }
+import ./playing { choose, play, status }
 
 with test_tabs
 
@@ -23,4 +24,57 @@ test "an option's dots are the seals that it applies under" {
   expect tab.count(css("{dots} > :nth-child(1).top .bare")) == 1
   expect tab.count(css("{dots} > :nth-child(3) .wax-gold")) == 1
   expect tab.count(css("{dots} > :nth-child(4) .wax-blue")) == 1
+}
+
+test "each choice says what it does to the seals, and what the Secretary can do next" {
+  tab = open_tab("/")
+  expect tab.texts(css(".choice strong"))
+    == ["Forward to Bells", "Forward to Tea", "Refer to Haste"]
+  expect tab.texts(css(".choice small")) == [
+    "He may then forward to Birds or refer to Birds.",
+    "He may then forward to Ink or forward to Rain.",
+    "Adds a gold seal. He may then forward to Forms or settle.",
+  ]
+}
+
+test "the first case is won in three moves, each of which wears out its option" {
+  tab = open_tab("/")
+  choose(tab, "Forward to Tea")
+  expect status(tab) == "The Secretary’s move, at Tea"
+  expect tab.count(css(".choice")) == 0 and tab.count(css(".option:enabled")) == 0
+  wait(2s)
+  expect status(tab) == "Your move, at Rain"
+  expect tab.is_visible("It lands on your desk, and you win.")
+  play(tab, ["Forward to Ink"])
+  expect status(tab) == "Granted! The seal is yours."
+  expect tab.texts(css(".verdict")) == ["Granted"]
+  expect tab.texts(css(".spent .words")) == ["Forward to Ink", "Forward to Tea", "Forward to Rain"]
+}
+
+test "an open option can be pressed on the board itself" {
+  tab = open_tab("/")
+  expect tab.count(css(".option:enabled")) == 3
+  tab.click(css("#forms .words", text: "Refer to Haste"))
+  expect status(tab) == "The Secretary’s move, at Haste"
+}
+
+test "the Secretary punishes a mistake, and the case can be started again" {
+  tab = open_tab("/")
+  play(tab, ["Forward to Bells"])
+  expect tab.texts(css(".choice small"))[0] == "It lands on his desk, and he wins."
+  play(tab, ["Forward to Keys"])
+  expect status(tab) == "Refused. The Secretary has the seal."
+  expect tab.texts(css(".verdict")) == ["Refused"]
+  tab.click("Start again")
+  expect status(tab) == "Your move, at Forms"
+  expect tab.count(css(".spent, .verdict")) == 0
+}
+
+test "starting again while the Secretary deliberates cancels his move" {
+  tab = open_tab("/")
+  choose(tab, "Forward to Tea")
+  wait(1s)
+  tab.click("Start again")
+  wait(5s)
+  expect status(tab) == "Your move, at Forms" and tab.count(css(".spent")) == 0
 }

@@ -64,3 +64,5 @@ pub fn Game.continued(self, lines: [Line]) -> Game {
 
   game
 }
+
+pub fn Game.lines(self) -> List<Line> { @moves.map(move => move.line) }

@@ -1,6 +1,8 @@
 // The words in which the page describes the game.
+import ./game { Game, Move }
 import ./ministries { Wax }
-import ./rulebook { Action, Option }
+import ./petition { Petition }
+import ./rulebook { Action, Option, Rulebook }
 
 pub fn action_text(action: Action) -> Text {
   match action {
@@ -26,3 +28,47 @@ expect condition_text(Option { action: :settle, under: [none, :red, :blue] })
   == "under no seal, red or blue"
 
 expect condition_text(Option { action: :settle, under: [:gold] }) == "under gold"
+
+pub fn move_text(move: Move) -> Text {
+  if move.action == :settle {
+    "Settle, back to {move.after.at.title}"
+  } else {
+    action_text(move.action)
+  }
+}
+
+// What a move does to the seals, and what it leaves for the next official.
+pub fn consequence_text(book: Rulebook, move: Move) -> Text {
+  change = match move.action {
+    :forward(_) => ""
+    :refer(_) => "Adds a {move.before.at.wax.name} seal. "
+    :settle => "Leaves {top_text(move.after.top_wax())} on top. "
+  }
+
+  change + match move.after.ending(book) {
+    some(:granted(:clerk)) => "It lands on your desk, and you win."
+    some(:granted(:secretary)) => "It lands on his desk, and he wins."
+    some(:shelved) => "No option applies there, so it’s shelved."
+    none => replies_text(book, move.after)
+  }
+}
+
+fn replies_text(book: Rulebook, petition: Petition) -> Text {
+  replies = petition.open_lines(book)
+    .map(line => uncapitalized(action_text(book.option(petition.at, line).action)))
+  who = if petition.turn == :clerk { "You" } else { "He" }
+  "{who} {if replies.size == 1 { "must" } else { "may" }} then {either(replies)}."
+}
+
+fn uncapitalized(text: Str) -> Text { text[..1].lower_ascii() + text[1..] }
+
+pub fn status_text(game: Game) -> Text {
+  place = game.petition.at.title
+  match game.ending() {
+    some(:granted(:clerk)) => "Granted! The seal is yours."
+    some(:granted(:secretary)) => "Refused. The Secretary has the seal."
+    some(:shelved) => "Shelved. No option at {place} applies."
+    none if game.petition.turn == :clerk => "Your move, at {place}"
+    none => "The Secretary’s move, at {place}"
+  }
+}

@@ -9,3 +9,24 @@
 .leaf > .stacked { position: absolute; left: 14%; width: 72%; animation: press .35s ease-out }
 
 @keyframes press { from { scale: 2.4; opacity: 0 } }
+
+/* The stamp comes down once the token has arrived. */
+.verdict {
+  position: absolute;
+  top: 38%;
+  left: 50%;
+  margin: 0;
+  padding: .1em .4em;
+  translate: -50% -50%;
+  rotate: -7deg;
+  font: 700 8.5cqw / 1.15 var(--font-typed);
+  letter-spacing: .1em;
+  text-transform: uppercase;
+  color: var(--official, #5d5546);
+  background: #fffaecf0;
+  border: .14em double;
+  border-radius: .12em;
+  box-shadow: 0 0 0 .1em #fffaecf0, 0 1.5cqw 5cqw #000a;
+  pointer-events: none;
+  animation: press .25s .55s ease-in backwards;
+}

@@ -11,6 +11,12 @@ pub view Board(game: Game) {
       <Building ministry={ministry} book={game.book} petition={game.petition}/>
     }
     <Token petition={game.petition}/>
+    match game.ending() {
+      some(:granted(:clerk)) => <p class="verdict by-clerk">"Granted"</p>
+      some(:granted(:secretary)) => <p class="verdict by-secretary">"Refused"</p>
+      some(:shelved) => <p class="verdict">"Shelved"</p>
+      none => {}
+    }
   </div>
 }
 

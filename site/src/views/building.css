@@ -21,13 +21,22 @@ h2 small { font-size: .76em; font-style: italic; font-weight: 400; letter-spacin
   display: flex;
   align-items: center;
   gap: .25em;
+  width: 100%;
   height: 1.92em;
-  padding-left: .3em;
+  min-height: 0;
+  padding: 0 0 0 .3em;
+  font: inherit;
+  text-align: left;
+  opacity: 1;
+  cursor: default;
+  border-radius: 0;
   border-top: 1px solid #2b241920;
   white-space: nowrap;
   color: var(--faded-ink);
 }
 .option.applies { color: var(--ink) }
+.option:enabled { cursor: pointer; background: #ffe9ab80 }
+.option:enabled:hover { background: #ffdc7d }
 .words { flex: 1; min-width: 0 }
 .applies .words { font-weight: 700 }
 .verb { font-size: .92em; font-weight: 400 }

@@ -1,7 +1,8 @@
 // One ministry on the board, with its options printed on its front.
 import ../ministries { Ministry, Wax }
+import ../office
 import ../petition { Petition }
-import ../rulebook { Action, Option, Rulebook, tops }
+import ../rulebook { Action, Line, Option, Rulebook, tops }
 import ../wording
 import ./marks { ActionMark, Dot }
 import ./roof { Roof }
@@ -17,15 +18,7 @@ pub view Building(ministry: Ministry, book: Rulebook, petition: Petition) {
     <div class="front">
       <h2><small>"Ministry of "</small>{ministry.title}</h2>
       for line, option in book.printed_at(ministry) key line {
-        <div
-          class="option"
-          class.applies={option.under.has(petition.top_wax())}
-          class.spent={petition.is_spent(ministry, line)}
-        >
-          <ActionMark ministry={ministry} action={option.action}/>
-          <Words action={option.action}/>
-          <Conditions option={option} top={petition.top_wax()}/>
-        </div>
+        <PrintedOption ministry={ministry} line={line} option={option} petition={petition}/>
       }
     </div>
     match ministry.resident() {
@@ -34,6 +27,25 @@ pub view Building(ministry: Ministry, book: Rulebook, petition: Petition) {
       none => <div class="steps"></div>
     }
   </section>
+}
+
+// The keyboard skips these buttons, since the list of choices has the same moves.
+view PrintedOption(ministry: Ministry, line: Line, option: Option, petition: Petition) {
+  live is_open = office.choices.any(move => move.before.at == ministry and move.line == line)
+
+  <button
+    class="option plain"
+    class.applies={option.under.has(petition.top_wax())}
+    class.spent={petition.is_spent(ministry, line)}
+    tabindex="-1"
+    disabled={not @is_open}
+    on.click={office.choose(line)}
+  >
+    <ActionMark ministry={ministry} action={option.action}/>
+    <Words action={option.action}/>
+    if petition.is_spent(ministry, line) { <span class="sr-only">"(worn out)"</span> }
+    <Conditions option={option} top={petition.top_wax()}/>
+  </button>
 }
 
 // A phone has no room for the verb, so there the mark has to stand for it.

@@ -1,0 +1,14 @@
+// Steps for the page tests to share.
+import test_tabs { BrowserTab, css, wait }
+
+pub fn choose(tab: BrowserTab, move: Str) { tab.click(css(".choice strong", text: move)) }
+
+// Makes each move, and waits for the Secretary's answer to it.
+pub fn play(tab: BrowserTab, moves: [Str]) {
+  for move in moves {
+    choose(tab, move)
+    wait(2s)
+  }
+}
+
+pub fn status(tab: BrowserTab) -> Text { tab.texts(css(".turn h2")).join("") }

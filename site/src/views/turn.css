@@ -1,0 +1,26 @@
+.turn { display: flex; flex-direction: column; gap: .5rem; outline: none }
+h2 { margin: 0 0 .15rem; font-size: 1.3rem; font-weight: 700 }
+
+.choice {
+  display: grid;
+  grid-template-columns: auto 1fr auto;
+  align-items: center;
+  gap: .1rem .5rem;
+  padding: .55rem .65rem;
+  font-size: 1.1rem;
+  text-align: left;
+  white-space: normal;
+  background: #fffcf2;
+  border: 1px solid #b5a57e;
+  border-radius: 4px;
+  box-shadow: 0 2px 0 var(--paper-edge);
+  cursor: pointer;
+  animation: arrive .3s ease-out;
+}
+.choice:hover { background: #ffefbf; border-color: var(--ink) }
+.choice small { grid-column: 2 / -1; font-size: .9rem; line-height: 1.25; color: var(--faded-ink) }
+
+footer { display: grid; grid-template-columns: 1fr 1fr; gap: .15rem; margin-top: auto; padding-top: .5rem; border-top: 1px solid var(--paper-edge) }
+footer button { justify-content: start; font-size: .95rem }
+
+@keyframes arrive { from { opacity: 0; translate: 0 .4rem } }
