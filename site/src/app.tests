@@ -78,3 +78,25 @@ test "starting again while the Secretary deliberates cancels his move" {
   wait(5s)
   expect status(tab) == "Your move, at Forms" and tab.count(css(".spent")) == 0
 }
+
+test "the petition shows its seal, and the slip brackets each errand" {
+  tab = open_tab("/")
+  expect tab.is_visible("Nothing outstanding")
+  play(tab, ["Refer to Haste"])
+  expect tab.is_visible("1 referral outstanding") and tab.is_visible("Top seal, in gold wax")
+  expect tab.texts(css("#rain .applies .words")) == ["Forward to Bells", "Settle"]
+  play(tab, ["Settle, back to Forms"])
+  choose(tab, "Refer to Birds")
+  expect tab.texts(css(".seals strong")) == ["Returns to Bells"]
+  expect tab.texts(css(".slip .entry")) == [
+    "You refer to Haste",
+    "He forwards to Forms",
+    "You settle, back to Forms",
+    "He forwards to Bells",
+    "You refer to Birds",
+  ]
+
+  expect tab.texts(css(".slip .count")) == ["1", "2", "3", "4", "5"]
+  expect tab.count(css(".slip .wax-gold")) == 3 and tab.count(css(".slip .wax-blue")) == 1
+  expect tab.is_visible("31 of 36 options left")
+}

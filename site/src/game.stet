@@ -5,6 +5,7 @@ import ./rulebook { Action, Line, Rulebook, option_count }
 
 pub data Move { line: Line, action: Action, before: Petition, after: Petition }
 
+pub fn Move.number(self) -> Int { option_count - @after.options_left }
 pub fn Move.official(self) -> Official { @before.turn }
 
 // The referrals whose errands this move is a part of, outermost first. That includes one that it

@@ -37,6 +37,16 @@ pub fn move_text(move: Move) -> Text {
   }
 }
 
+// This follows "You" or "He".
+pub fn deed_text(move: Move) -> Text {
+  s = if move.official() == :clerk { "" } else { "s" }
+  match move.action {
+    :forward(to) => "forward{s} to {to.title}"
+    :refer(to) => "refer{s} to {to.title}"
+    :settle => "settle{s}, back to {move.after.at.title}"
+  }
+}
+
 // What a move does to the seals, and what it leaves for the next official.
 pub fn consequence_text(book: Rulebook, move: Move) -> Text {
   change = match move.action {

@@ -1,0 +1,43 @@
+// A list of moves, in which a bracket of wax joins each referral to the move that settles it.
+import ../game { Move }
+import ../rulebook { option_count }
+import ../wording
+
+pub view Route(moves: [Move]) {
+  <ol class="route">
+    for move in moves key move.number() { <Entry move={move}/> }
+  </ol>
+}
+
+view Entry(move: Move) {
+  <li
+    class="by-{move.official().name}"
+    class.opens={move.action is :refer(_)}
+    class.closes={move.action == :settle}
+  >
+    <span class="count">"{move.number()}"</span>
+    <span class="brackets">
+      for depth, issuer in move.errands() key depth { <span class="wax-{issuer.wax.name}"></span> }
+    </span>
+    <span class="entry">
+      <b>
+        if move.official() == :clerk { "You" } else { "He" }
+      </b>
+      " {wording.deed_text(move)}"
+    </span>
+  </li>
+}
+
+pub view RoutingSlip(moves: [Move]) {
+  <section class="slip paper" aria-label="Routing slip">
+    <h2 class="typed">"Routing slip"</h2>
+    <p class="left-over">"{option_count - moves.size} of {option_count} options left"</p>
+    if moves.is_empty() {
+      <p class="blank">"The petition has just been handed in at Forms."</p>
+    } else {
+      <div class="scroller" tabindex="0" role="group" aria-label="Moves so far">
+        <Route moves={moves}/>
+      </div>
+    }
+  </section>
+}
