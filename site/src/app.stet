@@ -1,6 +1,8 @@
 import ./office
+import ./outlook
 import ./views/board { Board }
 import ./views/route { RoutingSlip }
+import ./views/secretary { Secretary }
 import ./views/sheet { PetitionSheet }
 import ./views/turn { Turn }
 
@@ -13,7 +15,13 @@ view Page() {
         <RoutingSlip moves={office.game.moves}/>
       </div>
       <div class="middle"><Board game={office.game}/></div>
-      <div class="right"><Turn/></div>
+      <div class="right">
+        <Secretary
+          prospect={if office.game.moves.is_empty() { none } else { office.future.ending }}
+          remark={outlook.remark(office.career.case, office.game, office.future)}
+        />
+        <Turn/>
+      </div>
     </main>
   </div>
 }

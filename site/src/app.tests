@@ -1,4 +1,4 @@
-import test_tabs { css, open_tab, wait }
+import test_tabs { css, open_tab, role, wait }
 import ./playing { choose, play, status }
 
 with test_tabs
@@ -99,4 +99,21 @@ test "the petition shows its seal, and the slip brackets each errand" {
   expect tab.texts(css(".slip .count")) == ["1", "2", "3", "4", "5"]
   expect tab.count(css(".slip .wax-gold")) == 3 and tab.count(css(".slip .wax-blue")) == 1
   expect tab.is_visible("31 of 36 options left")
+}
+
+test "the Secretary counts down to his win, and frets when he's losing" {
+  tab = open_tab("/")
+  expect tab.is_visible(role(:img, "He looks stern."))
+
+  // The longest way from here is to refer to Bells, have that settled, and forward to Keys.
+  play(tab, ["Forward to Bells"])
+  expect tab.has_text(css("q"), "on my desk within 3 moves,")
+    and tab.is_visible(role(:img, "He looks delighted."))
+  play(tab, ["Refer to Bells"])
+  expect tab.has_text(css("q"), "on my desk within 1 move,")
+
+  tab.click("Start again")
+  play(tab, ["Forward to Tea"])
+  expect tab.has_text(css("q"), "a matter for Rain")
+    and tab.is_visible(role(:img, "He looks worried."))
 }

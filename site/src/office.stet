@@ -1,5 +1,6 @@
 // The page's state, and everything that changes it.
 import ./career { Career }
+import ./outlook { foresee }
 import ./rulebook { Line }
 import ./search
 
@@ -9,6 +10,7 @@ const deliberation = 1400ms
 pub var career = Career {}
 
 pub live game = @career.game()
+pub live future = foresee(@game)
 
 // The moves that the player may make now.
 pub live choices = if @game.awaits(:clerk) { @game.choices() } else { [] }

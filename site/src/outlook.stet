@@ -1,0 +1,61 @@
+// What the Secretary sees coming, and what he says about it.
+import ./cases { Case }
+import ./game { Game, Move }
+import ./petition { Ending }
+import ./search
+
+// The rest of the game, as two perfect players would play it.
+pub data Outlook { ending: Ending, moves: List<Move> }
+
+pub fn foresee(game: Game) -> Outlook {
+  played_out = game.continued(search.plan(game.book, game.petition).lines)
+  Outlook {
+    ending: search.forecast(game.book, game.petition),
+    moves: played_out.moves[game.moves.size..],
+  }
+}
+
+pub fn remark(case: Case, game: Game, outlook: Outlook) -> Text {
+  last = game.moves.last() else return greeting(case)
+  if game.ending() is some(ending) { return farewell(ending) }
+  if game.awaits(:secretary) { return "One moment. I am consulting the precedents…" }
+
+  match outlook.ending {
+    :granted(:secretary) => "How kind. It will be on my desk within {outlook.moves.size.with_noun("move", "moves")}, with nothing outstanding."
+    :shelved => "Oh dear. You shan’t have the seal now. I foresee a very high shelf."
+    :granted(:clerk) => excuse(last)
+  }
+}
+
+// The first cases teach the game, so he lets a little advice slip.
+table greeting(case: Case) -> Str {
+  :goose     => "You must be the new Clerk. Your desk is at Ink and mine is at Keys. Do try not to send it my way."
+  :window    => "Get anywhere near your desk, and I shall simply refer it to another ministry."
+  :pencil    => "A referral can be referred, you know. And the last one made is the first one answered."
+  :puddle    => "Options wear out. I hope you don’t mean to go round in circles until mine are gone."
+  :gander    => "Another goose. I said at the time that it would set a precedent."
+  :abolition => "Abolish referrals? A bold idea. I shall have to ask absolutely everyone."
+  else       => "I have read this file to the very end, every way that it can end. After you."
+}
+
+table farewell(ending: Ending) -> Str {
+  :granted(:clerk)     => "Something has been done. In all my years of service, I never thought to see it."
+  :granted(:secretary) => "Refused, with regret. You are welcome to apply again."
+  :shelved             => "No decision, and nobody to blame. The system works."
+}
+
+// This is for his own last move, while he's losing.
+fn excuse(move: Move) -> Text {
+  place = move.after.at.title
+  if move.after.at.resident() is some(official) {
+    return "On {if official == :clerk { "your" } else { "my" }} desk, yes. But it doesn’t count while a referral remains."
+  }
+
+  match move.action {
+    :forward(_) => "This is really more of a matter for {place}."
+    :refer(_) if move.after.seals.size > 2 =>
+      "Before anyone answers anyone, we ought to ask {place}."
+    :refer(_) => "I couldn’t possibly act without hearing from {place}."
+    :settle => "Very well. {place} may have its answer."
+  }
+}
