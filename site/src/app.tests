@@ -117,3 +117,45 @@ test "the Secretary counts down to his win, and frets when he's losing" {
   expect tab.has_text(css("q"), "a matter for Rain")
     and tab.is_visible(role(:img, "He looks worried."))
 }
+
+test "taking back undoes your move and his answer, whether or not he has given it" {
+  tab = open_tab("/")
+  play(tab, ["Refer to Haste", "Settle, back to Forms"])
+  tab.click("Take back")
+  expect tab.texts(css(".slip .entry")) == ["You refer to Haste", "He forwards to Forms"]
+  choose(tab, "Settle, back to Forms")
+  tab.click("Take back")
+  wait(5s)
+  expect tab.count(css(".slip .entry")) == 2 and tab.count(css(".spent")) == 2
+  expect tab.texts(css(".seals strong")) == ["Returns to Forms"]
+}
+
+test "a hint marks the winning move, for this turn only" {
+  tab = open_tab("/")
+  tab.click("Get a hint")
+  expect tab.texts(css(".hinted strong")) == ["Forward to Tea"]
+  play(tab, ["Forward to Tea"])
+  expect tab.count(css(".hinted")) == 0
+}
+
+test "his plan has the rest of the game, numbered from where it stands" {
+  tab = open_tab("/")
+  play(tab, ["Forward to Bells"])
+  tab.click("Read his plan")
+  expect tab.texts(css("dialog .entry"))
+    == ["You refer to Bells", "He settles, back to Birds", "You forward to Keys"]
+  expect tab.texts(css("dialog .count")) == ["3", "4", "5"]
+  expect tab.has_text(css(".conclusion"), "It ends on his desk")
+  tab.click("Reseal it")
+  expect tab.count(css("dialog")) == 0
+}
+
+test "a lost game names the move that lost it, and goes back there" {
+  tab = open_tab("/")
+  play(tab, ["Forward to Tea", "Forward to Bells", "Forward to Keys"])
+  expect tab.is_visible(
+    "The win slipped away at move 3, when you chose “Forward to Bells” at Rain."
+  )
+  tab.click("Go back to move 3")
+  expect status(tab) == "Your move, at Rain"
+}

@@ -19,3 +19,8 @@ pub fn Career.open(edit self, case: Case) {
   @case = case
   @lines = []
 }
+
+// Goes back to just before the move with this number, counting from 1.
+pub fn Career.rewind_to(edit self, number: Int) {
+  if 1 <= number <= @lines.size { @lines.truncate(number - 1) }
+}

@@ -15,6 +15,11 @@ pub fn foresee(game: Game) -> Outlook {
   }
 }
 
+// The move with which the Clerk threw away the win.
+pub fn first_slip(game: Game) -> Move? {
+  game.moves.first_where(move => search.forecast(game.book, move.after) != :granted(:clerk))
+}
+
 pub fn remark(case: Case, game: Game, outlook: Outlook) -> Text {
   last = game.moves.last() else return greeting(case)
   if game.ending() is some(ending) { return farewell(ending) }

@@ -19,8 +19,12 @@ h2 { margin: 0 0 .15rem; font-size: 1.3rem; font-weight: 700 }
 }
 .choice:hover { background: #ffefbf; border-color: var(--ink) }
 .choice small { grid-column: 2 / -1; font-size: .9rem; line-height: 1.25; color: var(--faded-ink) }
+.choice.hinted { border-color: var(--primary); box-shadow: 0 0 0 2px var(--primary) }
+.choice em { grid-column: 2 / -1; font-size: .9rem; color: var(--primary-text) }
+
+p { margin: 0 0 .3rem; line-height: 1.35 }
 
 footer { display: grid; grid-template-columns: 1fr 1fr; gap: .15rem; margin-top: auto; padding-top: .5rem; border-top: 1px solid var(--paper-edge) }
-footer button { justify-content: start; font-size: .95rem }
+footer button { justify-content: start; padding-inline: .4rem; font-size: .95rem }
 
 @keyframes arrive { from { opacity: 0; translate: 0 .4rem } }

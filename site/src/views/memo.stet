@@ -1,0 +1,24 @@
+// The Secretary's whole plan, for a player who is willing to read his mail.
+import widgets/dialog
+import ../outlook { Outlook }
+import ./route { Route }
+
+pub view Memo(outlook: Outlook, on.close) {
+  <dialog.Dialog class="paper" aria-label="The Secretary’s memo" on.close={on.close()}>
+    <p class="typed">"Confidential · Copied out for you by the porter"</p>
+    <h2>"His plan, if nobody makes a mistake"</h2>
+    <Route moves={outlook.moves}/>
+    <p class="conclusion">
+      match outlook.ending {
+        :granted(
+          :clerk
+        ) => "It ends on your desk, with nothing outstanding. He hopes you won’t notice."
+        :granted(
+          :secretary
+        ) => "It ends on his desk, with nothing outstanding. He has ordered biscuits."
+        :shelved => "It ends on a shelf, and nobody gets the seal. He can live with that."
+      }
+    </p>
+    <footer><button class="primary" on.click={on.close()}>"Reseal it"</button></footer>
+  </dialog.Dialog>
+}
