@@ -1,6 +1,7 @@
 import ./office
 import ./outlook
 import ./views/board { Board }
+import ./views/masthead { Masthead }
 import ./views/route { RoutingSlip }
 import ./views/secretary { Secretary }
 import ./views/sheet { PetitionSheet }
@@ -8,7 +9,7 @@ import ./views/turn { Turn }
 
 view Page() {
   <div class="office light">
-    <header><h1>"Referred " <em>"to Another"</em> " Ministry"</h1></header>
+    <Masthead/>
     <main>
       <div class="left">
         <PetitionSheet case={office.career.case} seals={office.game.petition.seals}/>

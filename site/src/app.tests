@@ -1,5 +1,5 @@
 import test_tabs { css, open_tab, role, wait }
-import ./playing { choose, play, status }
+import ./playing { choose, open_cabinet, open_case, play, status }
 
 with test_tabs
 
@@ -158,4 +158,82 @@ test "a lost game names the move that lost it, and goes back there" {
   )
   tab.click("Go back to move 3")
   expect status(tab) == "Your move, at Rain"
+}
+
+test "an errand inside an errand unwinds from the top, and his desk doesn't count meanwhile" {
+  tab = open_tab("/")
+  open_case(tab, "The Pencil")
+  expect tab.is_visible("Petition No. 3") and tab.is_visible("Perfect play wins it in 7 moves.")
+  play(tab, ["Refer to Birds"])
+  expect status(tab) == "Your move, at Keys"
+  expect tab.has_text(css("q"), "On my desk, yes. But it doesn’t count")
+  expect tab.texts(css(".seals strong")) == ["Returns to Birds", "Returns to Forms"]
+  expect tab.texts(css(".seals small")) == ["Top seal, in blue wax"]
+  expect tab.count(css(".token .wax-gold + .wax-blue")) == 1
+  expect tab.is_visible("Leaves gold on top. He may then forward to Bells or forward to Tea.")
+  play(tab, ["Settle, back to Birds"])
+  expect tab.texts(css(".seals strong")) == ["Returns to Forms"]
+  play(tab, ["Settle, back to Forms", "Forward to Ink"])
+  expect status(tab) == "Granted! The seal is yours."
+}
+
+test "a win is filed in the cabinet, with a distinction only if there was no help" {
+  tab = open_tab("/")
+  help = each("none", "hint", "plan", "take back")
+  play(tab, ["Forward to Tea"])
+  match help {
+    "hint" => tab.click("Get a hint")
+    "plan" => {
+      tab.click("Read his plan")
+      tab.click("Reseal it")
+    }
+    "take back" => {
+      play(tab, ["Refer to Fog"])
+      tab.click("Take back")
+    }
+    else => {}
+  }
+
+  play(tab, ["Forward to Ink"])
+  tab.click("Next case: The Window")
+  tab.reload()
+  expect tab.is_visible("Petition No. 2") and tab.is_visible("1 of 16 won")
+  open_cabinet(tab)
+  expect tab.texts(css(".award")) == [if help == "none" { "Distinction" } else { "Granted" }]
+}
+
+test "a game survives a reload in his turn, and being picked from the cabinet again" {
+  tab = open_tab("/")
+  choose(tab, "Forward to Tea")
+  tab.reload()
+  wait(2s)
+  open_case(tab, "The Goose")
+  expect status(tab) == "Your move, at Rain"
+}
+
+test "with two tabs open, the Secretary still answers just once" {
+  (first, second) = (open_tab("/"), open_tab("/"))
+  second.click("Get a hint")
+  play(first, ["Forward to Tea"])
+  for tab in [first, second] {
+    expect tab.texts(css(".slip .entry")) == ["You forward to Tea", "He forwards to Rain"]
+    expect tab.count(css(".hinted")) == 0
+  }
+}
+
+test "a saved game that breaks the rules is kept only as far as it obeys them" {
+  tab = open_tab("/")
+  tab.store(:local, "career", `{"case": "goose", "lines": [1, 1, 3, 0]}`)
+  expect status(tab) == "Your move, at Rain"
+  tab.store(:local, "career", "not a career")
+  tab.reload()
+  play(tab, ["Forward to Tea", "Forward to Ink"])
+  expect status(tab) == "Granted! The seal is yours."
+}
+
+test "the game can be played when nothing can be saved" {
+  tab = open_tab("/")
+  tab.set_storage_full(true)
+  play(tab, ["Forward to Tea", "Forward to Ink"])
+  expect status(tab) == "Granted! The seal is yours."
 }

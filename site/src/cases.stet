@@ -64,4 +64,3 @@ fn read_rulebook(case: Case) -> Rulebook {
 
 pub fn Case.rulebook(self) -> Rulebook { rulebooks[Int(self)] }
 pub fn Case.number(self) -> Int { Int(self) + 1 }
-pub fn Case.next(self) -> Case? { Case.all.get(Int(self) + 1) }

@@ -1,5 +1,7 @@
 // The page's state, and everything that changes it.
+import storage
 import ./career { Career }
+import ./cases { Case }
 import ./outlook { foresee }
 import ./rulebook { Line }
 import ./search
@@ -7,8 +9,9 @@ import ./search
 // The Secretary needs no time to think, but the player needs time to see what happened.
 const deliberation = 1400ms
 
-pub var career = Career {}
+live saved = storage.slot("career", Career {}, on.outside_change: clear_desk())
 
+pub live career = @saved.value
 pub live game = @career.game()
 pub live future = foresee(@game)
 
@@ -18,10 +21,19 @@ pub live choices = if @game.awaits(:clerk) { @game.choices() } else { [] }
 var is_hinting = false
 pub live hint = if @is_hinting { @future.moves.first()?.line } else { none }
 
-// Every change to the career comes through here, to clear what belonged to the old position.
+// Clears what belonged to the position that has just been left.
+fn clear_desk() { @is_hinting = false }
+
+// If another tab has got there first, this change was meant for a game that's gone, and is dropped.
 fn change(make_change: pure fn(edit Career)) {
-  @is_hinting = false
-  make_change(edit @career)
+  clear_desk()
+  seen = copy @career
+  @saved.change(it => if it == seen { make_change(edit it) })
+}
+
+// The case in hand carries on from where it was, unless it's over.
+pub fn open(case: Case) {
+  if case != @career.case or @game.ending() is not none { change(it => it.open(case)) }
 }
 
 pub fn choose(line: Line) { change(it => it.play(:clerk, line)) }
@@ -36,10 +48,16 @@ pub fn take_back() {
   rewind_to(last.number())
 }
 
-pub fn ask_for_hint() { @is_hinting = true }
+pub fn accept_help() { change(it => it.had_help = true) }
+
+pub fn ask_for_hint() {
+  accept_help()
+  @is_hinting = true
+}
 
 task answer_as_secretary {
   run while @game.awaits(:secretary)
+  restart on @career
 
   await sleep(deliberation)
   line = search.best_line(@game.book, @game.petition) else return

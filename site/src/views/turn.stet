@@ -40,6 +40,23 @@ view Aftermath() {
     <button class="primary" on.click={office.rewind_to(slip.number())}>
       "Go back to move {slip.number()}"
     </button>
+  } else {
+    <Congratulations/>
+  }
+}
+
+view Congratulations() {
+  <p>
+    if office.career.had_help {
+      "You won, with a little help."
+    } else {
+      "You won with no help, which earns a distinction."
+    }
+  </p>
+  if office.career.next_case() is some(next) {
+    <button class="primary" on.click={office.open(next)}>"Next case: {next.title}"</button>
+  } else {
+    <p>"Every case is closed. The ministries have nothing left to refer."</p>
   }
 }
 
@@ -47,6 +64,11 @@ view Tools() {
   var is_reading_memo = false
   live is_unplayed = office.game.moves.is_empty()
   live is_waiting = office.choices.is_empty()
+
+  fn read_memo() {
+    office.accept_help()
+    @is_reading_memo = true
+  }
 
   <footer>
     <Tool icon={icons.undo} disabled={@is_unplayed} on.click={office.take_back()}>"Take back"</Tool>
@@ -56,7 +78,7 @@ view Tools() {
     <Tool icon={icons.concierge_bell} disabled={@is_waiting} on.click={office.ask_for_hint()}>
       "Get a hint"
     </Tool>
-    <Tool icon={icons.mail_open} disabled={@is_waiting} on.click={@is_reading_memo = true}>
+    <Tool icon={icons.mail_open} disabled={@is_waiting} on.click={read_memo()}>
       "Read his plan"
     </Tool>
   </footer>

@@ -1,0 +1,30 @@
+test "nobody can move out of turn" {
+  var career = Career {}
+  career.play(:secretary, 1)
+  expect career.lines.is_empty()
+  career.play(:clerk, 1)
+  career.play(:clerk, 1)
+  expect career.lines == [1]
+}
+
+test "a later win can raise an award, but never lowers it" {
+  var career = Career {}
+  for (had_help, award) in [
+    (true, Award.pass),
+    (false, Award.distinction),
+    (true, Award.distinction),
+  ] {
+    career = Career { ..career, lines: [1, 1], had_help }
+    career.play(:clerk, 0)
+    expect career.awards.get(:goose) == award
+  }
+}
+
+test "the next case is one that hasn't been won" {
+  var career = Career { case: :pencil, awards: Map.of(Case.all, case => (case, Award.pass)) }
+  expect career.next_case() is none
+  career.awards.retain((case, _) => case != :window)
+  expect career.next_case() == :window
+  career.awards.retain((case, _) => case != :echo)
+  expect career.next_case() == :echo
+}

@@ -1,0 +1,8 @@
+header { display: flex; flex-wrap: wrap; align-items: center; justify-content: space-between; gap: .5rem 1rem; padding-block: .7rem; margin-bottom: .9rem; border-bottom: 3px double #e6c37455 }
+h1 { margin: 0; font-size: clamp(1.15rem, 2.2vw, 1.7rem); font-weight: 700; letter-spacing: .1em; text-transform: uppercase; color: var(--brass) }
+h1 em { font-weight: 400; letter-spacing: 0; text-transform: none; color: var(--paper) }
+
+.buttons { display: flex; gap: .4rem }
+button { font-size: 1rem; color: var(--paper); background: #0002; border-color: #e6c37455 }
+button:hover { background: #ffffff1c }
+small { color: var(--brass) }

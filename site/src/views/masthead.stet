@@ -1,0 +1,28 @@
+// The page's title, and the dialogs that open from beside it.
+import icons { Icon }
+import ../cases { Case }
+import ../office
+import ./cabinet { Cabinet }
+
+pub view Masthead() {
+  var shows_cabinet = false
+
+  fn pick(case: Case) {
+    office.open(case)
+    @shows_cabinet = false
+  }
+
+  <header>
+    <h1>"Referred " <em>"to Another"</em> " Ministry"</h1>
+    <div class="buttons">
+      <button on.click={@shows_cabinet = true}>
+        <Icon name={icons.archive}/>
+        <span>"Case files"</span>
+        <small>"{office.career.awards.size} of {Case.all.size} won"</small>
+      </button>
+    </div>
+  </header>
+  if @shows_cabinet {
+    <Cabinet career={office.career} on.pick={pick(value)} on.close={@shows_cabinet = false}/>
+  }
+}
