@@ -15,7 +15,7 @@ view Page() {
         <PetitionSheet case={office.career.case} seals={office.game.petition.seals}/>
         <RoutingSlip moves={office.game.moves}/>
       </div>
-      <div class="middle"><Board game={office.game}/></div>
+      <div class="middle"><Board game={office.game} preview={office.preview}/></div>
       <div class="right">
         <Secretary
           prospect={if office.game.moves.is_empty() { none } else { office.future.ending }}

@@ -237,3 +237,16 @@ test "the game can be played when nothing can be saved" {
   play(tab, ["Forward to Tea", "Forward to Ink"])
   expect status(tab) == "Granted! The seal is yours."
 }
+
+test "pointing at a choice shows its path, and the board under the seal that it would leave" {
+  tab = open_tab("/")
+  tab.hover(css(".choice strong", text: "Refer to Haste"))
+  expect tab.attribute(css(".dashes"), "d") == "M183 116Q269 136 283 216"
+  expect tab.texts(css(".destination h2")) == ["Ministry of Haste"]
+  expect tab.texts(css("#haste .applies .words")) == ["Forward to Forms", "Settle"]
+  expect tab.is_visible("Nothing outstanding")
+
+  tab.hover(css("h1"))
+  expect tab.count(css(".arrow, .destination, .spent")) == 0
+  expect tab.texts(css("#haste .applies .words")) == ["Forward to Forms", "Refer to Forms"]
+}

@@ -21,8 +21,17 @@ pub live choices = if @game.awaits(:clerk) { @game.choices() } else { [] }
 var is_hinting = false
 pub live hint = if @is_hinting { @future.moves.first()?.line } else { none }
 
+// The choice that the pointer or the focus is on.
+var considered: Line? = none
+pub live preview = @choices.first_where(move => move.line == @considered)
+
+pub fn consider(line: Line?) { @considered = line }
+
 // Clears what belonged to the position that has just been left.
-fn clear_desk() { @is_hinting = false }
+fn clear_desk() {
+  @is_hinting = false
+  @considered = none
+}
 
 // If another tab has got there first, this change was meant for a game that's gone, and is dropped.
 fn change(make_change: pure fn(edit Career)) {

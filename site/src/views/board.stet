@@ -1,15 +1,22 @@
 // The nine ministries, and the petition on its way among them.
-import ../game { Game }
+import ../game { Game, Move }
 import ../ministries { Ministry }
 import ../petition { Petition }
+import ./arrow { Arrow }
 import ./building { Building }
 import ./seal { Seal }
 
-pub view Board(game: Game) {
+pub view Board(game: Game, preview: Move?) {
   <div class="board">
     for ministry in Ministry.all {
-      <Building ministry={ministry} book={game.book} petition={game.petition}/>
+      <Building
+        ministry={ministry}
+        book={game.book}
+        petition={preview?.after else game.petition}
+        is_current={game.petition.at == ministry}
+      />
     }
+    if preview is some(move) { <Arrow move={move}/> }
     <Token petition={game.petition}/>
     match game.ending() {
       some(:granted(:clerk)) => <p class="verdict by-clerk">"Granted"</p>

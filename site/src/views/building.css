@@ -3,6 +3,7 @@
 
 .front { margin-inline: .5cqw; background: #e9dfc6; box-shadow: var(--lift); transition: background .4s, box-shadow .4s }
 [aria-current] .front { background: #fffaec; box-shadow: 0 0 0 .35cqw var(--brass), 0 0 5cqw .6cqw #ffd97a80 }
+.destination .front { background: #f1fff3; box-shadow: 0 0 0 .35cqw #8fe3bb, 0 0 4cqw #8fe3bb80 }
 
 h2 {
   margin: 0;

@@ -7,12 +7,14 @@ import ../wording
 import ./marks { ActionMark, Dot }
 import ./roof { Roof }
 
-pub view Building(ministry: Ministry, book: Rulebook, petition: Petition) {
+// While a move is being previewed, `petition` is as that move would leave it.
+pub view Building(ministry: Ministry, book: Rulebook, petition: Petition, is_current: Bool) {
   <section
     id={ministry.name}
     class="building wax-{ministry.wax.name}"
     aria-label="Ministry of {ministry.title}"
-    aria-current={if petition.at == ministry { "location" }}
+    aria-current={if is_current { "location" }}
+    class.destination={petition.at == ministry and not is_current}
   >
     <Roof ministry={ministry}/>
     <div class="front">
@@ -40,6 +42,8 @@ view PrintedOption(ministry: Ministry, line: Line, option: Option, petition: Pet
     tabindex="-1"
     disabled={not @is_open}
     on.click={office.choose(line)}
+    on.pointerenter={if @is_open { office.consider(line) }}
+    on.pointerleave={office.consider(none)}
   >
     <ActionMark ministry={ministry} action={option.action}/>
     <Words action={option.action}/>

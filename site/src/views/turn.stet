@@ -22,6 +22,10 @@ view Choice(move: Move) {
     class="choice plain"
     class.hinted={office.hint == move.line}
     on.click={office.choose(move.line)}
+    on.pointerenter={office.consider(move.line)}
+    on.pointerleave={office.consider(none)}
+    on.focus={office.consider(move.line)}
+    on.blur={office.consider(none)}
   >
     <ActionMark ministry={move.before.at} action={move.action}/>
     <strong>{wording.move_text(move)}</strong>
