@@ -8,6 +8,7 @@ main {
   align-items: start;
 }
 .middle { grid-area: middle; position: relative }
+.middle.sketching { border-radius: .5rem; outline: 2px dashed #dde6ecb0; outline-offset: .3rem; background: #dde6ec26; filter: saturate(.7) }
 .left { grid-area: left }
 .right { grid-area: right }
 .left, .right { display: grid; grid-template-columns: minmax(0, 1fr); gap: 1rem }

@@ -13,13 +13,15 @@ view Page() {
     <main>
       <div class="left">
         <PetitionSheet case={office.career.case} seals={office.game.petition.seals}/>
-        <RoutingSlip moves={office.game.moves}/>
+        <RoutingSlip moves={office.game.moves} inked={office.inked.moves.size}/>
       </div>
-      <div class="middle"><Board game={office.game} preview={office.preview}/></div>
+      <div class="middle" class.sketching={office.is_sketching}>
+        <Board game={office.game} preview={office.preview} verdict={office.inked.ending()}/>
+      </div>
       <div class="right">
         <Secretary
-          prospect={if office.game.moves.is_empty() { none } else { office.future.ending }}
-          remark={outlook.remark(office.career.case, office.game, office.future)}
+          prospect={if office.inked.moves.is_empty() { none } else { office.future.ending }}
+          remark={outlook.remark(office.career.case, office.inked, office.future)}
         />
         <Turn/>
       </div>

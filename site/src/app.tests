@@ -250,3 +250,33 @@ test "pointing at a choice shows its path, and the board under the seal that it 
   expect tab.count(css(".arrow, .destination, .spent")) == 0
   expect tab.texts(css("#haste .applies .words")) == ["Forward to Forms", "Refer to Forms"]
 }
+
+test "in pencil you move for both sides, he gives nothing away, and nothing counts" {
+  tab = open_tab("/")
+  tab.click("Think ahead in pencil")
+  play(tab, ["Forward to Tea"])
+  expect status(tab) == "The Secretary’s move, at Tea"
+  play(tab, ["Forward to Ink"])
+  expect status(tab) == "That way, you would win."
+  expect tab.texts(css(".penciled .entry")) == ["You forward to Tea", "He forwards to Ink"]
+  expect tab.is_visible(role(:img, "He looks stern.")) and tab.is_disabled("Get a hint")
+  expect tab.is_visible("0 of 16 won") and tab.count(css(".verdict")) == 0
+
+  tab.click("Take back")
+  expect status(tab) == "The Secretary’s move, at Tea"
+  tab.click("Rub out the pencil")
+  expect status(tab) == "Your move, at Forms" and tab.count(css(".spent")) == 0
+  play(tab, ["Forward to Tea", "Forward to Ink"])
+  expect tab.is_visible("You won with no help, which earns a distinction.")
+}
+
+test "the pencil can't take back a real move, and doesn't follow you to another case" {
+  tab = open_tab("/")
+  play(tab, ["Forward to Tea"])
+  tab.click("Think ahead in pencil")
+  expect tab.is_disabled("Take back")
+  choose(tab, "Refer to Fog")
+  expect tab.texts(css(".penciled .count")) == ["3"]
+  open_case(tab, "The Window")
+  expect tab.is_visible("Think ahead in pencil") and tab.count(css(".spent")) == 0
+}

@@ -12,11 +12,24 @@ const deliberation = 1400ms
 live saved = storage.slot("career", Career {}, on.outside_change: clear_desk())
 
 pub live career = @saved.value
-pub live game = @career.game()
-pub live future = foresee(@game)
+
+// The game as it really stands, which is all that the Secretary sees.
+pub live inked = @career.game()
+pub live future = foresee(@inked)
+
+// The moves that are being tried out in pencil, or none if the pencil is down.
+var sketch: List<Line>? = none
+pub live is_sketching = @sketch is not none
+
+// The game as the page shows it.
+pub live game = @inked.continued(@sketch else [])
 
 // The moves that the player may make now.
-pub live choices = if @game.awaits(:clerk) { @game.choices() } else { [] }
+pub live choices = if @is_sketching or @inked.awaits(:clerk) { @game.choices() } else { [] }
+
+pub live can_take_back = @game.moves.size > if @is_sketching { @inked.moves.size } else { 0 }
+pub live can_start_again = not @inked.moves.is_empty() or @career.had_help
+pub live can_get_help = @inked.awaits(:clerk) and not @is_sketching
 
 var is_hinting = false
 pub live hint = if @is_hinting { @future.moves.first()?.line } else { none }
@@ -31,6 +44,7 @@ pub fn consider(line: Line?) { @considered = line }
 fn clear_desk() {
   @is_hinting = false
   @considered = none
+  @sketch = none
 }
 
 // If another tab has got there first, this change was meant for a game that's gone, and is dropped.
@@ -45,14 +59,32 @@ pub fn open(case: Case) {
   if case != @career.case or @game.ending() is not none { change(it => it.open(case)) }
 }
 
-pub fn choose(line: Line) { change(it => it.play(:clerk, line)) }
+fn sketch_out(take lines: List<Line>) {
+  clear_desk()
+  @sketch = lines
+}
+
+pub fn toggle_pencil() {
+  if @is_sketching { clear_desk() } else if @inked.awaits(:clerk) { sketch_out([]) }
+}
+
+pub fn choose(line: Line) {
+  if @sketch is some(lines) {
+    sketch_out(lines + [line])
+  } else {
+    change(it => it.play(:clerk, line))
+  }
+}
 
 pub fn start_again() { change(it => it.open(it.case)) }
 
 pub fn rewind_to(number: Int) { change(it => it.rewind_to(number)) }
 
-// Takes back the player's last move, along with any answer to it.
+// Takes back the player's last move, along with any answer to it. In pencil, every move is the
+// player's.
 pub fn take_back() {
+  if not @can_take_back { return }
+  if @sketch is some(lines) { return sketch_out(lines[..lines.size - 1]) }
   last = @game.moves.last_where(move => move.official() == :clerk) else return
   rewind_to(last.number())
 }
@@ -60,15 +92,16 @@ pub fn take_back() {
 pub fn accept_help() { change(it => it.had_help = true) }
 
 pub fn ask_for_hint() {
+  if not @can_get_help { return }
   accept_help()
   @is_hinting = true
 }
 
 task answer_as_secretary {
-  run while @game.awaits(:secretary)
+  run while @inked.awaits(:secretary)
   restart on @career
 
   await sleep(deliberation)
-  line = search.best_line(@game.book, @game.petition) else return
+  line = search.best_line(@inked.book, @inked.petition) else return
   change(it => it.play(:secretary, line))
 }

@@ -72,9 +72,12 @@ fn replies_text(book: Rulebook, petition: Petition) -> Text {
 
 fn uncapitalized(text: Str) -> Text { text[..1].lower_ascii() + text[1..] }
 
-pub fn status_text(game: Game) -> Text {
+pub fn status_text(game: Game, is_sketch: Bool = false) -> Text {
   place = game.petition.at.title
   match game.ending() {
+    some(:granted(:clerk)) if is_sketch => "That way, you would win."
+    some(:granted(:secretary)) if is_sketch => "That way, he would win."
+    some(:shelved) if is_sketch => "That way, it would be shelved."
     some(:granted(:clerk)) => "Granted! The seal is yours."
     some(:granted(:secretary)) => "Refused. The Secretary has the seal."
     some(:shelved) => "Shelved. No option at {place} applies."

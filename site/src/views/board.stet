@@ -1,12 +1,12 @@
 // The nine ministries, and the petition on its way among them.
 import ../game { Game, Move }
 import ../ministries { Ministry }
-import ../petition { Petition }
+import ../petition { Ending, Petition }
 import ./arrow { Arrow }
 import ./building { Building }
 import ./seal { Seal }
 
-pub view Board(game: Game, preview: Move?) {
+pub view Board(game: Game, preview: Move?, verdict: Ending?) {
   <div class="board">
     for ministry in Ministry.all {
       <Building
@@ -18,7 +18,7 @@ pub view Board(game: Game, preview: Move?) {
     }
     if preview is some(move) { <Arrow move={move}/> }
     <Token petition={game.petition}/>
-    match game.ending() {
+    match verdict {
       some(:granted(:clerk)) => <p class="verdict by-clerk">"Granted"</p>
       some(:granted(:secretary)) => <p class="verdict by-secretary">"Refused"</p>
       some(:shelved) => <p class="verdict">"Shelved"</p>

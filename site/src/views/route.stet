@@ -3,15 +3,17 @@ import ../game { Move }
 import ../rulebook { option_count }
 import ../wording
 
-pub view Route(moves: [Move]) {
+// The moves after the first `inked` are shown in pencil.
+pub view Route(moves: [Move], inked: Int = option_count) {
   <ol class="route">
-    for move in moves key move.number() { <Entry move={move}/> }
+    for move in moves key move.number() { <Entry move={move} is_penciled={move.number() > inked}/> }
   </ol>
 }
 
-view Entry(move: Move) {
+view Entry(move: Move, is_penciled: Bool) {
   <li
     class="by-{move.official().name}"
+    class.penciled={is_penciled}
     class.opens={move.action is :refer(_)}
     class.closes={move.action == :settle}
   >
@@ -28,7 +30,7 @@ view Entry(move: Move) {
   </li>
 }
 
-pub view RoutingSlip(moves: [Move]) {
+pub view RoutingSlip(moves: [Move], inked: Int) {
   <section class="slip paper" aria-label="Routing slip">
     <h2 class="typed">"Routing slip"</h2>
     <p class="left-over">"{option_count - moves.size} of {option_count} options left"</p>
@@ -36,7 +38,7 @@ pub view RoutingSlip(moves: [Move]) {
       <p class="blank">"The petition has just been handed in at Forms."</p>
     } else {
       <div class="scroller" tabindex="0" role="group" aria-label="Moves so far">
-        <Route moves={moves}/>
+        <Route moves={moves} inked={inked}/>
       </div>
     }
   </section>

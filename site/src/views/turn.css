@@ -1,5 +1,5 @@
-.turn { display: flex; flex-direction: column; gap: .5rem; outline: none }
-h2 { margin: 0 0 .15rem; font-size: 1.3rem; font-weight: 700 }
+.turn { display: flex; flex-direction: column; gap: .5rem; min-height: 29rem; outline: none }
+h2 { margin: 0 0 .15rem; font-size: 1.2rem; font-weight: 700 }
 
 .choice {
   display: grid;
@@ -23,8 +23,7 @@ h2 { margin: 0 0 .15rem; font-size: 1.3rem; font-weight: 700 }
 .choice em { grid-column: 2 / -1; font-size: .9rem; color: var(--primary-text) }
 
 p { margin: 0 0 .3rem; line-height: 1.35 }
-
-footer { display: grid; grid-template-columns: 1fr 1fr; gap: .15rem; margin-top: auto; padding-top: .5rem; border-top: 1px solid var(--paper-edge) }
-footer button { justify-content: start; padding-inline: .4rem; font-size: .95rem }
+.note { font-size: .9rem; font-style: italic }
+.sketching { background: repeating-linear-gradient(#eef2f3 0 1.4rem, #dde6ec 1.4rem 1.47rem) }
 
 @keyframes arrive { from { opacity: 0; translate: 0 .4rem } }

@@ -1,18 +1,25 @@
 // Whose move it is, and what the player can do about it.
-import icons { Icon }
 import ../game { Move }
 import ../office
 import ../outlook { first_slip }
 import ../wording
 import ./marks { ActionMark }
-import ./memo { Memo }
+import ./tools { Tools }
 
 pub view Turn() {
   // The tabindex keeps the focus here when the button that was pressed goes away.
-  <section class="turn paper" aria-label="This turn" tabindex="-1">
-    <h2 aria-live="polite">{wording.status_text(office.game)}</h2>
+  <section
+    class="turn paper"
+    class.sketching={office.is_sketching}
+    aria-label="This turn"
+    tabindex="-1"
+  >
+    <h2 aria-live="polite">{wording.status_text(office.game, is_sketch: office.is_sketching)}</h2>
+    if office.is_sketching {
+      <p class="note">"In pencil, you move for both sides, and nothing counts."</p>
+    }
     for move in office.choices key (move.before.options_left, move.line) { <Choice move={move}/> }
-    if office.game.ending() is not none { <Aftermath/> }
+    if office.inked.ending() is not none { <Aftermath/> }
     <Tools/>
   </section>
 }
@@ -35,7 +42,7 @@ view Choice(move: Move) {
 }
 
 view Aftermath() {
-  live slip = first_slip(office.game)
+  live slip = first_slip(office.inked)
 
   if @slip is some(slip) {
     <p>
@@ -62,35 +69,4 @@ view Congratulations() {
   } else {
     <p>"Every case is closed. The ministries have nothing left to refer."</p>
   }
-}
-
-view Tools() {
-  var is_reading_memo = false
-  live is_unplayed = office.game.moves.is_empty()
-  live is_waiting = office.choices.is_empty()
-
-  fn read_memo() {
-    office.accept_help()
-    @is_reading_memo = true
-  }
-
-  <footer>
-    <Tool icon={icons.undo} disabled={@is_unplayed} on.click={office.take_back()}>"Take back"</Tool>
-    <Tool icon={icons.rotate_ccw} disabled={@is_unplayed} on.click={office.start_again()}>
-      "Start again"
-    </Tool>
-    <Tool icon={icons.concierge_bell} disabled={@is_waiting} on.click={office.ask_for_hint()}>
-      "Get a hint"
-    </Tool>
-    <Tool icon={icons.mail_open} disabled={@is_waiting} on.click={read_memo()}>
-      "Read his plan"
-    </Tool>
-  </footer>
-  if @is_reading_memo {
-    <Memo outlook={office.future} on.close={@is_reading_memo = false}/>
-  }
-}
-
-view Tool(icon: icons.Drawing, children: view(), ...button) {
-  <button class="ghost small" ...><Icon name={icon}/>children()</button>
 }
