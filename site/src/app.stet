@@ -1,6 +1,8 @@
+import ./keys
 import ./office
 import ./outlook
 import ./views/board { Board }
+import ./views/guide { Briefing }
 import ./views/masthead { Masthead }
 import ./views/route { RoutingSlip }
 import ./views/secretary { Secretary }
@@ -8,11 +10,12 @@ import ./views/sheet { PetitionSheet }
 import ./views/turn { Turn }
 
 view Page() {
-  <div class="office light">
+  <div class="office light" on.keydown={keys.press(event)}>
     <Masthead/>
     <main>
       <div class="left">
         <PetitionSheet case={office.career.case} seals={office.game.petition.seals}/>
+        if office.game.moves.is_empty() { <Briefing/> }
         <RoutingSlip moves={office.game.moves} inked={office.inked.moves.size}/>
       </div>
       <div class="middle" class.sketching={office.is_sketching}>

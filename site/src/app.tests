@@ -280,3 +280,21 @@ test "the pencil can't take back a real move, and doesn't follow you to another 
   open_case(tab, "The Window")
   expect tab.is_visible("Think ahead in pencil") and tab.count(css(".spent")) == 0
 }
+
+test "the keys play a game, and do nothing while it's his move" {
+  tab = open_tab("/")
+  tab.press("2")
+  for key in ["1", "p", "h"] { tab.press(key) }
+  expect status(tab) == "The Secretary’s move, at Tea"
+  wait(2s)
+  for key in ["p", "3", "z", "z", "p", "1"] { tab.press(key) }
+  expect tab.is_visible("You won with no help, which earns a distinction.")
+}
+
+test "no move is made from behind the rules" {
+  tab = open_tab("/")
+  tab.click("How to play")
+  tab.press("1")
+  tab.click("Understood")
+  expect status(tab) == "Your move, at Forms"
+}

@@ -3,9 +3,11 @@ import icons { Icon }
 import ../cases { Case }
 import ../office
 import ./cabinet { Cabinet }
+import ./guide { Guide }
 
 pub view Masthead() {
   var shows_cabinet = false
+  var shows_guide = false
 
   fn pick(case: Case) {
     office.open(case)
@@ -20,8 +22,12 @@ pub view Masthead() {
         <span>"Case files"</span>
         <small>"{office.career.awards.size} of {Case.all.size} won"</small>
       </button>
+      <button on.click={@shows_guide = true}>
+        <Icon name={icons.book_open}/><span>"How to play"</span>
+      </button>
     </div>
   </header>
+  if @shows_guide { <Guide on.close={@shows_guide = false}/> }
   if @shows_cabinet {
     <Cabinet career={office.career} on.pick={pick(value)} on.close={@shows_cabinet = false}/>
   }

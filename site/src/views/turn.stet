@@ -18,13 +18,15 @@ pub view Turn() {
     if office.is_sketching {
       <p class="note">"In pencil, you move for both sides, and nothing counts."</p>
     }
-    for move in office.choices key (move.before.options_left, move.line) { <Choice move={move}/> }
+    for i, move in office.choices key (move.before.options_left, move.line) {
+      <Choice move={move} number={i + 1}/>
+    }
     if office.inked.ending() is not none { <Aftermath/> }
     <Tools/>
   </section>
 }
 
-view Choice(move: Move) {
+view Choice(move: Move, number: Int) {
   <button
     class="choice plain"
     class.hinted={office.hint == move.line}
@@ -36,6 +38,7 @@ view Choice(move: Move) {
   >
     <ActionMark ministry={move.before.at} action={move.action}/>
     <strong>{wording.move_text(move)}</strong>
+    <kbd class="wide-only" aria-hidden="true">"{number}"</kbd>
     <small>{wording.consequence_text(office.game.book, move)}</small>
     if office.hint == move.line { <em>"The porter nods at this one."</em> }
   </button>

@@ -1,0 +1,67 @@
+// The rules, in full and in brief.
+import widgets/dialog
+import widgets/shortcuts
+import ../keys
+import ../rulebook { Action }
+import ./marks { ActionMark, Dot }
+
+pub view Guide(on.close) {
+  <dialog.Dialog class="paper guide" aria-label="How to play" on.close={on.close()}>
+    <h2 tabindex="-1" autofocus>"How to play"</h2>
+    <Goal/>
+    <p>
+      "On each turn, one of you uses an option that’s printed at the ministry where the petition is."
+    </p>
+    <ul>
+      <Kind action={:forward(:forms)} name="Forward">
+        "sends it on, and leaves the seals alone."
+      </Kind>
+      <Kind action={:refer(:forms)} name="Refer">
+        "sends it on with a new top seal, in the color of the sender’s roof."
+      </Kind>
+      <Kind action={:settle} name="Settle">
+        "takes off the top seal, and sends it back to the ministry that put it there."
+      </Kind>
+    </ul>
+    <DotsKey/>
+    <p>
+      <b>"Each option works once. "</b>
+      "If there’s none to use, the petition is shelved, and nobody wins. A desk’s owner wins whoever delivers it, so you can force each other’s hand."
+    </p>
+    <p>
+      <b>"He never makes a mistake, "</b>
+      "but you move first, and every case can be won. Thinking ahead in pencil is free."
+    </p>
+    <shortcuts.Sheet commands={keys.commands} class="keys wide-only"/>
+    <footer><button class="primary" on.click={on.close()}>"Understood"</button></footer>
+  </dialog.Dialog>
+}
+
+// This is all that a newcomer needs for a first move.
+pub view Briefing() {
+  <aside class="briefing" aria-label="The rules in brief"><Goal/><DotsKey/></aside>
+}
+
+view Goal() {
+  <p>
+    "You and the Secretary take turns moving one petition. "
+    <b>"Land it on your desk with no seals on it, "</b>
+    "and you win."
+  </p>
+}
+
+view DotsKey() {
+  <p>
+    "An option needs a dot that matches the top seal: "
+    <span class="dots" role="img" aria-label="red, gold or blue">
+      <Dot top={:red}/><Dot top={:gold}/><Dot top={:blue}/>
+    </span>
+    ", or "
+    <span class="dots" role="img" aria-label="white"><Dot top={none}/></span>
+    " for no seal. That’s the shaded column."
+  </p>
+}
+
+view Kind(action: Action, name: Str, children: view()) {
+  <li><ActionMark ministry={:rain} action={action}/><span><b>"{name} "</b>children()</span></li>
+}
