@@ -36,6 +36,8 @@ body {
 .by-secretary { --official: #77398c; --official-light: #dcaef0 }
 
 .paper { padding: 1rem; border-radius: 3px; background: var(--paper); color: var(--ink); box-shadow: var(--lift), inset 0 0 2.5rem #b9a06a30 }
+.paper button:not(.plain, .primary, .ghost) { background: #e9dab2 }
+.paper button:not(.plain, .primary):enabled:hover { background: #dfcb98 }
 .typed { margin: 0; font: 700 .78rem var(--font-typed); letter-spacing: .1em; text-transform: uppercase; color: var(--faded-ink) }
 
 @media (prefers-reduced-motion: reduce) {

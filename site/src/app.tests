@@ -42,12 +42,14 @@ test "the first case is won in three moves, each of which wears out its option" 
   choose(tab, "Forward to Tea")
   expect status(tab) == "The Secretary’s move, at Tea"
   expect tab.count(css(".choice")) == 0 and tab.count(css(".option:enabled")) == 0
+  expect tab.texts(css(".pondered")) == ["Forward to Ink", "Forward to Rain"]
   wait(2s)
   expect status(tab) == "Your move, at Rain"
   expect tab.is_visible("It lands on your desk, and you win.")
   play(tab, ["Forward to Ink"])
   expect status(tab) == "Granted! The seal is yours."
   expect tab.texts(css(".verdict")) == ["Granted"]
+  expect tab.is_visible(role(:img, "The Clerk’s seal"))
   expect tab.texts(css(".spent .words")) == ["Forward to Ink", "Forward to Tea", "Forward to Rain"]
 }
 
@@ -63,7 +65,7 @@ test "the Secretary punishes a mistake, and the case can be started again" {
   play(tab, ["Forward to Bells"])
   expect tab.texts(css(".choice small"))[0] == "It lands on his desk, and he wins."
   play(tab, ["Forward to Keys"])
-  expect status(tab) == "Refused. The Secretary has the seal."
+  expect status(tab) == "Refused. The seal is his."
   expect tab.texts(css(".verdict")) == ["Refused"]
   tab.click("Start again")
   expect status(tab) == "Your move, at Forms"

@@ -79,7 +79,7 @@ pub fn status_text(game: Game, is_sketch: Bool = false) -> Text {
     some(:granted(:secretary)) if is_sketch => "That way, he would win."
     some(:shelved) if is_sketch => "That way, it would be shelved."
     some(:granted(:clerk)) => "Granted! The seal is yours."
-    some(:granted(:secretary)) => "Refused. The Secretary has the seal."
+    some(:granted(:secretary)) => "Refused. The seal is his."
     some(:shelved) => "Shelved. No option at {place} applies."
     none if game.petition.turn == :clerk => "Your move, at {place}"
     none => "The Secretary’s move, at {place}"

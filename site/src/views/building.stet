@@ -35,10 +35,13 @@ pub view Building(ministry: Ministry, book: Rulebook, petition: Petition, is_cur
 view PrintedOption(ministry: Ministry, line: Line, option: Option, petition: Petition) {
   live is_open = office.choices.any(move => move.before.at == ministry and move.line == line)
 
+  // The option that's being previewed isn't struck out until it's really used.
+  live is_spent = petition.is_spent(ministry, line) and not @is_open
+
   <button
     class="option plain"
     class.applies={option.under.has(petition.top_wax())}
-    class.spent={petition.is_spent(ministry, line)}
+    class.spent={@is_spent}
     tabindex="-1"
     disabled={not @is_open}
     on.click={office.choose(line)}
@@ -47,7 +50,7 @@ view PrintedOption(ministry: Ministry, line: Line, option: Option, petition: Pet
   >
     <ActionMark ministry={ministry} action={option.action}/>
     <Words action={option.action}/>
-    if petition.is_spent(ministry, line) { <span class="sr-only">"(worn out)"</span> }
+    if @is_spent { <span class="sr-only">"(worn out)"</span> }
     <Conditions option={option} top={petition.top_wax()}/>
   </button>
 }

@@ -1,5 +1,6 @@
 .guide { width: min(38rem, 100vw - 1.5rem); max-width: none; line-height: 1.35 }
 h2 { outline: none }
+.guide p { color: inherit }
 ul { display: grid; gap: .4rem; padding: .7rem; list-style: none; background: #fffcf2; border: 1px solid var(--paper-edge) }
 li { display: flex; gap: .5rem; margin: 0 }
 .dots { display: inline-flex; gap: .15em }

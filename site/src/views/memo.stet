@@ -5,7 +5,7 @@ import ./route { Route }
 
 pub view Memo(outlook: Outlook, on.close) {
   <dialog.Dialog class="paper" aria-label="The Secretary’s memo" on.close={on.close()}>
-    <p class="typed">"Confidential · Copied out for you by the porter"</p>
+    <p class="typed">"Confidential · Steamed open"</p>
     <h2>"His plan, if nobody makes a mistake"</h2>
     <Route moves={outlook.moves}/>
     <p class="conclusion">

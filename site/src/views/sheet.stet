@@ -24,7 +24,7 @@ pub view PetitionSheet(case: Case, seals: [Ministry]) {
     <p class="room">
       <span class="ring" aria-hidden="true">"L.S."</span>
       if seals.is_empty() {
-        "Whoever’s desk it reaches now wins."
+        "With no seals on it, both desks count."
       } else {
         "Neither desk counts until all are settled."
       }

@@ -1,5 +1,5 @@
 .turn { display: flex; flex-direction: column; gap: .5rem; min-height: 29rem; outline: none }
-h2 { margin: 0 0 .15rem; font-size: 1.2rem; font-weight: 700 }
+h2 { margin: 0 0 .15rem; font-size: 1.2rem; font-weight: 700; text-wrap: wrap }
 
 .choice {
   display: grid;
@@ -23,6 +23,7 @@ h2 { margin: 0 0 .15rem; font-size: 1.2rem; font-weight: 700 }
 .choice em { grid-column: 2 / -1; font-size: .9rem; color: var(--primary-text) }
 
 p { margin: 0 0 .3rem; line-height: 1.35 }
+.pondered { display: flex; align-items: center; gap: .5rem; margin: 0; padding: .55rem .65rem; font-size: 1.1rem; color: #77398c; border: 1px dashed; border-radius: 4px; animation: arrive .3s ease-out }
 .note { font-size: .9rem; font-style: italic }
 .sketching { background: repeating-linear-gradient(#eef2f3 0 1.4rem, #dde6ec 1.4rem 1.47rem) }
 

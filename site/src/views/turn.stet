@@ -4,6 +4,7 @@ import ../office
 import ../outlook { first_slip }
 import ../wording
 import ./marks { ActionMark }
+import ./seal { GreatSeal }
 import ./tools { Tools }
 
 pub view Turn() {
@@ -21,6 +22,8 @@ pub view Turn() {
     for i, move in office.choices key (move.before.options_left, move.line) {
       <Choice move={move} number={i + 1}/>
     }
+    if office.inked.awaits(:secretary) { <Deliberation/> }
+    if office.inked.ending() is some(:granted(winner)) { <GreatSeal winner={winner}/> }
     if office.inked.ending() is not none { <Aftermath/> }
     <Tools/>
   </section>
@@ -42,6 +45,15 @@ view Choice(move: Move, number: Int) {
     <small>{wording.consequence_text(office.game.book, move)}</small>
     if office.hint == move.line { <em>"The porter nods at this one."</em> }
   </button>
+}
+
+// The options that the Secretary is choosing among.
+view Deliberation() {
+  for move in office.inked.choices() key move.line {
+    <p class="pondered">
+      <ActionMark ministry={move.before.at} action={move.action}/>{wording.move_text(move)}
+    </p>
+  }
 }
 
 view Aftermath() {

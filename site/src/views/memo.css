@@ -1,0 +1,1 @@
+.conclusion { margin-top: .8rem; padding-top: .7rem; border-top: 1px solid var(--paper-edge); font-style: italic }
