@@ -12,3 +12,19 @@ main {
 .left { grid-area: left }
 .right { grid-area: right }
 .left, .right { display: grid; grid-template-columns: minmax(0, 1fr); gap: 1rem }
+
+@media (width < 68rem) {
+  main { grid-template: "middle right" auto "left right" 1fr / minmax(0, 1fr) 18rem }
+  .left { grid-template-columns: 1fr 1fr; align-items: start }
+}
+
+/* On a phone the choices come straight after the board, so that both can be seen at once. */
+@media (width < 46rem) {
+  .office { padding-inline: .4rem }
+  main { display: flex; flex-direction: column; align-items: stretch; gap: .6rem }
+  .left, .right { display: contents }
+  .middle { order: -2 }
+  main :global(.secretary) { order: -3 }
+  main :global(.turn) { order: -1 }
+  main :global(.petition), main :global(.slip) { order: 1 }
+}

@@ -300,3 +300,26 @@ test "no move is made from behind the rules" {
   tab.click("Understood")
   expect status(tab) == "Your move, at Forms"
 }
+
+test "each ministry that's waiting shows its place in line" {
+  tab = open_tab("/")
+  open_case(tab, "The Pencil")
+  play(tab, ["Refer to Birds"])
+  expect tab.texts(css("#birds .awaited span")) == ["1"]
+  expect tab.texts(css("#forms .awaited span")) == ["2"]
+  expect tab.count(css(".awaited span")) == 2
+}
+
+test "the page fits a phone, a tablet and a laptop, with the token on the right roof" {
+  set_time_limit(120s)
+  tab = open_tab("/")
+  tab.set_reduced_motion(true)
+  open_case(tab, "The Pencil")
+  play(tab, ["Refer to Birds"])
+  for width in [360, 800, 1280] {
+    tab.resize(width, 720)
+    expect not tab.overflows_horizontally(css("html"))
+    expect not tab.overflows_horizontally(css("#fog h2 + .option .words"))
+    expect tab.bounding_box(css(".leaf")).overlaps(tab.bounding_box(css("#keys")))
+  }
+}

@@ -13,7 +13,7 @@ pub fn play(tab: BrowserTab, moves: [Str]) {
 
 pub fn status(tab: BrowserTab) -> Text { tab.texts(css(".turn h2")).join("") }
 
-pub fn open_cabinet(tab: BrowserTab) { tab.click(css("header span", text: "Case files")) }
+pub fn open_cabinet(tab: BrowserTab) { tab.click(css("header button", showing: "Case files")) }
 
 pub fn open_case(tab: BrowserTab, title: Str) {
   open_cabinet(tab)

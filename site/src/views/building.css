@@ -49,6 +49,10 @@ h2 small { font-size: .76em; font-style: italic; font-weight: 400; letter-spacin
 .conditions > span { display: grid; place-items: center; width: 1.14em; opacity: .6; transition: background .3s, opacity .3s }
 .conditions > .top { background: #2b241926; opacity: 1 }
 
+.awaited { position: absolute; top: 4.2cqw; left: 2cqw; display: flex; gap: .15em }
+.awaited span { display: flex; align-items: center; gap: .1em; padding: .18em .4em; font-weight: 700; color: var(--wax-dark); background: var(--wax-light); border: 1px solid; border-radius: 1em; box-shadow: 0 1px 3px #0008 }
+.back { width: .85em; height: .85em; stroke-width: 3 }
+
 .steps { height: 1.3em; margin: 0; background: repeating-linear-gradient(#c9bb98 0 .36em, #9c8f70 .36em .434em); clip-path: polygon(2% 0, 98% 0, 100% 100%, 0 100%) }
 .desk { display: grid; place-items: center; background: var(--official); color: #fff; font-weight: 700; font-variant: small-caps; letter-spacing: .06em }
 

@@ -1,4 +1,5 @@
 // One ministry on the board, with its options printed on its front.
+import icons { Icon }
 import ../ministries { Ministry, Wax }
 import ../office
 import ../petition { Petition }
@@ -17,6 +18,7 @@ pub view Building(ministry: Ministry, book: Rulebook, petition: Petition, is_cur
     class.destination={petition.at == ministry and not is_current}
   >
     <Roof ministry={ministry}/>
+    <Awaited ministry={ministry} seals={petition.seals}/>
     <div class="front">
       <h2><small>"Ministry of "</small>{ministry.title}</h2>
       for line, option in book.printed_at(ministry) key line {
@@ -29,6 +31,19 @@ pub view Building(ministry: Ministry, book: Rulebook, petition: Petition, is_cur
       none => <div class="steps"></div>
     }
   </section>
+}
+
+// A ministry that's waiting for an answer shows its place in the line.
+view Awaited(ministry: Ministry, seals: [Ministry]) {
+  <div class="awaited">
+    for height, issuer in reverse seals key height {
+      if issuer != ministry { continue }
+      place = seals.size - height
+      <span role="img" aria-label="Number {place} in line for an answer">
+        <Icon name={icons.undo_2} class="back"/>"{place}"
+      </span>
+    }
+  </div>
 }
 
 // The keyboard skips these buttons, since the list of choices has the same moves.

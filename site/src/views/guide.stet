@@ -20,7 +20,7 @@ pub view Guide(on.close) {
         "sends it on with a new top seal, in the color of the sender’s roof."
       </Kind>
       <Kind action={:settle} name="Settle">
-        "takes off the top seal, and returns the petition to the ministry that added it."
+        "takes off the top seal, and returns the petition to the ministry that added it. The tags on the roofs show who is next."
       </Kind>
     </ul>
     <DotsKey/>

@@ -6,3 +6,10 @@ h1 em { font-weight: 400; letter-spacing: 0; text-transform: none; color: var(--
 button { font-size: 1rem; color: var(--paper); background: #0002; border-color: #e6c37455 }
 button:hover { background: #ffffff1c }
 small { color: var(--brass) }
+
+@media (width < 46rem) {
+  header { flex-wrap: nowrap; gap: .3rem; margin-bottom: .4rem; padding-block: .35rem }
+  h1 { font-size: .95rem; letter-spacing: .02em }
+  .buttons { gap: .2rem }
+  button span, small { position: absolute; clip-path: inset(50%); width: 1px; overflow: hidden }
+}

@@ -7,3 +7,8 @@ h2.typed { margin-bottom: .25rem; color: var(--brass) }
 q { display: block; font-style: italic; line-height: 1.28 }
 
 @keyframes trickle { from { translate: 0 -7px; opacity: 0 } }
+
+@media (width < 46rem) {
+  .secretary { grid-template-columns: 3rem 1fr; gap: .6rem; min-height: 3.7rem; font-size: .92rem }
+  h2.typed { display: none }
+}

@@ -18,3 +18,5 @@ li small { display: block; font-size: .85rem; color: var(--faded-ink) }
 .ring { display: grid; place-items: center; justify-self: center; width: 3.2rem; height: 3.2rem; border: 1.5px dashed; border-radius: 50%; font-style: italic }
 
 @keyframes seal-down { from { scale: 2.2; opacity: 0 } 70% { scale: .92 } }
+
+@media (width < 46rem) { .petition { rotate: none } }

@@ -28,3 +28,8 @@ p { margin: 0 0 .3rem; line-height: 1.35 }
 .sketching { background: repeating-linear-gradient(#eef2f3 0 1.4rem, #dde6ec 1.4rem 1.47rem) }
 
 @keyframes arrive { from { opacity: 0; translate: 0 .4rem } }
+
+@media (width < 46rem) {
+  .turn { gap: .35rem; min-height: 0; padding: .6rem }
+  .choice { padding-block: .35rem; font-size: 1rem; line-height: 1.2 }
+}
