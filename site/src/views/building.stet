@@ -60,7 +60,7 @@ view PrintedOption(ministry: Ministry, line: Line, option: Option, petition: Pet
     tabindex="-1"
     disabled={not @is_open}
     on.click={office.choose(line)}
-    on.pointerenter={if @is_open { office.consider(line) }}
+    on.pointermove={if @is_open { office.consider(line) }}
     on.pointerleave={office.consider(none)}
   >
     <ActionMark ministry={ministry} action={option.action}/>

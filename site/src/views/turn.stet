@@ -29,12 +29,13 @@ pub view Turn() {
   </section>
 }
 
+// A preview waits for the pointer to move, since a new choice often appears right under it.
 view Choice(move: Move, number: Int) {
   <button
     class="choice plain"
     class.hinted={office.hint == move.line}
     on.click={office.choose(move.line)}
-    on.pointerenter={office.consider(move.line)}
+    on.pointermove={office.consider(move.line)}
     on.pointerleave={office.consider(none)}
     on.focus={office.consider(move.line)}
     on.blur={office.consider(none)}
