@@ -323,3 +323,19 @@ test "the page fits a phone, a tablet and a laptop, with the token on the right 
     expect tab.bounding_box(css(".leaf")).overlaps(tab.bounding_box(css("#keys")))
   }
 }
+
+test "following the hints wins the hardest case, from six seals deep" {
+  set_time_limit(120s)
+  tab = open_tab("/")
+  open_case(tab, "The Abolition")
+  var deepest = 0
+  for _ in 0..11 {
+    tab.click("Get a hint")
+    tab.click(css(".hinted"))
+    wait(2s)
+    deepest = max(deepest, tab.count(css(".seals li")))
+  }
+
+  expect status(tab) == "Granted! The seal is yours."
+  expect deepest == 6 and tab.is_visible("15 of 36 options left")
+}

@@ -122,15 +122,21 @@ fn merit(book: Rulebook, moves: Size, depth: Int) -> Int {
 
 // A turn is tense if the Secretary has a real choice, or if the Clerk can go wrong.
 fn tension_at(book: Rulebook, petition: Petition) -> Int {
-  choices = petition.open_lines(book).map(line => petition.after(book, line))
-  playable = choices.filter(next => next.ending(book) is none)
+  playable =
+    petition.open_lines(book).filter(line => petition.after(book, line).ending(book) is none)
   if petition.turn == :secretary {
     return if playable.size > 1 { 2 } else { 0 }
   }
 
-  playable.sum(next => match search.forecast(book, next) {
+  playable.sum(line => danger(book, petition, line))
+}
+
+// Settling always looks like progress, so it makes the best trap.
+fn danger(book: Rulebook, petition: Petition, line: Line) -> Int {
+  temptation = if book.option(petition.at, line).action == :settle { 5 } else { 0 }
+  match search.forecast(book, petition.after(book, line)) {
     :granted(:clerk) => 0
-    :shelved => 2
-    :granted(:secretary) => 4
-  })
+    :shelved => 2 + temptation
+    :granted(:secretary) => 4 + temptation
+  }
 }

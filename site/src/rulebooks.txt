@@ -43,15 +43,15 @@ tea: forward rain -b, forward ink -rgb, refer ink -r, settle gb
 haste: forward forms -gb, refer tea -g, refer birds rb, settle rgb
 
 bench
-fog: forward rain -gb, forward forms -rgb, refer bells rg, settle b
-bells: forward birds -rgb, forward rain r, refer rain -rg, settle gb
-keys: forward birds g, forward forms rb, refer birds r, settle rgb
-rain: forward tea -gb, forward ink -rgb, refer fog -r, settle g
-forms: forward haste -r, forward tea -g, refer fog -rb, settle rgb
-birds: forward keys -r, refer keys -rgb, refer haste rb, settle gb
-ink: forward forms r, refer tea gb, refer forms g, settle rgb
-tea: forward ink -rb, forward birds -gb, refer ink -, settle rgb
-haste: forward birds -b, forward forms -rgb, refer tea -r, settle rgb
+fog: forward forms -r, forward bells -rgb, refer bells rg, settle gb
+bells: forward fog gb, refer rain -rg, refer fog -r, settle rb
+keys: forward forms g, refer bells rgb, refer forms r, settle rgb
+rain: forward ink -rg, refer ink -rgb, refer fog -b, settle r
+forms: forward rain -gb, refer keys -r, refer ink -rgb, settle rb
+birds: forward keys -rg, forward haste -gb, refer keys -b, settle rgb
+ink: forward tea rb, forward rain gb, refer forms rb, settle rg
+tea: forward birds -g, forward haste -rb, refer forms rgb, settle r
+haste: forward tea -rg, forward birds -rb, refer forms -b, settle rgb
 
 tuesday
 fog: forward rain -gb, refer bells -rg, refer rain -rb, settle r
@@ -65,37 +65,37 @@ tea: forward forms -rg, refer haste -, refer birds -rb, settle gb
 haste: forward birds -gb, forward forms -rb, refer tea rg, settle rb
 
 echo
-fog: forward forms rg, forward rain -rb, refer forms -gb, settle rgb
-bells: forward keys -, forward fog -rb, refer keys rg, settle gb
-keys: forward forms rgb, forward bells rgb, refer bells r, settle b
-rain: forward bells -rg, forward ink -r, refer ink -gb, settle rgb
-forms: forward rain -rgb, forward bells -r, refer tea -b, settle rgb
-birds: forward forms -rgb, forward haste -rg, refer forms -b, settle g
-ink: forward rain rgb, forward forms rgb, refer forms b, settle g
-tea: forward birds gb, forward haste -gb, refer forms -rg, settle r
-haste: forward forms -b, forward birds -rgb, refer birds rg, settle gb
+fog: forward forms rgb, forward rain -b, refer forms -rb, settle rg
+bells: forward keys -g, forward fog -r, refer birds rb, settle gb
+keys: forward forms rb, refer forms g, refer birds rg, settle rgb
+rain: forward ink -rg, forward bells -b, refer ink -rgb, settle gb
+forms: forward rain -gb, forward bells -rg, refer tea -b, settle rg
+birds: forward bells rgb, forward tea -gb, refer tea -r, settle b
+ink: forward forms rgb, forward rain r, refer rain gb, settle g
+tea: forward rain gb, forward haste -g, refer forms -rg, settle rb
+haste: forward forms b, forward birds -r, refer birds -gb, settle rgb
 
 queue
-fog: forward rain -rgb, forward bells -gb, refer forms rb, settle rg
-bells: forward keys rgb, forward fog -r, refer fog -rg, settle gb
-keys: forward birds rg, forward forms g, refer bells rb, settle rb
-rain: forward tea -gb, forward ink b, refer bells -r, settle rgb
-forms: forward tea -rg, forward rain -rb, refer bells -gb, settle gb
-birds: forward keys -rg, forward haste -r, refer haste gb, settle rb
-ink: forward rain rb, forward tea rg, refer forms r, settle gb
-tea: forward birds -g, forward ink -rb, refer forms -b, settle rgb
-haste: forward birds -gb, refer tea -r, refer birds -b, settle rgb
+fog: forward bells -rb, forward rain rb, refer forms -rg, settle gb
+bells: forward keys -r, forward rain g, refer keys -rgb, settle rb
+keys: forward forms rb, forward birds rg, refer forms gb, settle rgb
+rain: forward ink -, refer fog -rb, refer forms -rgb, settle gb
+forms: forward rain -b, forward birds -g, refer bells -rg, settle rgb
+birds: forward keys -rgb, forward tea rgb, refer haste -g, settle r
+ink: forward tea b, forward rain rgb, refer forms gb, settle rg
+tea: forward rain -rg, refer ink -b, refer rain rg, settle gb
+haste: forward tea -b, forward birds -rgb, refer forms -r, settle rgb
 
 shade
-fog: forward bells -, forward forms -rb, refer rain -gb, settle rg
-bells: forward fog -gb, forward keys -rg, refer keys rb, settle rg
-keys: forward bells b, forward birds rg, refer bells r, settle rgb
-rain: forward ink -g, forward bells -b, refer ink -rb, settle rgb
-forms: forward tea -rg, forward bells -rb, refer bells -gb, settle gb
-birds: forward bells -rb, forward haste rg, refer haste -rgb, settle gb
-ink: forward rain rb, refer rain gb, refer forms rgb, settle rg
-tea: forward rain -rgb, refer birds -b, refer ink -rg, settle gb
-haste: forward forms -rb, forward birds -rgb, refer tea gb, settle rg
+fog: forward rain -r, forward forms gb, refer rain -rgb, settle rb
+bells: forward forms -rb, refer fog rgb, refer keys -g, settle gb
+keys: forward birds b, forward bells rgb, refer forms g, settle rgb
+rain: forward ink -g, forward bells -gb, refer bells -rb, settle rb
+forms: forward fog -b, forward birds -g, refer keys -rgb, settle rgb
+birds: forward keys -, forward bells rgb, refer haste -rg, settle rb
+ink: forward forms rb, forward tea rg, refer forms rb, settle g
+tea: forward ink gb, forward birds -rb, refer rain -r, settle rg
+haste: forward forms r, refer tea -rg, refer forms -rb, settle gb
 
 comma
 fog: forward forms gb, refer rain -rg, refer forms -rb, settle rb
@@ -109,59 +109,59 @@ tea: forward haste -b, forward ink -g, refer birds -rg, settle rb
 haste: forward forms rgb, forward birds -rg, refer birds -gb, settle r
 
 lighthouse
-fog: forward rain -rgb, forward bells -rb, refer rain -g, settle rg
-bells: forward keys -b, forward rain rg, refer forms -rgb, settle rb
-keys: forward bells rgb, refer bells gb, refer forms rg, settle rb
-rain: forward bells -r, forward ink -gb, refer tea -rgb, settle g
-forms: forward rain -rg, refer birds -rb, refer fog -gb, settle b
-birds: forward keys rg, refer haste -gb, refer bells -rgb, settle rb
-ink: forward rain rb, refer tea gb, refer rain r, settle g
-tea: forward ink gb, forward birds -rb, refer haste -r, settle rgb
-haste: forward forms -r, forward birds -gb, refer tea -rgb, settle rb
+fog: forward bells -g, refer bells -rb, refer rain b, settle rgb
+bells: forward fog rgb, forward keys -gb, refer rain -rb, settle rg
+keys: forward bells rb, refer forms gb, refer bells gb, settle rg
+rain: forward ink -rg, forward fog -b, refer forms -rb, settle rgb
+forms: forward fog rgb, forward rain -b, refer birds -r, settle rgb
+birds: forward keys -g, refer forms -r, refer haste -gb, settle rb
+ink: forward rain rgb, forward tea r, refer forms gb, settle rg
+tea: forward haste -rgb, forward ink rgb, refer ink -g, settle b
+haste: forward birds -rgb, forward forms -rb, refer tea gb, settle rg
 
 deceased
-fog: forward forms -r, forward bells -gb, refer forms -rb, settle rgb
-bells: forward fog -g, forward birds -r, refer fog rgb, settle rb
-keys: forward forms g, forward bells gb, refer birds rgb, settle rb
-rain: forward ink -b, refer tea rg, refer forms -rb, settle rgb
-forms: forward tea -gb, forward bells -r, refer ink -rb, settle gb
-birds: forward keys -b, refer forms rgb, refer keys -rb, settle rg
-ink: forward tea rg, refer forms r, refer rain rgb, settle b
-tea: forward birds -rg, forward ink -rb, refer rain -g, settle rgb
-haste: forward forms -rg, refer birds -rb, refer tea -gb, settle b
+fog: forward forms g, forward bells -r, refer forms -rgb, settle rgb
+bells: forward birds -rb, forward keys -, refer keys -rg, settle rgb
+keys: forward forms rgb, refer bells rb, refer forms r, settle gb
+rain: forward bells -rg, forward forms rb, refer forms -rgb, settle gb
+forms: forward tea -gb, forward bells -rb, refer ink -r, settle gb
+birds: forward haste -rb, refer keys -rg, refer haste -gb, settle rg
+ink: forward tea rgb, refer rain rg, refer tea rb, settle b
+tea: forward rain -r, forward ink -gb, refer haste -rgb, settle rg
+haste: forward forms -g, forward birds -rb, refer birds rg, settle rb
 
 river
-fog: forward bells -b, forward forms -g, refer rain -rgb, settle rgb
-bells: forward keys -rb, forward fog -g, refer keys rgb, settle gb
-keys: forward bells rgb, forward birds g, refer bells b, settle rb
-rain: forward bells -, forward ink -gb, refer fog -rgb, settle rb
-forms: forward rain -gb, refer tea -rb, refer keys -rg, settle rgb
-birds: forward bells -rgb, refer haste g, refer tea -gb, settle rb
-ink: forward rain rgb, refer rain r, refer tea rb, settle g
-tea: forward forms -rb, forward ink -gb, refer rain -, settle rg
-haste: forward birds -gb, refer birds -g, refer forms rb, settle rgb
+fog: forward bells -r, forward forms -rgb, refer rain gb, settle rg
+bells: forward keys -g, forward fog -rgb, refer keys -b, settle rgb
+keys: forward birds rgb, forward forms g, refer birds rg, settle b
+rain: forward ink -gb, forward bells -rb, refer fog rg, settle rgb
+forms: forward rain -rgb, forward birds -rg, refer bells -, settle gb
+birds: forward haste -r, forward tea -rg, refer bells gb, settle rb
+ink: forward forms rb, forward tea gb, refer rain r, settle rgb
+tea: forward forms -rb, forward rain -rg, refer haste -gb, settle rgb
+haste: forward birds r, forward tea -g, refer birds -rb, settle rgb
 
 committee
-fog: forward bells rgb, forward rain -b, refer forms -g, settle rb
-bells: forward birds g, forward keys -rb, refer birds -rg, settle rgb
-keys: forward bells rgb, forward birds gb, refer bells rg, settle rb
-rain: forward bells -gb, forward ink -r, refer tea -rgb, settle b
-forms: forward rain -rgb, forward bells rg, refer fog -g, settle rb
-birds: forward haste rg, forward keys -rgb, refer tea -rb, settle gb
-ink: forward forms rg, forward rain rb, refer rain b, settle gb
-tea: forward ink -gb, forward rain -rgb, refer ink -r, settle rg
-haste: forward tea -rgb, refer birds -r, refer tea -gb, settle rg
+fog: forward rain -b, forward forms -rgb, refer forms rgb, settle r
+bells: forward rain -rb, forward birds rgb, refer fog -rg, settle b
+keys: forward birds rgb, forward forms g, refer birds rg, settle rb
+rain: forward ink -g, refer bells rgb, refer ink -gb, settle rb
+forms: forward bells -rb, refer ink -b, refer haste -rg, settle rgb
+birds: forward tea -rb, refer tea rg, refer bells -gb, settle rgb
+ink: forward tea gb, forward forms rb, refer forms rg, settle g
+tea: forward forms -gb, forward haste -rb, refer haste g, settle rb
+haste: forward tea -rb, forward forms -rgb, refer tea -g, settle rg
 
 gander
-fog: forward rain -gb, forward forms -rgb, refer bells rb, settle g
-bells: forward fog rgb, forward keys -r, refer fog -b, settle rgb
-keys: forward birds rgb, forward bells gb, refer birds rb, settle g
-rain: forward ink -g, refer forms rgb, refer tea -b, settle rgb
-forms: forward bells -r, forward rain -g, refer birds -rgb, settle rb
-birds: forward haste -rgb, refer haste -rg, refer keys gb, settle rb
-ink: forward forms rb, forward rain g, refer rain rg, settle gb
-tea: forward birds -r, refer forms rgb, refer haste -rgb, settle g
-haste: forward birds -b, refer tea -rgb, refer forms -g, settle rgb
+fog: forward bells -r, forward forms -rgb, refer rain -gb, settle rb
+bells: forward fog rg, forward birds -rgb, refer birds -rb, settle gb
+keys: forward forms g, forward bells b, refer bells rgb, settle rgb
+rain: forward ink -r, refer bells -rgb, refer fog -g, settle rgb
+forms: forward rain -r, forward keys -b, refer haste -rgb, settle rg
+birds: forward keys -rgb, refer haste r, refer keys -rb, settle gb
+ink: forward tea rb, refer rain rg, refer tea gb, settle rb
+tea: forward rain -rb, forward haste r, refer ink -g, settle rgb
+haste: forward tea -gb, forward forms -b, refer birds rg, settle rgb
 
 abolition
 fog: forward rain gb, refer forms -rg, refer bells -b, settle r
