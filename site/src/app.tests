@@ -339,3 +339,11 @@ test "following the hints wins the hardest case, from six seals deep" {
   expect status(tab) == "Granted! The seal is yours."
   expect deepest == 6 and tab.is_visible("15 of 36 options left")
 }
+
+test "muting is remembered" {
+  tab = open_tab("/")
+  tab.click("Mute")
+  tab.reload()
+  tab.click("Unmute")
+  expect tab.is_visible("Mute")
+}

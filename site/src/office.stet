@@ -2,9 +2,11 @@
 import storage
 import ./career { Career }
 import ./cases { Case }
+import ./ministries { Official }
 import ./outlook { foresee }
 import ./rulebook { Line }
 import ./search
+import ./sounds
 
 // The Secretary needs no time to think, but the player needs time to see what happened.
 const deliberation = 1400ms
@@ -59,6 +61,11 @@ pub fn open(case: Case) {
   if case != @career.case or @game.ending() is not none { change(it => it.open(case)) }
 }
 
+fn make_move(official: Official, line: Line) {
+  change(it => it.play(official, line))
+  sounds.play_last_move(@inked)
+}
+
 fn sketch_out(take lines: List<Line>) {
   clear_desk()
   @sketch = lines
@@ -69,11 +76,7 @@ pub fn toggle_pencil() {
 }
 
 pub fn choose(line: Line) {
-  if @sketch is some(lines) {
-    sketch_out(lines + [line])
-  } else {
-    change(it => it.play(:clerk, line))
-  }
+  if @sketch is some(lines) { sketch_out(lines + [line]) } else { make_move(:clerk, line) }
 }
 
 pub fn start_again() { change(it => it.open(it.case)) }
@@ -103,5 +106,5 @@ task answer_as_secretary {
 
   await sleep(deliberation)
   line = search.best_line(@inked.book, @inked.petition) else return
-  change(it => it.play(:secretary, line))
+  make_move(:secretary, line)
 }

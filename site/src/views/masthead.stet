@@ -2,6 +2,7 @@
 import icons { Icon }
 import ../cases { Case }
 import ../office
+import ../sounds
 import ./cabinet { Cabinet }
 import ./guide { Guide }
 
@@ -24,6 +25,13 @@ pub view Masthead() {
       </button>
       <button on.click={@shows_guide = true}>
         <Icon name={icons.book_open}/><span>"How to play"</span>
+      </button>
+      <button
+        class="icon"
+        aria-label={if sounds.is_on { "Mute" } else { "Unmute" }}
+        on.click={sounds.toggle()}
+      >
+        <Icon name={if sounds.is_on { icons.volume_2 } else { icons.volume_x }}/>
       </button>
     </div>
   </header>
