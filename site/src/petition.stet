@@ -50,8 +50,9 @@ pub fn Petition.winner(self) -> Official? {
 
 // Whether this option, at the ministry where the petition is, may be used now.
 pub fn Petition.can_use(self, book: Rulebook, line: Line) -> Bool {
-  claim if result { not @is_spent(@at, line) and @winner() is none }
-  claim if result { book.option(@at, line).under.has(@top_wax()) }
+  spec printed = book.option(@at, line)
+  spec applies = printed.under.has(@top_wax()) and (printed.action != :settle or @seals.size > 0)
+  claim result == (applies and not @is_spent(@at, line) and @winner() is none)
 
   option = book.option(@at, line)
   if @is_spent(@at, line) or not option.under.has(@top_wax()) { return false }

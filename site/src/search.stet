@@ -8,6 +8,11 @@ const best_score = option_count + 1
 
 // What a finished game is worth to the official whose turn it would be.
 fn final_score(petition: Petition) -> Int {
+  // A desk is worth nothing to anyone while a referral remains.
+  claim (result > 0) == (petition.at == petition.turn.desk and petition.seals.is_empty())
+  claim (result < 0) == (petition.at == petition.turn.rival().desk and petition.seals.is_empty())
+  claim result == 0 or result.abs() == petition.options_left + 1
+
   winner = petition.winner() else return 0
   size = petition.options_left + 1
   if winner == petition.turn { size } else { -size }
