@@ -34,7 +34,7 @@ pub fn remark(case: Case, game: Game, outlook: Outlook) -> Text {
 
 // The first cases teach the game, so he lets a little advice slip.
 table greeting(case: Case) -> Str {
-  :goose     => "You must be the new Clerk. Your desk is at Ink and mine is at Keys. Do try not to send it my way."
+  :goose     => "You must be the new Clerk. Get this to your desk at Ink, with no seals on it, and you win. I shan’t help."
   :window    => "Get anywhere near your desk, and I shall simply refer it to another ministry."
   :pencil    => "A referral can be referred, you know. And the last one made is the first one answered."
   :puddle    => "Options wear out. I hope you don’t mean to go round in circles until mine are gone."
