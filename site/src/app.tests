@@ -1,10 +1,10 @@
 import test_tabs { css, open_tab, role, wait }
-import ./playing { choose, open_cabinet, open_case, play, status }
+import ./playing { open_office, choose, open_cabinet, open_case, play, status }
 
 with test_tabs
 
 test "the board prints each ministry's options, and marks those that apply with no seal" {
-  tab = open_tab("/")
+  tab = open_office()
   expect tab.count(css(".option")) == 36
   expect tab.texts(css("[aria-current=location] h2")) == ["Ministry of Forms"]
   expect tab.texts(css("#rain .words"))
@@ -15,7 +15,7 @@ test "the board prints each ministry's options, and marks those that apply with 
 }
 
 test "an option's dots are the seals that it applies under" {
-  tab = open_tab("/")
+  tab = open_office()
 
   // Haste's first option is "forward forms -gb".
   dots = "#haste h2 + .option .conditions"
@@ -27,7 +27,7 @@ test "an option's dots are the seals that it applies under" {
 }
 
 test "each choice says what it does to the seals, and what the Secretary can do next" {
-  tab = open_tab("/")
+  tab = open_office()
   expect tab.texts(css(".choice strong"))
     == ["Forward to Bells", "Forward to Tea", "Refer to Haste"]
   expect tab.texts(css(".choice small")) == [
@@ -38,7 +38,7 @@ test "each choice says what it does to the seals, and what the Secretary can do 
 }
 
 test "the first case is won in three moves, each of which wears out its option" {
-  tab = open_tab("/")
+  tab = open_office()
   choose(tab, "Forward to Tea")
   expect status(tab) == "The Secretary’s move, at Tea"
   expect tab.count(css(".choice")) == 0 and tab.count(css(".option:enabled")) == 0
@@ -54,14 +54,14 @@ test "the first case is won in three moves, each of which wears out its option" 
 }
 
 test "an open option can be pressed on the board itself" {
-  tab = open_tab("/")
+  tab = open_office()
   expect tab.count(css(".option:enabled")) == 3
   tab.click(css("#forms .words", text: "Refer to Haste"))
   expect status(tab) == "The Secretary’s move, at Haste"
 }
 
 test "the Secretary punishes a mistake, and the case can be started again" {
-  tab = open_tab("/")
+  tab = open_office()
   play(tab, ["Forward to Bells"])
   expect tab.texts(css(".choice small"))[0] == "It lands on his desk, and he wins."
   play(tab, ["Forward to Keys"])
@@ -73,7 +73,7 @@ test "the Secretary punishes a mistake, and the case can be started again" {
 }
 
 test "starting again while the Secretary deliberates cancels his move" {
-  tab = open_tab("/")
+  tab = open_office()
   choose(tab, "Forward to Tea")
   wait(1s)
   tab.click("Start again")
@@ -82,7 +82,7 @@ test "starting again while the Secretary deliberates cancels his move" {
 }
 
 test "the petition shows its seal, and the slip brackets each errand" {
-  tab = open_tab("/")
+  tab = open_office()
   expect tab.is_visible("Nothing outstanding")
   play(tab, ["Refer to Haste"])
   expect tab.is_visible("1 referral outstanding") and tab.is_visible("Top seal, in gold wax")
@@ -100,11 +100,12 @@ test "the petition shows its seal, and the slip brackets each errand" {
 
   expect tab.texts(css(".slip .count")) == ["1", "2", "3", "4", "5"]
   expect tab.count(css(".slip .wax-gold")) == 3 and tab.count(css(".slip .wax-blue")) == 1
+  expect tab.texts(css(".opens .count")) == ["1", "5"] and tab.texts(css(".closes .count")) == ["3"]
   expect tab.is_visible("31 of 36 options left")
 }
 
 test "the Secretary counts down to his win, and frets when he's losing" {
-  tab = open_tab("/")
+  tab = open_office()
   expect tab.is_visible(role(:img, "He looks stern."))
 
   // The longest way from here is to refer to Bells, have that settled, and forward to Keys.
@@ -121,7 +122,7 @@ test "the Secretary counts down to his win, and frets when he's losing" {
 }
 
 test "taking back undoes your move and his answer, whether or not he has given it" {
-  tab = open_tab("/")
+  tab = open_office()
   play(tab, ["Refer to Haste", "Settle, back to Forms"])
   tab.click("Take back")
   expect tab.texts(css(".slip .entry")) == ["You refer to Haste", "He forwards to Forms"]
@@ -133,7 +134,7 @@ test "taking back undoes your move and his answer, whether or not he has given i
 }
 
 test "a hint marks the winning move, for this turn only" {
-  tab = open_tab("/")
+  tab = open_office()
   tab.click("Get a hint")
   expect tab.texts(css(".hinted strong")) == ["Forward to Tea"]
   play(tab, ["Forward to Tea"])
@@ -141,7 +142,7 @@ test "a hint marks the winning move, for this turn only" {
 }
 
 test "his plan has the rest of the game, numbered from where it stands" {
-  tab = open_tab("/")
+  tab = open_office()
   play(tab, ["Forward to Bells"])
   tab.click("Read his plan")
   expect tab.texts(css("dialog .entry"))
@@ -153,7 +154,7 @@ test "his plan has the rest of the game, numbered from where it stands" {
 }
 
 test "a lost game names the move that lost it, and goes back there" {
-  tab = open_tab("/")
+  tab = open_office()
   play(tab, ["Forward to Tea", "Forward to Bells", "Forward to Keys"])
   expect tab.is_visible(
     "The win slipped away at move 3, when you chose “Forward to Bells” at Rain."
@@ -163,7 +164,7 @@ test "a lost game names the move that lost it, and goes back there" {
 }
 
 test "an errand inside an errand unwinds from the top, and his desk doesn't count meanwhile" {
-  tab = open_tab("/")
+  tab = open_office()
   open_case(tab, "The Pencil")
   expect tab.is_visible("Petition No. 3") and tab.is_visible("Perfect play wins it in 7 moves.")
   play(tab, ["Refer to Birds"])
@@ -180,7 +181,8 @@ test "an errand inside an errand unwinds from the top, and his desk doesn't coun
 }
 
 test "a win is filed in the cabinet, with a distinction only if there was no help" {
-  tab = open_tab("/")
+  set_time_limit(120s)
+  tab = open_office()
   help = each("none", "hint", "plan", "take back")
   play(tab, ["Forward to Tea"])
   match help {
@@ -205,7 +207,7 @@ test "a win is filed in the cabinet, with a distinction only if there was no hel
 }
 
 test "a game survives a reload in his turn, and being picked from the cabinet again" {
-  tab = open_tab("/")
+  tab = open_office()
   choose(tab, "Forward to Tea")
   tab.reload()
   wait(2s)
@@ -214,7 +216,7 @@ test "a game survives a reload in his turn, and being picked from the cabinet ag
 }
 
 test "with two tabs open, the Secretary still answers just once" {
-  (first, second) = (open_tab("/"), open_tab("/"))
+  (first, second) = (open_office(), open_office())
   second.click("Get a hint")
   play(first, ["Forward to Tea"])
   for tab in [first, second] {
@@ -224,7 +226,7 @@ test "with two tabs open, the Secretary still answers just once" {
 }
 
 test "a saved game that breaks the rules is kept only as far as it obeys them" {
-  tab = open_tab("/")
+  tab = open_office()
   tab.store(:local, "career", `{"case": "goose", "lines": [1, 1, 3, 0]}`)
   expect status(tab) == "Your move, at Rain"
   tab.store(:local, "career", "not a career")
@@ -234,14 +236,14 @@ test "a saved game that breaks the rules is kept only as far as it obeys them" {
 }
 
 test "the game can be played when nothing can be saved" {
-  tab = open_tab("/")
+  tab = open_office()
   tab.set_storage_full(true)
   play(tab, ["Forward to Tea", "Forward to Ink"])
   expect status(tab) == "Granted! The seal is yours."
 }
 
 test "pointing at a choice shows its path, and the board under the seal that it would leave" {
-  tab = open_tab("/")
+  tab = open_office()
   tab.hover(css(".choice strong", text: "Refer to Haste"))
   expect tab.attribute(css(".dashes"), "d") == "M183 116Q269 136 283 216"
   expect tab.texts(css(".destination h2")) == ["Ministry of Haste"]
@@ -254,7 +256,7 @@ test "pointing at a choice shows its path, and the board under the seal that it 
 }
 
 test "in pencil you move for both sides, he gives nothing away, and nothing counts" {
-  tab = open_tab("/")
+  tab = open_office()
   tab.click("Think ahead in pencil")
   play(tab, ["Forward to Tea"])
   expect status(tab) == "The Secretary’s move, at Tea"
@@ -273,7 +275,7 @@ test "in pencil you move for both sides, he gives nothing away, and nothing coun
 }
 
 test "the pencil can't take back a real move, and doesn't follow you to another case" {
-  tab = open_tab("/")
+  tab = open_office()
   play(tab, ["Forward to Tea"])
   tab.click("Think ahead in pencil")
   expect tab.is_disabled("Take back")
@@ -284,7 +286,7 @@ test "the pencil can't take back a real move, and doesn't follow you to another 
 }
 
 test "the keys play a game, and do nothing while it's his move" {
-  tab = open_tab("/")
+  tab = open_office()
   tab.press("2")
   for key in ["1", "p", "h"] { tab.press(key) }
   expect status(tab) == "The Secretary’s move, at Tea"
@@ -294,7 +296,7 @@ test "the keys play a game, and do nothing while it's his move" {
 }
 
 test "no move is made from behind the rules" {
-  tab = open_tab("/")
+  tab = open_office()
   tab.click("How to play")
   tab.press("1")
   tab.click("Understood")
@@ -302,7 +304,7 @@ test "no move is made from behind the rules" {
 }
 
 test "each ministry that's waiting shows its place in line" {
-  tab = open_tab("/")
+  tab = open_office()
   open_case(tab, "The Pencil")
   play(tab, ["Refer to Birds"])
   expect tab.texts(css("#birds .awaited span")) == ["1"]
@@ -312,7 +314,7 @@ test "each ministry that's waiting shows its place in line" {
 
 test "the page fits a phone, a tablet and a laptop, with the token on the right roof" {
   set_time_limit(120s)
-  tab = open_tab("/")
+  tab = open_office()
   tab.set_reduced_motion(true)
   open_case(tab, "The Pencil")
   play(tab, ["Refer to Birds"])
@@ -326,7 +328,7 @@ test "the page fits a phone, a tablet and a laptop, with the token on the right 
 
 test "following the hints wins the hardest case, from six seals deep" {
   set_time_limit(120s)
-  tab = open_tab("/")
+  tab = open_office()
   open_case(tab, "The Abolition")
   var deepest = 0
   for _ in 0..11 {
@@ -340,10 +342,50 @@ test "following the hints wins the hardest case, from six seals deep" {
   expect deepest == 6 and tab.is_visible("15 of 36 options left")
 }
 
-test "muting is remembered" {
+test "a game can be played with the sound on, and muting is remembered" {
+  set_time_limit(120s)
   tab = open_tab("/")
+  play(tab, ["Refer to Haste", "Settle, back to Forms"])
+  tab.click("Start again")
+  play(tab, ["Forward to Tea", "Forward to Ink"])
+  expect status(tab) == "Granted! The seal is yours."
   tab.click("Mute")
   tab.reload()
   tab.click("Unmute")
   expect tab.is_visible("Mute")
+}
+
+test "a petition that runs out of options is shelved, and nobody gets the seal" {
+  tab = open_office()
+  open_case(tab, "The Bench")
+  play(tab, ["Refer to Keys"])
+  expect tab.has_text(css("q"), "a very high shelf")
+  play(tab, [
+    "Forward to Rain",
+    "Forward to Rain",
+    "Forward to Tea",
+    "Forward to Tea",
+    "Refer to Ink",
+    "Settle, back to Tea",
+  ])
+  expect status(tab) == "Shelved. No option at Rain applies."
+  expect tab.texts(css(".verdict")) == ["Shelved"] and tab.count(css(".great")) == 0
+  expect tab.is_visible("0 of 16 won") and tab.is_visible("Go back to move 1")
+}
+
+test "a double click makes one move" {
+  tab = open_office()
+  tab.double_click(css("#forms .words", text: "Forward to Tea"))
+  wait(2s)
+  expect tab.texts(css(".slip .entry")) == ["You forward to Tea", "He forwards to Rain"]
+}
+
+test "after any jumble of clicks, one option is worn out for each move on the slip" {
+  set_time_limit(120s)
+  tab = open_office()
+  for _ in 0..8 {
+    tab.run_random_steps(10)
+    tab.press("escape")
+    expect tab.count(css(".spent")) == tab.count(css(".slip .entry"))
+  }
 }

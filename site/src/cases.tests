@@ -16,5 +16,8 @@ test "in every case, each ministry offers different options under each seal" {
     options = book.printed_at(ministry)
     offers = rulebook.tops.map(top => options.map(option => option.under.has(top)))
     expect Set.of(offers).size == 4
+
+    // The page has keys for three choices.
+    expect offers.all(offer => offer.count(applies => applies) <= 3)
   }
 }

@@ -1,5 +1,13 @@
 // Steps for the page tests to share.
-import test_tabs { BrowserTab, css, wait }
+import test_tabs { BrowserTab, css, open_blank_tab, wait }
+
+// It's muted, since any sound would move the test to Chromium, which is slower.
+pub fn open_office() -> BrowserTab {
+  tab = open_blank_tab()
+  tab.store(:local, "muted", "true")
+  tab.visit("/")
+  tab
+}
 
 pub fn choose(tab: BrowserTab, move: Str) { tab.click(css(".choice strong", text: move)) }
 
