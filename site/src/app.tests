@@ -389,3 +389,41 @@ test "after any jumble of clicks, one option is worn out for each move on the sl
     expect tab.count(css(".spent")) == tab.count(css(".slip .entry"))
   }
 }
+
+test "a move meant for one case isn't made in another that a second tab has opened" {
+  tab = open_office()
+  tab.store(:local, "career", `{"case": "pencil"}`, is_heard: false)
+  choose(tab, "Forward to Tea")
+  expect tab.is_visible("Petition No. 3") and tab.is_visible("36 of 36 options left")
+}
+
+test "a choice that leaves him one option says that he must take it" {
+  tab = open_office()
+  tab.click("Think ahead in pencil")
+  play(tab, ["Forward to Bells", "Refer to Birds"])
+  expect tab.is_visible("Leaves no seal on top. He must then forward to Birds.")
+}
+
+test "an option's arrow points at the ministry that it names" {
+  tab = open_office()
+
+  // Forms forwards up to Bells, and Fog forwards down and right to Forms.
+  expect (tab.attribute(css("#forms h2 + .option .sign"), "style") else "").contains(" -90deg")
+  expect (tab.attribute(css("#fog h2 + .option .sign"), "style") else "").contains(" 45deg")
+}
+
+test "the cabinet gives each case's number and length" {
+  tab = open_office()
+  open_cabinet(tab)
+  labels = tab.texts(css(".folder small"))
+  expect labels.size == 16 and labels[1] == "No. 2 · 5 moves" and labels[15] == "No. 16 · 21 moves"
+}
+
+test "starting again forgives the help that was had" {
+  tab = open_office()
+  tab.click("Get a hint")
+  tab.click("Start again")
+  expect tab.count(css(".hinted")) == 0
+  play(tab, ["Forward to Tea", "Forward to Ink"])
+  expect tab.is_visible("You won with no help, which earns a distinction.")
+}
