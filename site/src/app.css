@@ -13,6 +13,11 @@ main {
 .right { grid-area: right }
 .left, .right { display: grid; grid-template-columns: minmax(0, 1fr); gap: 1rem }
 
+/* As the seals pile up, the routing slip gives way to them. */
+@media (width >= 68rem) {
+  .left { display: flex; flex-direction: column; max-height: max(34rem, 100dvh - 6rem) }
+}
+
 @media (width < 68rem) {
   main { grid-template: "middle right" auto "left right" 1fr / minmax(0, 1fr) 18rem }
   .left { grid-template-columns: 1fr 1fr; align-items: start }

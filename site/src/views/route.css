@@ -9,10 +9,12 @@ b { color: var(--official) }
 .opens .brackets :last-child { margin-top: .65rem; border-top-width: 3px; border-top-left-radius: 6px }
 .closes .brackets :last-child { margin-bottom: .65rem; border-bottom-width: 3px; border-bottom-left-radius: 6px }
 
-.slip { display: flex; flex-wrap: wrap; justify-content: space-between; align-items: baseline; gap: .2rem .6rem }
+.slip { display: flex; flex-direction: column; gap: .2rem }
+.slip:has(.scroller) { min-height: 8rem }
+header { display: flex; flex-wrap: wrap; justify-content: space-between; align-items: baseline; gap: .2rem .6rem }
 p { margin: 0; font-size: .9rem; color: var(--faded-ink) }
 .blank, .scroller { width: 100%; padding-top: .4rem; border-top: 1px solid var(--paper-edge) }
 .blank { font-style: italic }
 
 /* A reversed column stays scrolled to its end, where the latest move is. */
-.scroller { display: flex; flex-direction: column-reverse; max-height: max(9.5rem, 100dvh - 40rem); overflow-y: auto }
+.scroller { display: flex; flex-direction: column-reverse; overflow-y: auto }

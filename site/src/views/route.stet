@@ -32,8 +32,10 @@ view Entry(move: Move, is_penciled: Bool) {
 
 pub view RoutingSlip(moves: [Move], inked: Int) {
   <section class="slip paper" aria-label="Routing slip">
-    <h2 class="typed">"Routing slip"</h2>
-    <p class="left-over">"{option_count - moves.size} of {option_count} options left"</p>
+    <header>
+      <h2 class="typed">"Routing slip"</h2>
+      <p>"{option_count - moves.size} of {option_count} options left"</p>
+    </header>
     if moves.is_empty() {
       <p class="blank">"The petition has just been handed in at Forms."</p>
     } else {
