@@ -13,6 +13,7 @@ fn moves_made(book: Rulebook, attempts: [Line]) -> Int {
 
   var petition = Petition(), made = 0
   for line in attempts {
+    // Each move is paid for with one option, and there are only so many.
     invariant made + petition.options_left == option_count
 
     if petition.can_use(book, line) {
