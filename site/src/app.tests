@@ -427,3 +427,15 @@ test "starting again forgives the help that was had" {
   play(tab, ["Forward to Tea", "Forward to Ink"])
   expect tab.is_visible("You won with no help, which earns a distinction.")
 }
+
+test "a game that's over only in pencil carries on when it's picked from the cabinet" {
+  tab = open_office()
+  play(tab, ["Forward to Tea"])
+  saved = tab.stored(:local, "career")
+  tab.click("Think ahead in pencil")
+  choose(tab, "Forward to Ink")
+  open_case(tab, "The Goose")
+  expect tab.stored(:local, "career") == saved
+  tab.click("Rub out the pencil")
+  expect status(tab) == "Your move, at Rain"
+}

@@ -58,7 +58,7 @@ fn change(make_change: pure fn(edit Career)) {
 
 // The case in hand carries on from where it was, unless it's over.
 pub fn open(case: Case) {
-  if case != @career.case or @game.ending() is not none { change(it => it.open(case)) }
+  if case != @career.case or @inked.ending() is not none { change(it => it.open(case)) }
 }
 
 fn make_move(official: Official, line: Line) {
