@@ -439,3 +439,18 @@ test "a game that's over only in pencil carries on when it's picked from the cab
   tab.click("Rub out the pencil")
   expect status(tab) == "Your move, at Rain"
 }
+
+test "help that was asked for in one case isn't given in another that a second tab has opened" {
+  tab = open_office()
+  tab.store(:local, "career", `{"case": "pencil"}`, is_heard: false)
+  tab.click(each("Get a hint", "Read his plan"))
+  expect tab.is_visible("Petition No. 3") and tab.count(css(".hinted, dialog")) == 0
+}
+
+test "his plan is resealed when a second tab starts a run that has had no help" {
+  (first, second) = (open_office(), open_office())
+  second.click("Read his plan")
+  expect second.count(css("dialog .entry")) == 3
+  open_case(first, "The Window")
+  expect second.count(css("dialog")) == 0
+}

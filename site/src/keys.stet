@@ -21,6 +21,6 @@ pub fn press(event: KeyEvent) {
     :choice(index) => if office.choices.get(index) is some(move) { office.choose(move.line) }
     :pencil => office.toggle_pencil()
     :take_back => office.take_back()
-    :hint => office.ask_for_hint()
+    :hint => office.ask_for(:hint)
   }
 }

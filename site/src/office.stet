@@ -33,8 +33,11 @@ pub live can_take_back = @game.moves.size > if @is_sketching { @inked.moves.size
 pub live can_start_again = not @inked.moves.is_empty() or @career.had_help
 pub live can_get_help = @inked.awaits(:clerk) and not @is_sketching
 
-var is_hinting = false
-pub live hint = if @is_hinting { @future.moves.first()?.line } else { none }
+pub type Help = hint | plan
+
+var help: Help? = none
+pub live hint = if @help == :hint { @future.moves.first()?.line } else { none }
+pub live is_reading_plan = @help == :plan
 
 // The choice that the pointer or the focus is on.
 var considered: Line? = none
@@ -44,7 +47,7 @@ pub fn consider(line: Line?) { @considered = line }
 
 // Clears what belonged to the position that has just been left.
 fn clear_desk() {
-  @is_hinting = false
+  @help = none
   @considered = none
   @sketch = none
 }
@@ -92,13 +95,13 @@ pub fn take_back() {
   rewind_to(last.number())
 }
 
-pub fn accept_help() { change(it => it.had_help = true) }
-
-pub fn ask_for_hint() {
+pub fn ask_for(wanted: Help) {
   if not @can_get_help { return }
-  accept_help()
-  @is_hinting = true
+  change(it => it.had_help = true)
+  if @career.had_help { @help = wanted }
 }
+
+pub fn reseal_plan() { @help = none }
 
 task answer_as_secretary {
   run while @inked.awaits(:secretary)

@@ -4,13 +4,6 @@ import ../office
 import ./memo { Memo }
 
 pub view Tools() {
-  var is_reading_memo = false
-
-  fn read_memo() {
-    office.accept_help()
-    @is_reading_memo = true
-  }
-
   <footer>
     <button
       class="pencil"
@@ -37,16 +30,20 @@ pub view Tools() {
     <Tool
       icon={icons.concierge_bell}
       disabled={not office.can_get_help}
-      on.click={office.ask_for_hint()}
+      on.click={office.ask_for(:hint)}
     >
       "Get a hint"
     </Tool>
-    <Tool icon={icons.mail_open} disabled={not office.can_get_help} on.click={read_memo()}>
+    <Tool
+      icon={icons.mail_open}
+      disabled={not office.can_get_help}
+      on.click={office.ask_for(:plan)}
+    >
       "Read his plan"
     </Tool>
   </footer>
-  if @is_reading_memo {
-    <Memo outlook={office.future} on.close={@is_reading_memo = false}/>
+  if office.is_reading_plan {
+    <Memo outlook={office.future} on.close={office.reseal_plan()}/>
   }
 }
 
