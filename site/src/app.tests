@@ -454,3 +454,10 @@ test "his plan is resealed when a second tab starts a run that has had no help" 
   open_case(first, "The Window")
   expect second.count(css("dialog")) == 0
 }
+
+test "a winner isn't told that the win slipped away, even if a saved game has him blunder" {
+  tab = open_office()
+  tab.store(:local, "career", `{"case": "goose", "lines": [1, 1, 2, 3]}`)
+  play(tab, ["Forward to Ink"])
+  expect tab.texts(css(".turn > p")) == ["You won with no help, which earns a distinction."]
+}

@@ -1,7 +1,8 @@
 // What the Secretary sees coming, and what he says about it.
 import ./cases { Case }
 import ./game { Game, Move }
-import ./petition { Ending }
+import ./petition { Ending, Petition }
+import ./rulebook { Rulebook }
 import ./search
 
 // The rest of the game, as two perfect players would play it.
@@ -15,9 +16,15 @@ pub fn foresee(game: Game) -> Outlook {
   }
 }
 
-// The move with which the Clerk threw away the win.
-pub fn first_slip(game: Game) -> Move? {
-  game.moves.first_where(move => search.forecast(game.book, move.after) != :granted(:clerk))
+// The move with which the Clerk threw away the win for good. A saved game may have been written by
+// hand, or for an older rulebook, so the Secretary may have let an earlier mistake go unpunished.
+pub fn fatal_slip(game: Game) -> Move? {
+  if clerk_can_win(game.book, game.petition) { return none }
+  game.moves.last_where(move => clerk_can_win(game.book, move.before))
+}
+
+fn clerk_can_win(book: Rulebook, petition: Petition) -> Bool {
+  search.forecast(book, petition) == :granted(:clerk)
 }
 
 pub fn remark(case: Case, game: Game, outlook: Outlook) -> Text {

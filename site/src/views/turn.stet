@@ -1,7 +1,7 @@
 // Whose move it is, and what the player can do about it.
 import ../game { Move }
 import ../office
-import ../outlook { first_slip }
+import ../outlook { fatal_slip }
 import ../wording
 import ./marks { ActionMark }
 import ./seal { GreatSeal }
@@ -58,7 +58,7 @@ view Deliberation() {
 }
 
 view Aftermath() {
-  live slip = first_slip(office.inked)
+  live slip = fatal_slip(office.inked)
 
   if @slip is some(slip) {
     <p>
