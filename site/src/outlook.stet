@@ -1,19 +1,53 @@
 // What the Secretary sees coming, and what he says about it.
 import ./cases { Case }
-import ./game { Game, Move }
+import ./game { Game, Move, is_route }
 import ./petition { Ending, Petition }
-import ./rulebook { Rulebook }
+import ./rulebook { Line, Rulebook }
 import ./search
 
 // The rest of the game, as two perfect players would play it.
 pub data Outlook { ending: Ending, moves: List<Move> }
 
 pub fn foresee(game: Game) -> Outlook {
-  played_out = game.continued(search.plan(game.book, game.petition).lines)
+  spec end = if result.moves.last() is some(last) { last.after } else { game.petition }
+
+  // The moves that the page lists are all perfect, and lead from here to the ending that it names.
+  claim is_route(game.book, game.petition, result.moves, end)
+  claim every move in result.moves { search.is_perfect(game.book, move.before, move.line) }
+  claim end.ending(game.book) == some(result.ending)
+
+  // He never boasts of a plan that leaves a referral outstanding.
+  claim if result.ending is :granted(official) { end.at == official.desk and end.seals.is_empty() }
+
+  claim result.ending == search.forecast(game.book, game.petition)
+  claim result.ending == :shelved
+    or result.moves.size == search.moves_to_win(game.book, game.petition)
+
+  lines = search.plan(game.book, game.petition).lines
+  played_out = game.continued(lines)
+  proof replay_follows_plan(game, lines, lines.size)
   Outlook {
     ending: search.forecast(game.book, game.petition),
     moves: played_out.moves[game.moves.size..],
   }
+}
+
+proof fn replay_follows_plan(game: Game, lines: [Line], count: Int) {
+  require 0 <= count <= lines.size
+
+  spec planned = search.after_perfect(game.book, game.petition, lines[..count])
+
+  require planned is not none
+
+  spec moves = game.continued(lines).moves
+  spec first = game.moves.size
+  claim first + count <= moves.size
+  claim planned == some(if count == 0 { game.petition } else { moves[first + count - 1].after })
+  claim every i in first..first + count {
+    search.is_perfect(game.book, moves[i].before, moves[i].line)
+  }
+
+  if count > 0 { replay_follows_plan(game, lines, count - 1) }
 }
 
 // The move with which the Clerk threw away the win for good. A saved game may have been written by

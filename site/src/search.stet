@@ -122,24 +122,40 @@ fn perfect_lines(book: Rulebook, petition: Petition) -> List<Line> {
   lines
 }
 
-spec fn is_perfect(book: Rulebook, petition: Petition, line: Line) -> Bool {
+pub spec fn is_perfect(book: Rulebook, petition: Petition, line: Line) -> Bool {
   petition.can_use(book, line) and -worth(book, petition.after(book, line)) == worth(book, petition)
 }
 
 // How the game ends if both officials play perfectly from here.
 pub fn forecast(book: Rulebook, petition: Petition) -> Ending {
   claim if petition.ending(book) is some(ending) { result == ending }
+  claim (result == Ending.granted(petition.turn)) == (worth(book, petition) > 0)
+  claim (result == :shelved) == (worth(book, petition) == 0)
 
   outlook = bounded_score(book, petition, -1, 1)
   if outlook == 0 { return :shelved }
   :granted(if outlook > 0 { petition.turn } else { petition.turn.rival() })
 }
 
+// How many moves, counting both sides', the official who can force a win needs for it.
+pub spec fn moves_to_win(book: Rulebook, petition: Petition) -> Int {
+  petition.options_left + 1 - worth(book, petition).abs()
+}
+
+// Where these lines take the petition, or none unless each in its turn is a perfect move.
+pub spec fn after_perfect(book: Rulebook, start: Petition, lines: [Line]) -> Petition? {
+  last = lines.last() else return start
+  before = try after_perfect(book, start, lines[..lines.size - 1])
+  if is_perfect(book, before, last) { before.after(book, last) } else { none }
+}
+
 pub data Plan { lines: List<Line>, end: Petition }
 
 // Both officials' best moves, from here to the end of the game.
 pub fn plan(book: Rulebook, petition: Petition) -> Plan {
+  claim after_perfect(book, petition, result.lines) == some(result.end)
   claim result.end.ending(book) == some(forecast(book, petition))
+  claim forecast(book, petition) == :shelved or result.lines.size == moves_to_win(book, petition)
 
   // Nobody counts on a win unless the plan ends on their own desk with no referral left.
   claim if forecast(book, petition) is :granted(official) {
@@ -148,7 +164,9 @@ pub fn plan(book: Rulebook, petition: Petition) -> Plan {
 
   var lines = List<Line>(), end = petition
   while best_line(book, end) is some(line) {
+    invariant after_perfect(book, petition, lines) == some(end)
     invariant forecast(book, end) == forecast(book, petition)
+    invariant lines.size + moves_to_win(book, end) == moves_to_win(book, petition)
 
     lines.push(line)
     end = end.after(book, line)
