@@ -1,7 +1,9 @@
 // What follows from the rules over a whole run of moves. These are proved for every rulebook and
 // every way of playing, and never run.
+import ./ministries { Official }
 import ./petition { Petition }
 import ./rulebook { Line, Rulebook, option_count }
+import ./search { best_line, forecast, moves_to_win }
 
 // However many moves are attempted, no more than 36 can be made.
 pub proof fn every_game_ends(book: Rulebook, attempts: [Line]) {
@@ -53,4 +55,40 @@ fn end_of_errand(book: Rulebook, start: Petition, attempts: [Line]) -> Petition?
   }
 
   none
+}
+
+// Once the Secretary has boasted of a win, nothing that the Clerk tries can end the game in any
+// other way, or make it last longer than he said.
+pub proof fn every_boast_is_kept(book: Rulebook, start: Petition, attempts: [Line]) {
+  require forecast(book, start) == :granted(:secretary)
+
+  spec end = against_secretary(book, start, attempts)
+  spec made = start.options_left - end.options_left
+  claim made <= moves_to_win(book, start)
+  claim if made == moves_to_win(book, start) or end.ending(book) is not none {
+    end.at == Official.secretary.desk and end.seals.is_empty()
+  }
+}
+
+// On his turns, the Secretary's own choice takes the place of the attempt.
+fn against_secretary(book: Rulebook, start: Petition, attempts: [Line]) -> Petition {
+  proved require forecast(book, start) == :granted(:secretary)
+  claim is_on_schedule(book, start, result)
+
+  var petition = start
+  for attempt in attempts {
+    invariant is_on_schedule(book, start, petition)
+
+    best = best_line(book, petition) else break
+    line = if petition.turn == :secretary { best } else { attempt }
+    if petition.can_use(book, line) { petition = petition.after(book, line) }
+  }
+
+  petition
+}
+
+spec fn is_on_schedule(book: Rulebook, start: Petition, now: Petition) -> Bool {
+  made = start.options_left - now.options_left
+  forecast(book, now) == :granted(:secretary)
+    and made + moves_to_win(book, now) <= moves_to_win(book, start)
 }
