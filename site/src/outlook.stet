@@ -53,6 +53,23 @@ proof fn replay_follows_plan(game: Game, lines: [Line], count: Int) {
 // The move with which the Clerk threw away the win for good. A saved game may have been written by
 // hand, or for an older rulebook, so the Secretary may have let an earlier mistake go unpunished.
 pub fn fatal_slip(game: Game) -> Move? {
+  spec book = game.book
+  spec had_a_chance = any move in game.moves { clerk_can_win(book, move.before) }
+  claim (result is none) == (clerk_can_win(book, game.petition) or not had_a_chance)
+  claim if result is some(slip) {
+    game.moves.get(slip.number() - 1) == some(slip)
+      and clerk_can_win(book, slip.before)
+      and every move in game.moves[slip.number() - 1..] { not clerk_can_win(book, move.after) }
+  }
+
+  // The player is never blamed for the Secretary's move.
+  claim if result is some(slip) { slip.before.turn == :clerk }
+
+  // The page congratulates the player when there's no slip, so that has to mean a real win.
+  claim if game.ending() is some(ending) and clerk_can_win(book, Petition()) {
+    (result is none) == (ending == :granted(:clerk))
+  }
+
   if clerk_can_win(game.book, game.petition) { return none }
   game.moves.last_where(move => clerk_can_win(game.book, move.before))
 }

@@ -21,3 +21,29 @@ test "the Secretary keeps every boast, whatever the Clerk does" (case: Case, pic
     expect game.moves.size <= last_move
   }
 }
+
+// This tries every game, and shares nothing with the search.
+fn clerk_forces_win(book: Rulebook, petition: Petition) -> Bool {
+  lines = petition.open_lines(book)
+  if lines.is_empty() { return petition.at == :ink and petition.seals.is_empty() }
+  if petition.turn == :clerk {
+    lines.any(line => clerk_forces_win(book, petition.after(book, line)))
+  } else {
+    lines.all(line => clerk_forces_win(book, petition.after(book, line)))
+  }
+}
+
+test "the slip is the last move before which a win could be forced, however both sides play" (
+  picks: [u8; 36],
+) {
+  var game = Game(each(Case.goose, Case.window, Case.pencil).rulebook()), last_chance: Int? = none
+  for done, pick in picks {
+    choices = game.choices()
+    if choices.is_empty() { break }
+    if clerk_forces_win(game.book, game.petition) { last_chance = done + 1 }
+    expect game.play(choices[Int(pick) % choices.size].line)
+  }
+
+  expect fatal_slip(game)?.number()
+    == if game.ending() == :granted(:clerk) { none } else { last_chance }
+}
