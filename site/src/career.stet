@@ -2,7 +2,7 @@
 // the browser saves.
 import json { Json }
 import ./cases { Case }
-import ./game { Game }
+import ./game { Game, replay_restores }
 import ./ministries { Official }
 import ./rulebook { Line }
 
@@ -11,22 +11,81 @@ pub type Award = pass | distinction
 pub Award is Json
 
 // Only the moves are kept. The petition is worked out from them, so it always obeys the rules.
-pub data Career {
-  case: Case = :goose,
-  lines: List<Line> = [],
-  had_help: Bool = false,
-  awards: Map<Case, Award> = Map(),
+pub type Career {
+  pub readonly case: Case = :goose,
+  pub readonly lines: List<Line> = [],
+  pub readonly had_help: Bool = false,
+  pub readonly awards: Map<Case, Award> = Map(),
 }
+  claim every pub method { is_fair(old self, self) }
 
 pub Career is Json
+
+// What has to be true of any change to a career.
+pub spec fn is_fair(was: Career, now: Career) -> Bool {
+  keeps_awards(was, now) and earns_awards(was, now) and remembers_help(was, now)
+}
+
+// No award is lost or lowered.
+spec fn keeps_awards(was: Career, now: Career) -> Bool {
+  every case, award in was.awards {
+    now.awards.get(case) == award or now.awards.get(case) == :distinction
+  }
+}
+
+// A new or higher award is for a game that has just been won, and a distinction needs no help.
+spec fn earns_awards(was: Career, now: Career) -> Bool {
+  every case: Case {
+    if now.awards.get(case) != was.awards.get(case) {
+      case == was.case
+        and case == now.case
+        and now.is_won()
+        and not was.is_won()
+        and (now.awards.get(case) == :pass or not was.had_help)
+    }
+  }
+}
+
+// Taking a move back counts as help, and help is only forgiven when every move is given up too.
+spec fn remembers_help(was: Career, now: Career) -> Bool {
+  was_helped = was.had_help or not now.game().extends(was.game())
+  not was_helped or now.had_help or now.lines.is_empty()
+}
+
+pub spec fn Career.is_won(self) -> Bool {
+  @game().petition.at == Official.clerk.desk and @game().petition.seals.is_empty()
+}
+
+pub fn Career.new() -> Career {
+  claim result.awards.is_empty() and result.lines.is_empty() and not result.had_help
+
+  Career {}
+}
 
 pub fn Career.game(self) -> Game { Game(@case.rulebook()).continued(@lines) }
 
 // Does nothing unless it's this official's turn and the option can be used.
 pub fn Career.play(edit self, official: Official, line: Line) {
+  spec before = old @game()
+  claim if before.petition.turn == official and before.petition.can_use(before.book, line) {
+    @lines == before.lines() + [line]
+      and @game().extends(before)
+      and @game().petition == before.petition.after(before.book, line)
+  } else {
+    identical(self, old self)
+  }
+
+  claim @case == old @case and @had_help == old @had_help
+
+  // Every win is rewarded, even if it's the Secretary who delivers the petition.
+  claim if @is_won() and not old @is_won() {
+    @awards.has(@case) and (@had_help or @awards.get(@case) == :distinction)
+  }
+
   var game = @game()
   if not game.awaits(official) or not game.play(line) { return }
   @lines = game.lines()
+  proof replay_restores(game, @lines)
   if game.ending() == :granted(:clerk) { @record_win() }
 }
 
@@ -39,6 +98,8 @@ fn Career.record_win(edit self) {
 }
 
 pub fn Career.open(edit self, case: Case) {
+  claim @case == case and @lines.is_empty() and not @had_help
+
   @case = case
   @lines = []
   @had_help = false
@@ -46,11 +107,28 @@ pub fn Career.open(edit self, case: Case) {
 
 // Goes back to just before the move with this number, counting from 1.
 pub fn Career.rewind_to(edit self, number: Int) {
-  if not (1 <= number <= @lines.size) { return }
+  spec before = old @game()
+  claim if 1 <= number <= before.moves.size {
+    @case == old @case
+      and @game().moves == before.moves[..number - 1]
+      and @game().petition == before.moves[number - 1].before
+      and @had_help == (number > 1)
+  } else {
+    identical(self, old self)
+  }
+
+  if not (1 <= number <= @game().moves.size) { return }
   @lines.truncate(number - 1)
+  proof replay_restores(before, @lines)
 
   // Going all the way back is the same as starting again.
   @had_help = number > 1
+}
+
+pub fn Career.accept_help(edit self) {
+  claim identical(self, Career { ..old self, had_help: true })
+
+  @had_help = true
 }
 
 // The next case that hasn't been won, going round to any that were skipped.

@@ -28,3 +28,19 @@ test "the next case is one that hasn't been won" {
   career.awards.retain((case, _) => case != :echo)
   expect career.next_case() == :echo
 }
+
+test "a win counts when the Secretary delivers the petition" {
+  var career = Career { lines: [1] }
+  career.play(:secretary, 0)
+  expect career.awards.get(:goose) == :distinction
+}
+
+test "only a move that was really made can be gone back to" {
+  // The third of these lines breaks the rules.
+  saved = Career { lines: [1, 1, 3, 0] }
+  var career = copy saved
+  career.rewind_to(each(-1, 0, 3, 5))
+  expect career == saved
+  career.rewind_to(2)
+  expect career == Career { lines: [1], had_help: true }
+}

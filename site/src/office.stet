@@ -11,7 +11,7 @@ import ./sounds
 // The Secretary needs no time to think, but the player needs time to see what happened.
 const deliberation = 1400ms
 
-live saved = storage.slot("career", Career {}, on.outside_change: clear_desk())
+live saved = storage.slot("career", Career(), on.outside_change: clear_desk())
 
 pub live career = @saved.value
 
@@ -97,7 +97,7 @@ pub fn take_back() {
 
 pub fn ask_for(wanted: Help) {
   if not @can_get_help { return }
-  change(it => it.had_help = true)
+  change(it => it.accept_help())
   if @career.had_help { @help = wanted }
 }
 
