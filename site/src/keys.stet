@@ -18,9 +18,9 @@ var listener = shortcuts.Listener()
 pub fn press(event: KeyEvent) {
   shortcut = @listener.press(event, commands) else return
   match shortcut {
-    :choice(index) => if office.choices.get(index) is some(move) { office.choose(move.line) }
-    :pencil => office.toggle_pencil()
-    :take_back => office.take_back()
-    :hint => office.ask_for(:hint)
+    :choice(index) => if office.choices.get(index) is some(move) { office.act(:choose(move.line)) }
+    :pencil => office.act(:toggle_pencil)
+    :take_back => office.act(:take_back)
+    :hint => office.act(:ask_for(:hint))
   }
 }

@@ -1,11 +1,9 @@
 // The page's state, and everything that changes it.
 import storage
 import ./career { Career }
-import ./cases { Case }
-import ./ministries { Official }
+import ./desk { Desk, Help, Step }
 import ./outlook { foresee }
 import ./rulebook { Line }
-import ./search
 import ./sounds
 
 // The Secretary needs no time to think, but the player needs time to see what happened.
@@ -33,8 +31,6 @@ pub live can_take_back = @game.moves.size > if @is_sketching { @inked.moves.size
 pub live can_start_again = not @inked.moves.is_empty() or @career.had_help
 pub live can_get_help = @inked.awaits(:clerk) and not @is_sketching
 
-pub type Help = hint | plan
-
 var help: Help? = none
 pub live hint = if @help == :hint { @future.moves.first()?.line } else { none }
 pub live is_reading_plan = @help == :plan
@@ -52,62 +48,28 @@ fn clear_desk() {
   @sketch = none
 }
 
+pub fn act(step: Step) {
+  seen = Desk { career: @career, sketch: @sketch, help: @help }
+  next = seen.after(step)
+  if next == seen { return }
+
+  clear_desk()
+  if next.career != seen.career { save(seen.career, next.career) }
+  if @career != next.career { return }
+  @sketch = next.sketch
+  @help = next.help
+  if step is :choose(_) | :answer and not @is_sketching { sounds.play_last_move(@inked) }
+}
+
 // If another tab has got there first, this change was meant for a game that's gone, and is dropped.
-fn change(make_change: pure fn(edit Career)) {
-  clear_desk()
-  seen = copy @career
-  @saved.change(it => if it == seen { make_change(edit it) })
+fn save(was: Career, now: Career) {
+  @saved.change(it => if it == was { it = copy now })
 }
-
-// The case in hand carries on from where it was, unless it's over.
-pub fn open(case: Case) {
-  if case != @career.case or @inked.ending() is not none { change(it => it.open(case)) }
-}
-
-fn make_move(official: Official, line: Line) {
-  change(it => it.play(official, line))
-  sounds.play_last_move(@inked)
-}
-
-fn sketch_out(take lines: List<Line>) {
-  clear_desk()
-  @sketch = lines
-}
-
-pub fn toggle_pencil() {
-  if @is_sketching { clear_desk() } else if @inked.awaits(:clerk) { sketch_out([]) }
-}
-
-pub fn choose(line: Line) {
-  if @sketch is some(lines) { sketch_out(lines + [line]) } else { make_move(:clerk, line) }
-}
-
-pub fn start_again() { change(it => it.open(it.case)) }
-
-pub fn rewind_to(number: Int) { change(it => it.rewind_to(number)) }
-
-// Takes back the player's last move, along with any answer to it. In pencil, every move is the
-// player's.
-pub fn take_back() {
-  if not @can_take_back { return }
-  if @sketch is some(lines) { return sketch_out(lines[..lines.size - 1]) }
-  last = @game.moves.last_where(move => move.official() == :clerk) else return
-  rewind_to(last.number())
-}
-
-pub fn ask_for(wanted: Help) {
-  if not @can_get_help { return }
-  change(it => it.accept_help())
-  if @career.had_help { @help = wanted }
-}
-
-pub fn reseal_plan() { @help = none }
 
 task answer_as_secretary {
   run while @inked.awaits(:secretary)
   restart on @career
 
   await sleep(deliberation)
-  line = search.best_line(@inked.book, @inked.petition) else return
-  make_move(:secretary, line)
+  act(:answer)
 }

@@ -59,7 +59,7 @@ view PrintedOption(ministry: Ministry, line: Line, option: Option, petition: Pet
     class.spent={@is_spent}
     tabindex="-1"
     disabled={not @is_open}
-    on.click={office.choose(line)}
+    on.click={office.act(:choose(line))}
     on.pointermove={if @is_open { office.consider(line) }}
     on.pointerleave={office.consider(none)}
   >

@@ -11,7 +11,7 @@ pub view Masthead() {
   var shows_guide = false
 
   fn pick(case: Case) {
-    office.open(case)
+    office.act(:open(case))
     @shows_cabinet = false
   }
 

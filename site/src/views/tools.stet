@@ -9,7 +9,7 @@ pub view Tools() {
       class="pencil"
       class.primary={office.is_sketching}
       disabled={not office.inked.awaits(:clerk)}
-      on.click={office.toggle_pencil()}
+      on.click={office.act(:toggle_pencil)}
     >
       if office.is_sketching {
         <Icon name={icons.eraser}/>"Rub out the pencil"
@@ -17,33 +17,33 @@ pub view Tools() {
         <Icon name={icons.pencil}/>"Think ahead in pencil"
       }
     </button>
-    <Tool icon={icons.undo} disabled={not office.can_take_back} on.click={office.take_back()}>
+    <Tool icon={icons.undo} disabled={not office.can_take_back} on.click={office.act(:take_back)}>
       "Take back"
     </Tool>
     <Tool
       icon={icons.rotate_ccw}
       disabled={not office.can_start_again}
-      on.click={office.start_again()}
+      on.click={office.act(:start_again)}
     >
       "Start again"
     </Tool>
     <Tool
       icon={icons.concierge_bell}
       disabled={not office.can_get_help}
-      on.click={office.ask_for(:hint)}
+      on.click={office.act(:ask_for(:hint))}
     >
       "Get a hint"
     </Tool>
     <Tool
       icon={icons.mail_open}
       disabled={not office.can_get_help}
-      on.click={office.ask_for(:plan)}
+      on.click={office.act(:ask_for(:plan))}
     >
       "Read his plan"
     </Tool>
   </footer>
   if office.is_reading_plan {
-    <Memo outlook={office.future} on.close={office.reseal_plan()}/>
+    <Memo outlook={office.future} on.close={office.act(:reseal_plan)}/>
   }
 }
 

@@ -34,7 +34,7 @@ view Choice(move: Move, number: Int) {
   <button
     class="choice plain"
     class.hinted={office.hint == move.line}
-    on.click={office.choose(move.line)}
+    on.click={office.act(:choose(move.line))}
     on.pointermove={office.consider(move.line)}
     on.pointerleave={office.consider(none)}
     on.focus={office.consider(move.line)}
@@ -64,7 +64,7 @@ view Aftermath() {
     <p>
       "The win slipped away at move {slip.number()}, when you chose “{wording.move_text(slip)}” at {slip.before.at.title}."
     </p>
-    <button class="primary" on.click={office.rewind_to(slip.number())}>
+    <button class="primary" on.click={office.act(:rewind_to(slip.number()))}>
       "Go back to move {slip.number()}"
     </button>
   } else {
@@ -81,7 +81,7 @@ view Congratulations() {
     }
   </p>
   if office.career.next_case() is some(next) {
-    <button class="primary" on.click={office.open(next)}>"Next case: {next.title}"</button>
+    <button class="primary" on.click={office.act(:open(next))}>"Next case: {next.title}"</button>
   } else {
     <p>"Every case is closed. The ministries have nothing left to refer."</p>
   }
