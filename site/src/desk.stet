@@ -1,5 +1,5 @@
 // What each of the page's controls does. It's all plain values, so that it can be proved.
-import ./career { Career }
+import ./career { Career, is_fair }
 import ./cases { Case }
 import ./rulebook { Line }
 import ./search
@@ -28,6 +28,43 @@ pub data Desk {
 }
 
 pub fn Desk.after(self, step: Step) -> Desk {
+  spec was = @career.game()
+  spec now = result.career.game()
+  claim is_fair(@career, result.career)
+
+  // In pencil, the steps that aren't listed here leave what's saved alone.
+  claim if @sketch is not none and step is not (:start_again | :open(_) | :rewind_to(_) | :answer) {
+    identical(result.career, @career)
+  }
+
+  // Help that's on show is always on the record.
+  claim if @help is none or @career.had_help { result.help is none or result.career.had_help }
+
+  // Nothing else counts as help, so the pencil is free.
+  claim if result.career.had_help and not @career.had_help {
+    result.help is not none or result.career.game().moves.size < @career.game().moves.size
+  }
+
+  // With the pencil down, a choice that the rules allow is really made.
+  claim if step is :choose(line) and @sketch is none and was.awaits(:clerk) {
+    if was.petition.can_use(was.book, line) { result.career.lines == was.lines() + [line] }
+  }
+
+  // The Secretary answers with one perfect move, and nobody else moves for him.
+  claim if step == :answer and was.awaits(:secretary) {
+    now.extends(was)
+      and now.moves.size == was.moves.size + 1
+      and search.is_perfect(was.book, was.petition, now.moves[was.moves.size].line)
+  }
+
+  claim if now.moves.size > was.moves.size {
+    if was.petition.turn == :secretary {
+      step == :answer
+    } else {
+      @sketch is none and step == Step.choose(now.moves[was.moves.size].line)
+    }
+  }
+
   // In pencil, every move is the player's.
   match (@sketch, step) {
     (some(lines), :choose(line)) => Desk { career: @career, sketch: lines + [line] }
@@ -65,4 +102,15 @@ fn in_ink(take career: Career, step: Step) -> Desk? {
   }
 
   Desk { career }
+}
+
+// Whichever control is used next, what has been penciled makes no difference to anything but the
+// sketch. So two desks that differ only in their sketches stay that way, through any steps at all.
+pub proof fn penciled_moves_decide_nothing(a: Desk, b: Desk, step: Step) {
+  require differ_only_in_sketch(a, b)
+  claim differ_only_in_sketch(a.after(step), b.after(step))
+}
+
+spec fn differ_only_in_sketch(a: Desk, b: Desk) -> Bool {
+  identical(a.career, b.career) and a.help == b.help and (a.sketch is none) == (b.sketch is none)
 }
