@@ -1,6 +1,9 @@
+import ./career { is_fair }
+import ./desk { Desk }
 import ./keys
 import ./office
 import ./outlook
+import ./sounds
 import ./views/board { Board }
 import ./views/guide { Briefing }
 import ./views/masthead { Masthead }
@@ -8,6 +11,19 @@ import ./views/route { RoutingSlip }
 import ./views/secretary { Secretary }
 import ./views/sheet { PetitionSheet }
 import ./views/turn { Turn }
+
+// No handler or task can save a career but one that a step has made, so the claims in
+// desk.stet cover any control that's added later.
+claim before office.save(was, now) { is_fair(was, now) }
+
+claim before office.save(was, now) {
+  any Desk.after(seen, _) returned next {
+    identical(was, seen.career) and identical(now, next.career)
+  }
+}
+
+claim never uses Storage.set except [office.save, sounds.toggle]
+claim never uses office.save except [office.act]
 
 view Page() {
   <div class="office light" on.keydown={keys.press(event)}>

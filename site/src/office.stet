@@ -35,6 +35,10 @@ var help: Help? = none
 pub live hint = if @help == :hint { @future.moves.first()?.line } else { none }
 pub live is_reading_plan = @help == :plan
 
+// Another tab can change the career too, which no proof follows.
+tested claim if @help is not none { @career.had_help }
+tested claim if @is_sketching { @inked.awaits(:clerk) and @help is none }
+
 // The choice that the pointer or the focus is on.
 var considered: Line? = none
 pub live preview = @choices.first_where(move => move.line == @considered)
