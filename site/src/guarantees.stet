@@ -1,5 +1,7 @@
 // What follows from the rules over a whole run of moves. These are proved for every rulebook and
 // every way of playing, and never run.
+import ./career { Career }
+import ./desk { Desk, Step }
 import ./ministries { Official }
 import ./petition { Petition }
 import ./rulebook { Line, Rulebook, option_count }
@@ -91,4 +93,39 @@ spec fn is_on_schedule(book: Rulebook, start: Petition, now: Petition) -> Bool {
   made = start.options_left - now.options_left
   forecast(book, now) == :granted(:secretary)
     and made + moves_to_win(book, now) <= moves_to_win(book, start)
+}
+
+// An examiner watches any steps at all, and keeps their own note of the help that's seen in each
+// run. This returns false if a distinction is ever given for a run that they've noted.
+pub fn every_distinction_is_earned(start: Career, steps: [Step]) -> Bool {
+  claim result
+
+  var desk = Desk { career: start }, saw_help = start.had_help
+  for step in steps {
+    invariant if saw_help or desk.help is not none { desk.career.had_help }
+
+    next = desk.after(step)
+    if saw_help and gains_distinction(desk.career, next.career) { return false }
+
+    // A new run starts when the player gives up every move.
+    moves = next.career.game().moves.size
+    if moves < desk.career.game().moves.size { saw_help = moves > 0 }
+    if starts_case(desk.career, step) { saw_help = false }
+    if next.help is not none { saw_help = true }
+    desk = next
+  }
+
+  true
+}
+
+fn gains_distinction(was: Career, now: Career) -> Bool {
+  now.awards.any((case, award) => award == :distinction and was.awards.get(case) != :distinction)
+}
+
+fn starts_case(career: Career, step: Step) -> Bool {
+  if step is :open(case) {
+    return case != career.case or career.game().ending() is not none
+  }
+
+  step == :start_again
 }
