@@ -1,0 +1,91 @@
+// The proofs stop at the controls, so these check that each one is joined to the right step.
+import json
+import test_tabs { BrowserTab, css, wait }
+import ./playing { choose, open_case, open_office, play, status }
+import ./ministries
+
+with test_tabs
+
+fn saved_career(tab: BrowserTab) -> Career {
+  text = tab.stored(:local, "career") else panic("nothing is saved")
+  json.try_decode<Career>(text) else panic("what's saved can't be read")
+}
+
+test "however a sketch ends, each control does the same to what's saved" {
+  set_time_limit(120s)
+  tab = open_office()
+  play(tab, ["Forward to Tea"])
+  tab.click("Think ahead in pencil")
+  match each("unfinished", "won", "lost") {
+    "won" => choose(tab, "Forward to Ink")
+    "lost" => play(tab, ["Forward to Bells", "Forward to Birds", "Forward to Keys"])
+    else => play(tab, ["Refer to Fog"])
+  }
+
+  // There's no verdict, no move to go back to, no next case and no help.
+  expect tab.count(css(".verdict, .great, .turn > .primary")) == 0
+  expect tab.is_disabled("Get a hint") and tab.is_disabled("Read his plan")
+
+  control = each("keys", "reload", "The Goose", "The Window", "Rub out the pencil", "Start again")
+  match control {
+    "keys" => for key in ["h", "1", "z", "z", "z", "z"] { tab.press(key) }
+    "reload" => tab.reload()
+    "The Goose" | "The Window" => open_case(tab, control)
+    else => tab.click(control)
+  }
+
+  wait(2s)
+  kept = saved_career(tab)
+  expect kept.case == if control == "The Window" { :window } else { :goose }
+  expect kept.lines == if control is "The Window" | "Start again" { [] } else { [1, 1] }
+  expect not kept.had_help and kept.awards.is_empty()
+}
+
+test "a second tab's move rubs out the pencil, and none of the sketch is inked" {
+  (first, second) = (open_office(), open_office())
+  second.click("Think ahead in pencil")
+  play(second, ["Forward to Tea", "Forward to Ink"])
+  play(first, ["Refer to Haste"])
+  expect second.texts(css(".slip .entry")) == ["You refer to Haste", "He forwards to Forms"]
+  expect second.is_visible("Think ahead in pencil") and second.is_visible("0 of 16 won")
+}
+
+test "a tab that hasn't yet heard of an award doesn't save over it" {
+  tab = open_office()
+  play(tab, ["Forward to Tea"])
+  var elsewhere = Career()
+  for (official, line) in [(ministries.Official.clerk, 1), (:secretary, 1), (:clerk, 0)] {
+    elsewhere.play(official, line)
+  }
+
+  // The other tab is back at the same position, so only the award differs.
+  elsewhere.open(:goose)
+  elsewhere.play(:clerk, 1)
+  elsewhere.play(:secretary, 1)
+  tab.store(:local, "career", json.encode(elsewhere), is_heard: false)
+  tab.click(each("Start again", "Take back", "Get a hint"))
+  expect saved_career(tab).awards.get(:goose) == :distinction
+}
+
+test "help is remembered after a reload, and when the case is picked from the cabinet again" {
+  tab = open_office()
+  tab.press("h")
+  expect tab.count(css(".hinted")) == 1
+  tab.reload()
+  open_case(tab, "The Goose")
+  play(tab, ["Forward to Tea", "Forward to Ink"])
+  expect tab.is_visible("You won, with a little help.")
+  expect saved_career(tab).awards.get(:goose) == :pass
+}
+
+test "going back to the slip counts as help, and a finished case can be played again for a distinction" {
+  tab = open_office()
+  play(tab, ["Forward to Tea", "Forward to Bells", "Forward to Keys"])
+  tab.click("Go back to move 3")
+  play(tab, ["Forward to Ink"])
+  expect saved_career(tab).awards.get(:goose) == :pass
+  open_case(tab, "The Goose")
+  expect status(tab) == "Your move, at Forms"
+  play(tab, ["Forward to Tea", "Forward to Ink"])
+  expect saved_career(tab).awards.get(:goose) == :distinction
+}
