@@ -1,6 +1,6 @@
 // The proofs stop at the controls, so these check that each one is joined to the right step.
 import json
-import test_tabs { BrowserTab, css, wait }
+import test_tabs { BrowserTab, css, role, wait }
 import ./playing { choose, open_case, open_office, play, status }
 import ./ministries
 
@@ -39,6 +39,19 @@ test "however a sketch ends, each control does the same to what's saved" {
   expect kept.case == if control == "The Window" { :window } else { :goose }
   expect kept.lines == if control is "The Window" | "Start again" { [] } else { [1, 1] }
   expect not kept.had_help and kept.awards.is_empty()
+}
+
+test "in the middle of a game, neither his face nor his words say how a sketch would end" {
+  tab = open_office()
+  play(tab, ["Forward to Tea"])
+  tab.click("Think ahead in pencil")
+  for move in ["Forward to Bells", "Forward to Birds", "Forward to Keys"] {
+    choose(tab, move)
+    expect tab.texts(css("q")) == ["This is really more of a matter for Rain."]
+    expect tab.is_visible(role(:img, "He looks worried."))
+  }
+
+  expect status(tab) == "That way, he would win."
 }
 
 test "a second tab's move rubs out the pencil, and none of the sketch is inked" {
