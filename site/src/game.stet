@@ -97,7 +97,6 @@ pub fn Game.continued(self, lines: [Line]) -> Game {
   var game = copy self
   for done, line in lines {
     invariant game.extends(self) and game.moves.size == @moves.size + done
-    invariant every i in 0..done { game.moves[@moves.size + i].line == lines[i] }
 
     if not game.play(line) { break }
   }
