@@ -19,30 +19,53 @@ Pick an option at the ministry where the petition is, on the board, in the list 
 
 An option can be used once, and only if one of its dots matches the top seal. White is for no seal.
 
-*Think ahead in pencil* lets you try moves for both sides, and is free. You can also take a move back, get a hint, or read the Secretary's whole plan. A win in one run from the first move, with none of those three, earns a distinction. After a loss, the page names the move that threw the win away. Your awards and the case in hand are saved in the browser, and opening another case drops the moves of that one.
+*Think ahead in pencil* lets you try moves for both sides, and is free. You can also take a move back, get a hint, or read the Secretary's whole plan. A win in one run from the first move, with none of those three, earns a distinction. Starting again, or taking back every move, begins a new run. After a loss, the page names the move that threw the win away. Your awards and the case in hand are saved in the browser, and opening another case drops the moves of that one.
 
 ## The rules that it keeps
 
 1. Referrals are settled strictly from the top, and each returns to the ministry that issued it.
 2. Every move spends one printed option, so the game always ends.
 3. The opponent never treats its desk as a win while a referral remains.
+4. A game's recorded moves lead, each from the one before, to its petition.
+5. In pencil, nothing counts.
+6. An award needs a real win, and is never lowered or lost. A distinction needs a run with no help.
+7. The move that's blamed for a loss is the player's own, and the last before which a win could be forced.
 
-The brief leaves two things open, which are decided like this. A desk's owner wins whoever delivers the petition. If no option can be used, the petition is *shelved*, and nobody wins.
+The first three are the brief's. It leaves two things open, which are decided like this. A desk's owner wins whoever delivers the petition. If no option can be used, the petition is *shelved*, and nobody wins.
 
 ## What's proved
 
-These hold for any set of printed options, and not just the sixteen cases.
+The claims about a game hold for any set of printed options, and not just the sixteen cases.
 
 - A move changes only the top of the stack. However many errands are nested in a referral, the move that takes its seal off returns the petition to its issuer, with the older seals as they were (petition.stet, guarantees.stet).
 - An option can be used exactly when it's unspent, it matches the top seal, nobody has won, and, for Settle, there's a seal to take off. A move spends that option and no other, so no game has more than 36 moves (the same files).
 - An official has won exactly when the petition is at their desk with no seals (petition.stet).
-- The Secretary's search finds a legal move whenever there is one, and that move is as good as any that trying every possible game would find. A desk scores nothing there while a referral remains, and whenever he forecasts a win, his plan ends on the winner's desk with no seals (search.stet).
+- The Secretary's search finds a legal move whenever there is one, and that move is as good as any that trying every possible game would find. A desk scores nothing there while a referral remains (search.stet).
+- The moves of his plan are all perfect, and lead from where the game stands to the ending that he names. If that's a win, they end on the winner's desk with no seals (outlook.stet). Once he foresees his own win, he gets it within that many moves, whatever the Clerk tries (guarantees.stet).
+- A game's moves are legal, are numbered from 1, and lead from a new petition to the present one. A replay makes the moves that it's given, up to the first illegal one. So the list that's saved brings back the same game, and a shorter list brings back the game as it was then (game.stet).
+- The move that's blamed is the Clerk's. A win could be forced just before it, and never after it. In a finished case that could have been won, a move is blamed exactly when the Clerk didn't win (outlook.stet).
 
-## What's only tested
+Those about the player's career hold for any saved career, and any *step*, which is one use of a control or one answer by the Secretary.
+
+- With the pencil down, a legal choice on your turn is made. On his turn, his answer is one perfect move. No other step makes the game longer. Going back to a move restores the game as it was just before it (desk.stet, career.stet).
+- What has been penciled makes no difference to the real game, to what's saved or to the help that's given, whichever steps follow. In pencil, choosing, taking back, asking for help and rubbing out change nothing that's saved (desk.stet).
+- A step that wins a case earns its award, which is a distinction if there was no help. No other step gives or raises an award, and none lowers or removes one (career.stet, desk.stet).
+- No run earns a distinction if a hint or his plan was shown in it, or a move was taken back (guarantees.stet). Nothing else counts as help (desk.stet).
+- Apart from the mute button, the page saves through just one function, which is only ever given a career and what a step made of it (app.stet). This assumes that a page runs as Stet's experimental model says.
+
+## Where the proofs stop
+
+They don't cover what's drawn, the browser's storage, or other tabs, and most say nothing about a call that panics. These are only tested:
 
 - That each case can be won in the number of moves that it shows, and that its ministries offer different options under each seal.
-- That the moves listed as his plan are the ones that lead to its end, and that he wins within the number of moves that he boasts of.
-- All that joins the rules to the page: whose turn it is, what's drawn and said, hints, the pencil, taking back, awards, saving, two tabs at once, and the fit on a phone.
+- That each button and key sends the right step, and that the Secretary is asked to answer.
+- Which move *Take back* goes back to, how a sketch grows and shrinks, which case is opened, and which is offered next.
+- What's drawn and said, including the hint, the number in his boast and the move that's blamed, and the fit on a phone.
+- That his face and words come from the real game, and so give away nothing about a sketch.
+- That the function which saves really does so, and drops a change if another tab got there first.
+- That another tab's change puts away the pencil, the hint and his plan. office.stet also has two `tested claim`s about that, which are tried after every event in the page tests.
+
+What's in the browser's storage is trusted, so an award can be forged by hand. A career that can't be read is replaced by a new one, and if two tabs save within a few milliseconds, one change may be lost.
 
 A test plays a game with the sound on, but nobody has listened to it.
 
@@ -55,8 +78,11 @@ It's all in site/src.
 | ministries, rulebook, petition, game, guarantees | The rules and their proofs |
 | search, outlook | The Secretary's planning, and his remarks |
 | cases, rulebooks.txt, notation, drafting | The cases, and the tool that drafted them |
-| career, office, keys, sounds | What's saved, and the page's state |
+| career, desk | What's saved, and what each control does to it |
+| office, keys, sounds | The page's state |
 | app, views/, wording | What's drawn and said |
+
+To add a control, add a `Step` in desk.stet and pass it to `office.act`. No other way to save a career is allowed.
 
 To add a case, draft a rulebook, put it at the end of rulebooks.txt under its name, and add its rows to cases.stet. This one has the seed 1, and aims for a win in 7 moves that goes 2 seals deep:
 
