@@ -23,7 +23,10 @@ pub Career is Json
 
 // What has to be true of any change to a career.
 pub spec fn is_fair(was: Career, now: Career) -> Bool {
-  keeps_awards(was, now) and earns_awards(was, now) and remembers_help(was, now)
+  keeps_awards(was, now)
+    and earns_awards(was, now)
+    and rewards_wins(was, now)
+    and remembers_help(was, now)
 }
 
 // No award is lost or lowered.
@@ -44,6 +47,12 @@ spec fn earns_awards(was: Career, now: Career) -> Bool {
         and (now.awards.get(case) == :pass or not was.had_help)
     }
   }
+}
+
+// Every win is rewarded, even if it's the Secretary who delivers the petition.
+spec fn rewards_wins(was: Career, now: Career) -> Bool {
+  if was.is_won() or not now.is_won() { return true }
+  now.awards.has(now.case) and (was.had_help or now.awards.get(now.case) == :distinction)
 }
 
 // Taking a move back counts as help, and help is only forgiven when every move is given up too.
@@ -76,11 +85,6 @@ pub fn Career.play(edit self, official: Official, line: Line) {
   }
 
   claim @case == old @case and @had_help == old @had_help
-
-  // Every win is rewarded, even if it's the Secretary who delivers the petition.
-  claim if @is_won() and not old @is_won() {
-    @awards.has(@case) and (@had_help or @awards.get(@case) == :distinction)
-  }
 
   var game = @game()
   if not game.awaits(official) or not game.play(line) { return }
