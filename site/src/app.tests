@@ -461,3 +461,15 @@ test "a winner isn't told that the win slipped away, even if a saved game has hi
   play(tab, ["Forward to Ink"])
   expect tab.texts(css(".turn > p")) == ["You won with no help, which earns a distinction."]
 }
+
+test "starting again in pencil starts the sketch again, and leaves the real game alone" {
+  tab = open_office()
+  play(tab, ["Forward to Tea"])
+  saved = tab.stored(:local, "career")
+  tab.click("Think ahead in pencil")
+  play(tab, ["Refer to Fog", "Forward to Forms"])
+  tab.click("Start again")
+  expect tab.stored(:local, "career") == saved
+  expect tab.texts(css(".slip .entry")) == ["You forward to Tea", "He forwards to Rain"]
+  expect tab.is_visible("Rub out the pencil") and tab.is_disabled("Start again")
+}
