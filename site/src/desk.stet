@@ -32,9 +32,16 @@ pub fn Desk.after(self, step: Step) -> Desk {
   spec now = result.career.game()
   claim is_fair(@career, result.career)
 
-  // In pencil, the steps that aren't listed here leave what's saved alone.
-  claim if @sketch is not none and step is not (:start_again | :open(_) | :rewind_to(_) | :answer) {
+  // In pencil, nothing that the player does is saved, short of opening a case.
+  claim if @sketch is not none and step is not (:open(_) | :answer) {
     identical(result.career, @career)
+  }
+
+  // A real move is only lost when the player asks for that, with the pencil down or in the cabinet.
+  claim (result.career.case == @career.case and now.extends(was)) or match step {
+    :take_back | :rewind_to(_) | :start_again => @sketch is none
+    :open(case) => case != @career.case or was.ending() is not none
+    else => false
   }
 
   // Help that's on show is always on the record.
