@@ -19,7 +19,7 @@ Pick an option at the ministry where the petition is, on the board, in the list 
 
 An option can be used once, and only if one of its dots matches the top seal. White is for no seal.
 
-*Think ahead in pencil* lets you try moves for both sides, and is free. You can also take a move back, get a hint, or read the Secretary's whole plan. A win in one run from the first move, with none of those three, earns a distinction. Starting again, or taking back every move, begins a new run. After a loss, the page names the move that threw the win away. Your awards and the case in hand are saved in the browser, and opening another case drops the moves of that one.
+*Think ahead in pencil* lets you try moves for both sides, and is free. There, *Take back* and *Start again* only undo the sketch. With the pencil down, you can take a move back, get a hint, or read the Secretary's whole plan. A win in one run from the first move, with none of those three, earns a distinction. Starting again, or taking back every move, begins a new run. After a loss, the page names the move that threw the win away. Your awards and the case in hand are saved in the browser, and opening another case drops the moves of that one.
 
 ## The rules that it keeps
 
@@ -27,7 +27,7 @@ An option can be used once, and only if one of its dots matches the top seal. Wh
 2. Every move spends one printed option, so the game always ends.
 3. The opponent never treats its desk as a win while a referral remains.
 4. A game's recorded moves lead, each from the one before, to its petition.
-5. In pencil, nothing counts.
+5. In pencil, nothing counts. Only opening another case touches the real game.
 6. An award needs a real win, and is never lowered or lost. A distinction needs a run with no help.
 7. The move that's blamed for a loss is the player's own, and the last before which a win could be forced.
 
@@ -48,7 +48,8 @@ The claims about a game hold for any set of printed options, and not just the si
 Those about the player's career hold for any saved career, and any *step*, which is one use of a control or one answer by the Secretary.
 
 - With the pencil down, a legal choice on your turn is made. On his turn, his answer is one perfect move. No other step makes the game longer. Going back to a move restores the game as it was just before it (desk.stet, career.stet).
-- What has been penciled makes no difference to the real game, to what's saved or to the help that's given, whichever steps follow. In pencil, choosing, taking back, asking for help and rubbing out change nothing that's saved (desk.stet).
+- What has been penciled makes no difference to the real game, to what's saved or to the help that's given, whichever steps follow. In pencil, no step of the player's changes what's saved, short of opening a case (desk.stet).
+- A real move is only lost by taking back, going back or starting again with the pencil down, or by opening another case, or the same one once it's over (desk.stet).
 - A step that wins a case earns its award, which is a distinction if there was no help. No other step gives or raises an award, and none lowers or removes one (career.stet, desk.stet).
 - No run earns a distinction if a hint or his plan was shown in it, or a move was taken back (guarantees.stet). Nothing else counts as help (desk.stet).
 - Apart from the mute button, the page saves through just one function, which is only ever given a career and what a step made of it (app.stet). This assumes that a page runs as Stet's experimental model says.

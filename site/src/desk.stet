@@ -76,9 +76,10 @@ pub fn Desk.after(self, step: Step) -> Desk {
   match (@sketch, step) {
     (some(lines), :choose(line)) => Desk { career: @career, sketch: lines + [line] }
     (some(lines), :take_back) => Desk { career: @career, sketch: lines[..max(lines.size - 1, 0)] }
+    (some(_), :start_again) => Desk { career: @career, sketch: [] }
     (some(_), :toggle_pencil) => Desk { career: @career }
-    (some(_), :ask_for(_) | :reseal_plan) => self
-    else => in_ink(@career, step) else self
+    (some(_), :ask_for(_) | :reseal_plan | :rewind_to(_)) => self
+    (none, _) | (_, :open(_) | :answer) => in_ink(@career, step) else self
   }
 }
 

@@ -110,7 +110,7 @@ pub fn every_distinction_is_earned(start: Career, steps: [Step]) -> Bool {
     // A new run starts when the player gives up every move.
     moves = next.career.game().moves.size
     if moves < desk.career.game().moves.size { saw_help = moves > 0 }
-    if starts_case(desk.career, step) { saw_help = false }
+    if starts_case(desk, step) { saw_help = false }
     if next.help is not none { saw_help = true }
     desk = next
   }
@@ -122,10 +122,10 @@ fn gains_distinction(was: Career, now: Career) -> Bool {
   now.awards.any((case, award) => award == :distinction and was.awards.get(case) != :distinction)
 }
 
-fn starts_case(career: Career, step: Step) -> Bool {
+fn starts_case(desk: Desk, step: Step) -> Bool {
   if step is :open(case) {
-    return case != career.case or career.game().ending() is not none
+    return case != desk.career.case or desk.career.game().ending() is not none
   }
 
-  step == :start_again
+  step == :start_again and desk.sketch is none
 }

@@ -28,7 +28,7 @@ pub live game = @inked.continued(@sketch else [])
 pub live choices = if @is_sketching or @inked.awaits(:clerk) { @game.choices() } else { [] }
 
 pub live can_take_back = @game.moves.size > if @is_sketching { @inked.moves.size } else { 0 }
-pub live can_start_again = not @inked.moves.is_empty() or @career.had_help
+pub live can_start_again = @can_take_back or (@career.had_help and not @is_sketching)
 pub live can_get_help = @inked.awaits(:clerk) and not @is_sketching
 
 var help: Help? = none

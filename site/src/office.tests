@@ -37,7 +37,7 @@ test "however a sketch ends, each control does the same to what's saved" {
   wait(2s)
   kept = saved_career(tab)
   expect kept.case == if control == "The Window" { :window } else { :goose }
-  expect kept.lines == if control is "The Window" | "Start again" { [] } else { [1, 1] }
+  expect kept.lines == if control == "The Window" { [] } else { [1, 1] }
   expect not kept.had_help and kept.awards.is_empty()
 }
 
