@@ -473,3 +473,16 @@ test "starting again in pencil starts the sketch again, and leaves the real game
   expect tab.texts(css(".slip .entry")) == ["You forward to Tea", "He forwards to Rain"]
   expect tab.is_visible("Rub out the pencil") and tab.is_disabled("Start again")
 }
+
+test "an award for a case that this version hasn't got doesn't cost the player the others" {
+  tab = open_office()
+  awards = `[["goose", "distinction"], ["seventeenth", "pass"], ["window", "pass"]]`
+  tab.store(:local, "career", `{"case": "seventeenth", "lines": [1], "awards": ` + awards + "}")
+  wait(2s)
+  expect tab.is_visible("2 of 16 won") and tab.is_visible("36 of 36 options left")
+  play(tab, ["Forward to Tea"])
+  tab.reload()
+  open_cabinet(tab)
+  expect tab.texts(css(".award")) == ["Distinction", "Granted"]
+  expect (tab.stored(:local, "career") else "").contains(`["seventeenth","pass"]`)
+}
