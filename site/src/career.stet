@@ -71,6 +71,9 @@ pub fn Career.new() -> Career {
   Career {}
 }
 
+// Reads what the browser has saved.
+pub fn read_saved(text: Str) -> Career? { json.try_decode<Career>(text) }
+
 pub fn Career.game(self) -> Game { Game(@case.rulebook()).continued(@lines) }
 
 // Does nothing unless it's this official's turn and the option can be used.

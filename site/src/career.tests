@@ -44,3 +44,34 @@ test "only a move that was really made can be gone back to" {
   career.rewind_to(2)
   expect career == Career { lines: [1], had_help: true }
 }
+
+test "a career is read just as it was saved" (
+  case: Case,
+  lines: List<Line>,
+  had_help: Bool,
+  awards: Map<Case, Award>,
+) {
+  career = Career { case, lines, had_help, awards }
+  expect read_saved(json.encode(career)) == career
+}
+
+test "whatever else in a save can't be read, every award is kept, and is saved again" (
+  awards: Map<Case, Award>,
+  place: u8,
+) {
+  run = each(`"case":"echo"`, `"case":"seventeenth"`, `"lines":[4]`, `"lines":"1"`, `"had_help":2`)
+  stranger = each(`["seventeenth","pass"]`, `["goose","medal"]`, `{"case":"goose"}`, "null")
+  var entries = awards.map((case, award) => json.encode((case, award)))
+  entries.insert(Int(place) % (entries.size + 1), stranger)
+
+  var text = "\{{run},\"awards\":[{entries.join(",")}]}"
+  for _ in 0..2 {
+    var career = read_saved(text) else panic("every award was lost")
+    expect career.awards == awards
+    career.open(:window)
+    text = json.encode(career)
+
+    // The version that wrote this one will want it back.
+    expect text.contains(stranger)
+  }
+}

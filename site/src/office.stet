@@ -1,6 +1,6 @@
 // The page's state, and everything that changes it.
 import storage
-import ./career { Career }
+import ./career { Career, read_saved }
 import ./desk { Desk, Help, Step }
 import ./outlook { foresee }
 import ./rulebook { Line }
@@ -9,7 +9,7 @@ import ./sounds
 // The Secretary needs no time to think, but the player needs time to see what happened.
 const deliberation = 1400ms
 
-live saved = storage.slot("career", Career(), on.outside_change: clear_desk())
+live saved = storage.slot("career", Career(), from_text: read_saved, on.outside_change: clear_desk())
 
 pub live career = @saved.value
 
