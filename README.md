@@ -63,10 +63,11 @@ They don't cover what's drawn, the browser's storage, or other tabs, and most sa
 - Which move *Take back* and *Go back* return to, how a sketch grows and shrinks, which case is opened, and which is offered next.
 - What's drawn and said, including the hint, the number in his boast and the move that's blamed, and the fit on a phone.
 - That his face and words come from the real game, and so give away nothing about a sketch.
+- That a save is read back as it was written, and keeps its awards when another part can't be read. An award for a case that this version hasn't got is set aside for one that has, and a game that can't be read gives way to the first case.
 - That the function which saves really does so, and drops a change if another tab got there first.
 - That another tab's change puts away the pencil, the hint and his plan. office.stet also has two `tested claim`s about that, which are tried after every event in the page tests.
 
-What's in the browser's storage is trusted, so an award can be forged by hand. A career that can't be read is replaced by a new one, and if two tabs save within a few milliseconds, one change may be lost.
+What's in the browser's storage is trusted, so an award can be forged by hand. A save that isn't JSON, or whose awards aren't a list, is replaced by a new career. If two tabs save within a few milliseconds, one change may be lost.
 
 A test plays a game with the sound on, but nobody has listened to it.
 

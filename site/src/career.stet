@@ -1,6 +1,6 @@
 // The player's career as the Clerk: the case in hand, and those that have been won. This is what
 // the browser saves.
-import json { Json }
+import json { Json, RawJson }
 import ./cases { Case }
 import ./game { Game, replay_restores }
 import ./ministries { Official }
@@ -16,6 +16,8 @@ pub type Career {
   pub readonly lines: List<Line> = [],
   pub readonly had_help: Bool = false,
   pub readonly awards: Map<Case, Award> = Map(),
+  // Awards that this version can't read, which are kept for one that can.
+  set_aside: List<RawJson> = [],
 }
   claim every pub method { is_fair(old self, self) }
 
@@ -31,7 +33,7 @@ pub spec fn is_fair(was: Career, now: Career) -> Bool {
 
 // No award is lost or lowered.
 spec fn keeps_awards(was: Career, now: Career) -> Bool {
-  every case, award in was.awards {
+  now.set_aside == was.set_aside and every case, award in was.awards {
     now.awards.get(case) == award or now.awards.get(case) == :distinction
   }
 }
@@ -71,8 +73,25 @@ pub fn Career.new() -> Career {
   Career {}
 }
 
-// Reads what the browser has saved.
-pub fn read_saved(text: Str) -> Career? { json.try_decode<Career>(text) }
+// A save may come from a version with more cases, in another tab or before a rollback. So the game
+// in hand and each award are read separately, and one that can't be read doesn't cost the rest.
+pub fn read_saved(text: Str) -> Career? {
+  saved = try json.try_decode<SavedAwards>(text)
+  in_hand = json.merged(text, `{"awards": [], "set_aside": []}`) catch _ { return none }
+  var career = json.try_decode<Career>(in_hand) else Career()
+  for entry in saved.awards + saved.set_aside {
+    if json.try_decode<(Case, Award)>(entry.text()) is some((case, award)) {
+      if career.awards.get(case) != :distinction { career.awards[case] = award }
+    } else {
+      career.set_aside.push(entry)
+    }
+  }
+
+  career
+}
+
+type SavedAwards { awards: List<RawJson> = [], set_aside: List<RawJson> = [] }
+SavedAwards is Json
 
 pub fn Career.game(self) -> Game { Game(@case.rulebook()).continued(@lines) }
 

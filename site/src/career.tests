@@ -75,3 +75,12 @@ test "whatever else in a save can't be read, every award is kept, and is saved a
     expect text.contains(stranger)
   }
 }
+
+test "an award that an older version set aside comes back, and never lowers another" {
+  awards = `"awards": [["goose", "distinction"], ["window", "pass"]]`
+  set_aside = `"set_aside": [["goose", "pass"], ["window", "distinction"], ["echo", "pass"]]`
+  career = read_saved("\{{awards}, {set_aside}}") else panic("it couldn't be read")
+  expect career.awards.map((case, award) => (case, award))
+    == [(:goose, :distinction), (:window, :distinction), (:echo, :pass)]
+  expect career.set_aside.is_empty()
+}

@@ -9,7 +9,8 @@ import ./sounds
 // The Secretary needs no time to think, but the player needs time to see what happened.
 const deliberation = 1400ms
 
-live saved = storage.slot("career", Career(), from_text: read_saved, on.outside_change: clear_desk())
+live saved =
+  storage.slot("career", Career(), from_text: read_saved, on.outside_change: clear_desk())
 
 pub live career = @saved.value
 

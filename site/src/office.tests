@@ -102,3 +102,12 @@ test "going back to the slip counts as help, and a finished case can be played a
   play(tab, ["Forward to Tea", "Forward to Ink"])
   expect saved_career(tab).awards.get(:goose) == :distinction
 }
+
+test "a game carries on beside an award that can't be read, and his answer doesn't drop that" {
+  tab = open_office()
+  tab.store(:local, "career", `{"lines": [1], "awards": [["seventeenth", "pass"]]}`)
+  wait(2s)
+  play(tab, ["Forward to Ink"])
+  expect status(tab) == "Granted! The seal is yours." and tab.is_visible("1 of 16 won")
+  expect (tab.stored(:local, "career") else "").contains(`["seventeenth","pass"]`)
+}
