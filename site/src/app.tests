@@ -486,3 +486,12 @@ test "an award for a case that this version hasn't got doesn't cost the player t
   expect tab.texts(css(".award")) == ["Distinction", "Granted"]
   expect (tab.stored(:local, "career") else "").contains(`["seventeenth","pass"]`)
 }
+
+test "a key that's still down when he has answered doesn't make your next move" {
+  tab = open_office()
+  tab.key_down("2")
+  wait(2s)
+  tab.key_repeat("2")
+  tab.key_up("2")
+  expect tab.texts(css(".slip .entry")) == ["You forward to Tea", "He forwards to Rain"]
+}
