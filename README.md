@@ -59,7 +59,7 @@ Those about the player's career hold for any saved career, and any *step*, which
 They don't cover what's drawn, the browser's storage, or other tabs, and most say nothing about a call that panics. These are only tested:
 
 - That each case can be won in the number of moves that it shows, and that its ministries offer different options under each seal.
-- That each button and key sends the right step, and that the Secretary is asked to answer.
+- That each button and key sends the right step, just once if the key is held, and that the Secretary is asked to answer.
 - Which move *Take back* and *Go back* return to, how a sketch grows and shrinks, which case is opened, and which is offered next.
 - What's drawn and said, including the hint, the number in his boast and the move that's blamed, and the fit on a phone.
 - That his face and words come from the real game, and so give away nothing about a sketch.

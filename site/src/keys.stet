@@ -17,6 +17,9 @@ var listener = shortcuts.Listener()
 
 pub fn press(event: KeyEvent) {
   shortcut = @listener.press(event, commands) else return
+
+  // A held key would play or take back moves that the player hasn't seen.
+  if event.repeat { return }
   match shortcut {
     :choice(index) => if office.choices.get(index) is some(move) { office.act(:choose(move.line)) }
     :pencil => office.act(:toggle_pencil)
