@@ -495,3 +495,12 @@ test "a key that's still down when he has answered doesn't make your next move" 
   tab.key_up("2")
   expect tab.texts(css(".slip .entry")) == ["You forward to Tea", "He forwards to Rain"]
 }
+
+test "a plan that's longer than the window opens at its first move" {
+  set_time_limit(120s)
+  tab = open_office()
+  tab.resize(1280, 560)
+  open_case(tab, "The Abolition")
+  tab.click("Read his plan")
+  expect tab.bounding_box(css("dialog li:first-child")).y > tab.bounding_box(css("dialog")).y
+}
