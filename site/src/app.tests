@@ -504,3 +504,17 @@ test "a plan that's longer than the window opens at its first move" {
   tab.click("Read his plan")
   expect tab.bounding_box(css("dialog li:first-child")).y > tab.bounding_box(css("dialog")).y
 }
+
+test "every dialog opens at its heading, even on a phone that's on its side" {
+  set_time_limit(120s)
+  tab = open_office()
+  tab.set_reduced_motion(true)
+  tab.resize(740, 340)
+  open_case(tab, "The Abolition")
+  for opener in ["Case files", "How to play", "Read his plan"] {
+    tab.click(css("button", showing: opener))
+    (frame, heading) = (tab.bounding_box(css("dialog")), tab.bounding_box(css("dialog h2")))
+    expect frame.y <= heading.y and heading.y + heading.height <= frame.y + frame.height
+    tab.press("escape")
+  }
+}
