@@ -6,7 +6,7 @@ import ./route { Route }
 pub view Memo(outlook: Outlook, on.close) {
   <dialog.Dialog class="paper" aria-label="The Secretary’s memo" on.close={on.close()}>
     <p class="typed">"Confidential · Steamed open"</p>
-    <h2>"His plan, if nobody makes a mistake"</h2>
+    <h2 tabindex="-1" autofocus>"His plan, if nobody makes a mistake"</h2>
     <Route moves={outlook.moves}/>
     <p class="conclusion">
       match outlook.ending {
