@@ -1,4 +1,4 @@
-import test_tabs { css, open_tab, role, wait }
+import test_tabs { BrowserTab, css, open_tab, role, wait }
 import ./playing { open_office, choose, open_cabinet, open_case, play, status }
 
 with test_tabs
@@ -517,4 +517,26 @@ test "every dialog opens at its heading, even on a phone that's on its side" {
     expect frame.y <= heading.y and heading.y + heading.height <= frame.y + frame.height
     tab.press("escape")
   }
+}
+
+// In The Abolition, these moves pile up eleven seals, which is as many as any case allows.
+const deepest_lines = [1, 2, 1, 0, 1, 0, 2, 1, 2, 2, 2, 1, 1, 0, 2, 2, 0, 2]
+
+fn show_deep_game(tab: BrowserTab, moves: Int) {
+  lines = deepest_lines[..moves].map(line => "{line}").join(",")
+  tab.store(:local, "career", "\{\"case\": \"abolition\", \"lines\": [{lines}]}")
+}
+
+fn seals_cover(tab: BrowserTab, target: Str) -> Bool {
+  seals = tab.bounding_boxes(css(".token .stacked"))
+  tab.bounding_boxes(target).any(box => seals.any(seal => seal.overlaps(box)))
+}
+
+test "eleven seals at Rain don't hide the dots at Fog" {
+  set_time_limit(120s)
+  tab = open_office()
+  tab.set_reduced_motion(true)
+  show_deep_game(tab, 18)
+  expect tab.count(css(".token .stacked")) == 11
+  expect not seals_cover(tab, css("#fog .dot"))
 }
