@@ -540,3 +540,14 @@ test "eleven seals at Rain don't hide the dots at Fog" {
   expect tab.count(css(".token .stacked")) == 11
   expect not seals_cover(tab, css("#fog .dot"))
 }
+
+test "however many seals there are, and wherever, they cover no option" {
+  set_time_limit(120s)
+  tab = open_office()
+  tab.set_reduced_motion(true)
+  tab.resize(each(360, 1280), 720)
+  for moves in 2..=deepest_lines.size {
+    show_deep_game(tab, moves)
+    expect not seals_cover(tab, css(".option"))
+  }
+}
