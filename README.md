@@ -61,7 +61,7 @@ They don't cover what's drawn, the browser's storage, or other tabs, and most sa
 - That each case can be won in the number of moves that it shows, and that its ministries offer different options under each seal.
 - That each button and key sends the right step, just once if the key is held, and that the Secretary is asked to answer.
 - Which move *Take back* and *Go back* return to, how a sketch grows and shrinks, which case is opened, and which is offered next.
-- What's drawn and said, including the hint, the number in his boast and the move that's blamed, and the fit on a phone.
+- What's drawn and said, including the hint, the number in his boast and the move that's blamed, and the fit on a phone, in a short window and under a tall stack of seals.
 - That his face and words come from the real game, and so give away nothing about a sketch.
 - That a save is read back as it was written, and keeps its awards when another part can't be read. An award for a case that this version hasn't got is set aside for one that has, and a game that can't be read gives way to the first case.
 - That the function which saves really does so, and drops a change if another tab got there first.

@@ -38,8 +38,10 @@ view Token(petition: Petition) {
         <path class="sheet" d="M1 1h28l10 10v38H1z"/>
         <path class="writing" d="M29 1v10h10M7 10h15M7 17h26M7 23h26M7 29h20M8 41q4-9 6-2t6-1 9 0"/>
       </svg>
+      // More than five seals are squeezed together, so that they don't cover the ministry above.
+      gaps = max(petition.seals.size - 1, 4)
       for height, ministry in petition.seals key (height, ministry) {
-        <Seal ministry={ministry} class="stacked" style.bottom="{4 + height * 14}%"/>
+        <Seal ministry={ministry} class="stacked" style.bottom="{4 + height * 56 / gaps}%"/>
       }
     </div>
   </div>
