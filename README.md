@@ -39,6 +39,7 @@ The claims about a game hold for any set of printed options, and not just the si
 
 - A move changes only the top of the stack. However many errands are nested in a referral, the move that takes its seal off returns the petition to its issuer, with the older seals as they were (petition.stet, guarantees.stet).
 - An option can be used exactly when it's unspent, it matches the top seal, nobody has won, and, for Settle, there's a seal to take off. A move spends that option and no other, so no game has more than 36 moves (the same files).
+- The options that are listed for a ministry are the ones that the rules use there (rulebook.stet).
 - An official has won exactly when the petition is at their desk with no seals (petition.stet).
 - The Secretary's search finds a legal move whenever there is one, and that move is as good as any that trying every possible game would find. A desk scores nothing there while a referral remains (search.stet).
 - The moves of his plan are all perfect, and lead from where the game stands to the ending that he names. If that's a win, they end on the winner's desk with no seals (outlook.stet). Once he foresees his own win, he gets it within that many moves, whatever the Clerk tries (guarantees.stet).
@@ -47,7 +48,7 @@ The claims about a game hold for any set of printed options, and not just the si
 
 Those about the player's career hold for any saved career, and any *step*, which is one use of a control or one answer by the Secretary.
 
-- With the pencil down, a legal choice on your turn is made. On his turn, his answer is one perfect move. No other step makes the game longer. Going back to a move restores the game as it was just before it (desk.stet, career.stet).
+- With the pencil down, a legal choice on your turn is made. On his turn, his answer is one perfect move. No other step makes the game longer. Going back to a move restores the game as it was just before it, and taking back drops your last move and any answer. Opening a case makes it the case in hand (desk.stet, career.stet).
 - What has been penciled makes no difference to the real game, to what's saved or to the help that's given, whichever steps follow. In pencil, no step of the player's changes what's saved, short of opening a case (desk.stet).
 - A real move is only lost by taking back, going back or starting again with the pencil down, or by opening another case, or the same one once it's over (desk.stet).
 - A step that wins a case earns its award, which is a distinction if there was no help. No other step gives or raises an award, and none lowers or removes one (career.stet, desk.stet).
@@ -60,7 +61,7 @@ They don't cover what's drawn, the browser's storage, or other tabs, and most sa
 
 - That each case can be won in the number of moves that it shows, and that its ministries offer different options under each seal.
 - That each button and key sends the right step, just once if the key is held, and that the Secretary is asked to answer.
-- Which move *Take back* and *Go back* return to, how a sketch grows and shrinks, which case is opened, and which is offered next.
+- That *Go back* names the move that's blamed, how a sketch grows and shrinks, and which case is offered next.
 - What's drawn and said, including the hint, the number in his boast and the move that's blamed, and the fit on a phone, in a short window and under a tall stack of seals.
 - That his face and words come from the real game, and so give away nothing about a sketch.
 - That a save is read back as it was written, and keeps its awards when another part can't be read. An award for a case that this version hasn't got is set aside for one that has, and a game that can't be read gives way to the first case.

@@ -44,6 +44,18 @@ pub fn Desk.after(self, step: Step) -> Desk {
     else => false
   }
 
+  // Going back keeps just the moves before the one that's named.
+  claim if step is :rewind_to(number) and @sketch is none and 1 <= number <= was.moves.size {
+    result.career.case == @career.case and now.moves == was.moves[..number - 1]
+  }
+
+  // Taking back drops one move of the player's, and any answer to it.
+  claim if step == :take_back and @sketch is none and not was.moves.is_empty() {
+    was.extends(now) and now.petition.turn == :clerk and 1 <= was.moves.size - now.moves.size <= 2
+  }
+
+  claim if step is :open(case) { result.career.case == case }
+
   // Help that's on show is always on the record.
   claim if @help is none or @career.had_help { result.help is none or result.career.had_help }
 

@@ -34,6 +34,10 @@ pub fn Rulebook.option(self, ministry: Ministry, line: Line) -> read Option {
 }
 
 pub fn Rulebook.printed_at(self, ministry: Ministry) -> [Option] {
+  // The board is drawn from these, so they have to be the options that the rules use.
+  claim result.size == lines_per_ministry
+  claim every line: Line { result[line] == @option(ministry, line) }
+
   first = slot(ministry, 0)
   @options[first..first + lines_per_ministry]
 }
