@@ -9,6 +9,14 @@ It's written in Stet, whose pages are experimental. It has only been tried in Ch
     stet test           # runs the tests, some of which need Chromium
     stet release        # writes the site to site/dist
 
+## Questions for the owner
+
+The brief doesn't settle these.
+
+- **Should help be forgiven?** A new run forgives it, so a player can read his plan, start again, copy it out, and be told "You won with no help". Remembering help for each case would stop that, but one hint would then rule out that case's distinction for good.
+- **Should a game in progress be dropped without asking?** *Start again* and opening another case both do that, and neither can be undone. The page could ask first, or keep a game for each case. A reload drops the sketch too.
+- **Should awards be saved apart from the game?** They're saved as one value, so if two tabs save within a few milliseconds, the later could erase a new award. A record for each award would stop that, but saves would have to be converted.
+
 ## Playing
 
 Pick an option at the ministry where the petition is, on the board, in the list beside it, or with the keys 1 to 3. Pointing at one previews it.
@@ -87,7 +95,7 @@ It's all in site/src.
 
 To add a control, add a `Step` in desk.stet and pass it to `office.act`. No other way to save a career is allowed.
 
-To add a case, draft a rulebook, put it at the end of rulebooks.txt under its name, and add its rows to cases.stet. This one has the seed 1, and aims for a win in 7 moves that goes 2 seals deep:
+To add a case, draft a rulebook, put it at the end of rulebooks.txt under its name, add its rows to cases.stet, and run `stet accept`, since cases are saved by name. This one has the seed 1, and aims for a win in 7 moves that goes 2 seals deep:
 
     stet eval site/src/drafting.stet --for 5m 'draft(1, 7, 2).map(book => notation.write(book))'
 
