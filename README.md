@@ -9,14 +9,6 @@ It's written in Stet, whose pages are experimental. It has only been tried in Ch
     stet test           # runs the tests, some of which need Chromium
     stet release        # writes the site to site/dist
 
-## Questions for the owner
-
-The brief doesn't settle these.
-
-- **Should help be forgiven?** A new run forgives it, so a player can read his plan, start again, copy it out, and be told "You won with no help". Remembering help for each case would stop that, but one hint would then rule out that case's distinction for good.
-- **Should a game in progress be dropped without asking?** *Start again* and opening another case both do that, and neither can be undone. The page could ask first, or keep a game for each case. A reload drops the sketch too.
-- **Should awards be saved apart from the game?** They're saved as one value, so if two tabs save within a few milliseconds, the later could erase a new award. A record for each award would stop that, but saves would have to be converted.
-
 ## Playing
 
 Pick an option at the ministry where the petition is, on the board, in the list beside it, or with the keys 1 to 3. Pointing at one previews it.
@@ -27,19 +19,36 @@ Pick an option at the ministry where the petition is, on the board, in the list 
 
 An option can be used once, and only if one of its dots matches the top seal. White is for no seal.
 
-*Think ahead in pencil* lets you try moves for both sides, and is free. There, *Take back* and *Start again* only undo the sketch. With the pencil down, you can take a move back, get a hint, or read the Secretary's whole plan. A win in one run from the first move, with none of those three, earns a distinction. Starting again, or taking back every move, begins a new run. After a loss, the page names the move that threw the win away. Your awards and the case in hand are saved in the browser, and opening another case drops the moves of that one.
+*Think ahead in pencil* lets you try moves for both sides, and is free. There, *Take back* and *Start again* only undo the sketch. With the pencil down, you can take a move back, get a hint, or read the Secretary's whole plan. A win in one run from the first move, with none of those three, earns a distinction. Starting again, or taking back every move, begins a new run. After a loss, the page names the move that threw the win away. Your awards and the case in hand are saved in the browser, and opening another case drops the moves of that one. Games are dropped without asking. A hint says when no win can be forced any more.
+
+## Duels
+
+In *New duel* you pick the papers and the opponent. The papers are a case, or a fresh *file* from 1 to 200. Ink always moves first. In an even file your desk is at Keys, so he opens.
+
+- **The Junior** looks 2 moves ahead and **the Deputy** 6, counting both sides' moves, his own first. Each takes the quickest win that he can force within sight, or else avoids any loss within sight, or delays it longest. Among equals he takes the option that's printed nearest the bottom. His face and his boasts show only what he sees.
+- **The Secretary** plays as he does in a case.
+- **A friend** shares the screen. *Take back* drops one move, and there's no hint, plan or blame.
+
+Help works as it does in a case, and counts only against that duel. The hint and the plan assume perfect play. His opening move is never taken back, and taking back every move of your own begins a new run.
+
+*The record* counts the different files that you've won against each official in a run with no help. After such a win, the page offers the next file that isn't on his record.
+
+One duel is saved beside the case in hand, and a new one replaces it. Switching between them rubs out any sketch, and so does opening a case from a duel. Nobody moves in the game that isn't showing.
 
 ## The rules that it keeps
 
 1. Referrals are settled strictly from the top, and each returns to the ministry that issued it.
 2. Every move spends one printed option, so the game always ends.
-3. The opponent never treats its desk as a win while a referral remains.
+3. No opponent, at either desk, treats a desk as a win while a referral remains.
 4. A game's recorded moves lead, each from the one before, to its petition.
-5. In pencil, nothing counts. Only opening another case touches the real game.
+5. In pencil, nothing counts. Only opening another case or starting a new duel touches a real game.
 6. An award needs a real win, and is never lowered or lost. A distinction needs a run with no help.
 7. The move that's blamed for a loss is the player's own, and the last before which a win could be forced.
+8. Nothing done in a duel changes the case in hand, its help or any award.
+9. Every file can be won from the player's desk, whatever the opponent does, in no fewer than 7 moves of perfect play.
+10. The record never falls. It only gains a file that has just been won against an official, in a run with no help.
 
-The first three are the brief's. It leaves two things open, which are decided like this. A desk's owner wins whoever delivers the petition. If no option can be used, the petition is *shelved*, and nobody wins.
+The first three are the brief's. It leaves two things open, which the owner has settled like this. A desk's owner wins whoever delivers the petition. If no option can be used, the petition is *shelved*, and nobody wins.
 
 ## What's proved
 
