@@ -419,6 +419,15 @@ test "the cabinet gives each case's number and length" {
   expect labels.size == 16 and labels[1] == "No. 2 · 5 moves" and labels[15] == "No. 16 · 21 moves"
 }
 
+test "each folder has its case's plea, whether or not it has been won" {
+  tab = open_office()
+  play(tab, ["Forward to Tea", "Forward to Ink"])
+  open_cabinet(tab)
+  pleas = tab.texts(css(".folder .plea"))
+  expect pleas.size == 16 and pleas[0] == "to keep one (1) goose, for personal reasons"
+  expect pleas[15] == "to abolish the practice of referring things to another ministry"
+}
+
 test "starting again forgives the help that was had" {
   tab = open_office()
   tab.click("Get a hint")

@@ -24,6 +24,8 @@ h3 { grid-column: 1 / -1 }
 .folder:hover { translate: 0 -3px }
 .folder[aria-current] { --manila: #ffdf87 }
 small { font-size: .8rem; color: #5c503b }
+.plea { margin-bottom: .2rem; font-size: .85rem; font-style: italic; font-weight: 400; white-space: normal }
+.plea::first-letter { text-transform: uppercase }
 
 .award {
   display: flex;

@@ -2,7 +2,7 @@
 import icons { Icon }
 import widgets/dialog
 import ../career { Career }
-import ../cases { Case, Drawer }
+import ../cases { Case, Drawer, plea }
 
 pub view Cabinet(career: Career, on.pick: Case, on.close) {
   <dialog.Dialog class="paper cabinet" aria-label="Case files" on.close={on.close()}>
@@ -30,6 +30,7 @@ view Folder(case: Case, career: Career, on.pick) {
   >
     <small>"No. {case.number()} · {case.moves} moves"</small>
     <strong>{case.title}</strong>
+    <span class="plea">{plea(case)}</span>
     match career.awards.get(case) {
       some(:distinction) => <span class="award">
         <Icon name={icons.star} class="star"/>"Distinction"
