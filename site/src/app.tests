@@ -560,3 +560,15 @@ test "however many seals there are, and wherever, they cover no option" {
     expect not seals_cover(tab, css(".option"))
   }
 }
+
+test "the stamp covers neither desk's label, on a phone or a laptop" {
+  set_time_limit(120s)
+  tab = open_office()
+  tab.set_reduced_motion(true)
+  play(tab, ["Forward to Bells", "Forward to Keys"])
+  for width in [320, 360, 430, 800, 1280] {
+    tab.resize(width, 720)
+    stamp = tab.bounding_box(css(".verdict", text: "Refused"))
+    expect not tab.bounding_boxes(css(".desk")).any(label => label.overlaps(stamp))
+  }
+}

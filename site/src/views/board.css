@@ -10,10 +10,10 @@
 
 @keyframes press { from { scale: 2.4; opacity: 0 } }
 
-/* The stamp comes down once the token has arrived. */
+/* The stamp comes down once the token has arrived, on the middle row, which has no desk. */
 .verdict {
   position: absolute;
-  top: 38%;
+  top: 50%;
   left: 50%;
   margin: 0;
   padding: .1em .4em;
