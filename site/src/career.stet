@@ -3,7 +3,7 @@
 import json { Json, RawJson }
 import ./cases { Case }
 import ./game { Game, replay_restores }
-import ./ministries { Official }
+import ./ministries { Side }
 import ./rulebook { Line }
 
 // A distinction is for a win from the first move with no help.
@@ -64,7 +64,7 @@ spec fn remembers_help(was: Career, now: Career) -> Bool {
 }
 
 pub spec fn Career.is_won(self) -> Bool {
-  @game().petition.at == Official.clerk.desk and @game().petition.seals.is_empty()
+  @game().petition.at == Side.ink.desk and @game().petition.seals.is_empty()
 }
 
 pub fn Career.new() -> Career {
@@ -95,10 +95,10 @@ SavedAwards is Json
 
 pub fn Career.game(self) -> Game { Game(@case.rulebook()).continued(@lines) }
 
-// Does nothing unless it's this official's turn and the option can be used.
-pub fn Career.play(edit self, official: Official, line: Line) {
+// Does nothing unless it's this side's turn and the option can be used.
+pub fn Career.play(edit self, side: Side, line: Line) {
   spec before = old @game()
-  claim if before.petition.turn == official and before.petition.can_use(before.book, line) {
+  claim if before.petition.turn == side and before.petition.can_use(before.book, line) {
     @lines == before.lines() + [line]
       and @game().extends(before)
       and @game().petition == before.petition.after(before.book, line)
@@ -109,10 +109,10 @@ pub fn Career.play(edit self, official: Official, line: Line) {
   claim @case == old @case and @had_help == old @had_help
 
   var game = @game()
-  if not game.awaits(official) or not game.play(line) { return }
+  if not game.awaits(side) or not game.play(line) { return }
   @lines = game.lines()
   proof replay_restores(game, @lines)
-  if game.ending() == :granted(:clerk) { @record_win() }
+  if game.ending() == :granted(:ink) { @record_win() }
 }
 
 fn Career.record_win(edit self) {

@@ -1,9 +1,9 @@
 test "nobody can move out of turn" {
   var career = Career {}
-  career.play(:secretary, 1)
+  career.play(:keys, 1)
   expect career.lines.is_empty()
-  career.play(:clerk, 1)
-  career.play(:clerk, 1)
+  career.play(:ink, 1)
+  career.play(:ink, 1)
   expect career.lines == [1]
 }
 
@@ -15,7 +15,7 @@ test "a later win can raise an award, but never lowers it" {
     (true, Award.distinction),
   ] {
     career = Career { ..career, lines: [1, 1], had_help }
-    career.play(:clerk, 0)
+    career.play(:ink, 0)
     expect career.awards.get(:goose) == award
   }
 }
@@ -31,7 +31,7 @@ test "the next case is one that hasn't been won" {
 
 test "a win counts when the Secretary delivers the petition" {
   var career = Career { lines: [1] }
-  career.play(:secretary, 0)
+  career.play(:keys, 0)
   expect career.awards.get(:goose) == :distinction
 }
 

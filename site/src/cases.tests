@@ -6,7 +6,7 @@ test "the Clerk can win every case, in just the number of moves that it advertis
   case = each(Case.all)
   start = Game(case.rulebook())
   end = start.continued(search.plan(start.book, start.petition).lines)
-  expect end.ending() == :granted(:clerk)
+  expect end.ending() == :granted(:ink)
   expect end.moves.size == case.moves
 }
 

@@ -51,7 +51,7 @@ pub fn Desk.after(self, step: Step) -> Desk {
 
   // Taking back drops one move of the player's, and any answer to it.
   claim if step == :take_back and @sketch is none and not was.moves.is_empty() {
-    was.extends(now) and now.petition.turn == :clerk and 1 <= was.moves.size - now.moves.size <= 2
+    was.extends(now) and now.petition.turn == :ink and 1 <= was.moves.size - now.moves.size <= 2
   }
 
   claim if step is :open(case) { result.career.case == case }
@@ -65,19 +65,19 @@ pub fn Desk.after(self, step: Step) -> Desk {
   }
 
   // With the pencil down, a choice that the rules allow is really made.
-  claim if step is :choose(line) and @sketch is none and was.awaits(:clerk) {
+  claim if step is :choose(line) and @sketch is none and was.awaits(:ink) {
     if was.petition.can_use(was.book, line) { result.career.lines == was.lines() + [line] }
   }
 
   // The Secretary answers with one perfect move, and nobody else moves for him.
-  claim if step == :answer and was.awaits(:secretary) {
+  claim if step == :answer and was.awaits(:keys) {
     now.extends(was)
       and now.moves.size == was.moves.size + 1
       and search.is_perfect(was.book, was.petition, now.moves[was.moves.size].line)
   }
 
   claim if now.moves.size > was.moves.size {
-    if was.petition.turn == :secretary {
+    if was.petition.turn == :keys {
       step == :answer
     } else {
       @sketch is none and step == Step.choose(now.moves[was.moves.size].line)
@@ -100,11 +100,11 @@ pub fn Desk.after(self, step: Step) -> Desk {
 fn in_ink(take career: Career, step: Step) -> Desk? {
   game = career.game()
   match step {
-    :choose(line) => career.play(:clerk, line)
-    :answer => career.play(:secretary, try search.best_line(game.book, game.petition))
+    :choose(line) => career.play(:ink, line)
+    :answer => career.play(:keys, try search.best_line(game.book, game.petition))
     // Any answer to the player's last move goes with it.
     :take_back => {
-      last = try game.moves.last_where(move => move.official() == :clerk)
+      last = try game.moves.last_where(move => move.side() == :ink)
       career.rewind_to(last.number())
     }
     :rewind_to(number) => career.rewind_to(number)
@@ -112,7 +112,7 @@ fn in_ink(take career: Career, step: Step) -> Desk? {
     // The case in hand carries on from where it was, unless it's over.
     :open(case) if case == career.case and game.ending() is none => return none
     :open(case) => career.open(case)
-    :toggle_pencil | :ask_for(_) if not game.awaits(:clerk) => return none
+    :toggle_pencil | :ask_for(_) if not game.awaits(:ink) => return none
     :toggle_pencil => return Desk { career, sketch: [] }
     :ask_for(help) => {
       career.accept_help()

@@ -124,7 +124,7 @@ fn merit(book: Rulebook, moves: Size, depth: Int) -> Int {
 fn tension_at(book: Rulebook, petition: Petition) -> Int {
   playable =
     petition.open_lines(book).filter(line => petition.after(book, line).ending(book) is none)
-  if petition.turn == :secretary {
+  if petition.turn == :keys {
     return if playable.size > 1 { 2 } else { 0 }
   }
 
@@ -135,8 +135,8 @@ fn tension_at(book: Rulebook, petition: Petition) -> Int {
 fn danger(book: Rulebook, petition: Petition, line: Line) -> Int {
   temptation = if book.option(petition.at, line).action == :settle { 5 } else { 0 }
   match search.forecast(book, petition.after(book, line)) {
-    :granted(:clerk) => 0
+    :granted(:ink) => 0
     :shelved => 2 + temptation
-    :granted(:secretary) => 4 + temptation
+    :granted(:keys) => 4 + temptation
   }
 }

@@ -1,12 +1,12 @@
 // A game is a petition together with the moves that brought it to where it is.
-import ./ministries { Ministry, Official }
+import ./ministries { Ministry, Side }
 import ./petition { Ending, Petition }
 import ./rulebook { Action, Line, Rulebook, option_count }
 
 pub data Move { line: Line, action: Action, before: Petition, after: Petition }
 
 pub fn Move.number(self) -> Int { option_count - @after.options_left }
-pub fn Move.official(self) -> Official { @before.turn }
+pub fn Move.side(self) -> Side { @before.turn }
 
 // The referrals whose errands this move is a part of, outermost first. That includes one that it
 // issues or settles.
@@ -43,10 +43,8 @@ pub fn Game.new(take book: Rulebook) -> Game { Game { book, moves: [], petition:
 
 pub fn Game.ending(self) -> Ending? { @petition.ending(@book) }
 
-// Whether the game is waiting for this official to move.
-pub fn Game.awaits(self, official: Official) -> Bool {
-  @petition.turn == official and @ending() is none
-}
+// Whether the game is waiting for this side to move.
+pub fn Game.awaits(self, side: Side) -> Bool { @petition.turn == side and @ending() is none }
 
 // The move that this option would make, or none if it can't be used.
 pub fn Game.move_for(self, line: Line) -> Move? {

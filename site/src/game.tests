@@ -4,8 +4,8 @@ test "a game records who sent the petition where, and on whose errand" {
   game = Game(nested_book()).continued([0, 0, 0, 0, 1, 1])
   expect game.moves.map(move => move.after.at) == [:rain, :keys, :ink, :rain, :forms, :ink]
   expect game.moves.map(move => move.errands().size) == [1, 2, 2, 2, 1, 0]
-  expect game.moves[..2].map(move => move.official()) == [:clerk, :secretary]
-  expect not game.awaits(:clerk) and not game.awaits(:secretary)
+  expect game.moves[..2].map(move => move.side()) == [:ink, :keys]
+  expect not game.awaits(:ink) and not game.awaits(:keys)
 }
 
 test "a replay stops at the first move that isn't allowed" {

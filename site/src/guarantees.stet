@@ -2,7 +2,7 @@
 // every way of playing, and never run.
 import ./career { Career }
 import ./desk { Desk, Step }
-import ./ministries { Official }
+import ./ministries { Side }
 import ./petition { Petition }
 import ./rulebook { Line, Rulebook, option_count }
 import ./search { best_line, forecast, moves_to_win }
@@ -62,19 +62,19 @@ fn end_of_errand(book: Rulebook, start: Petition, attempts: [Line]) -> Petition?
 // Once the Secretary has boasted of a win, nothing that the Clerk tries can end the game in any
 // other way, or make it last longer than he said.
 pub proof fn every_boast_is_kept(book: Rulebook, start: Petition, attempts: [Line]) {
-  require forecast(book, start) == :granted(:secretary)
+  require forecast(book, start) == :granted(:keys)
 
   spec end = against_secretary(book, start, attempts)
   spec made = start.options_left - end.options_left
   claim made <= moves_to_win(book, start)
   claim if made == moves_to_win(book, start) or end.ending(book) is not none {
-    end.at == Official.secretary.desk and end.seals.is_empty()
+    end.at == Side.keys.desk and end.seals.is_empty()
   }
 }
 
 // On his turns, the Secretary's own choice takes the place of the attempt.
 fn against_secretary(book: Rulebook, start: Petition, attempts: [Line]) -> Petition {
-  proved require forecast(book, start) == :granted(:secretary)
+  proved require forecast(book, start) == :granted(:keys)
   claim is_on_schedule(book, start, result)
 
   var petition = start
@@ -82,7 +82,7 @@ fn against_secretary(book: Rulebook, start: Petition, attempts: [Line]) -> Petit
     invariant is_on_schedule(book, start, petition)
 
     best = best_line(book, petition) else break
-    line = if petition.turn == :secretary { best } else { attempt }
+    line = if petition.turn == :keys { best } else { attempt }
     if petition.can_use(book, line) { petition = petition.after(book, line) }
   }
 
@@ -91,7 +91,7 @@ fn against_secretary(book: Rulebook, start: Petition, attempts: [Line]) -> Petit
 
 spec fn is_on_schedule(book: Rulebook, start: Petition, now: Petition) -> Bool {
   made = start.options_left - now.options_left
-  forecast(book, now) == :granted(:secretary)
+  forecast(book, now) == :granted(:keys)
     and made + moves_to_win(book, now) <= moves_to_win(book, start)
 }
 

@@ -1,4 +1,4 @@
-// The nine ministries, and the two officials who have desks in them. These are the same in every
+// The nine ministries, and the two sides that have desks in them. These are the same in every
 // game.
 
 pub type Wax = red | gold | blue
@@ -29,18 +29,17 @@ pub fn Ministry.neighbors(self) -> List<Ministry> {
 expect Ministry.ink.neighbors() == [:rain, :forms, :tea]
 expect Ministry.forms.neighbors().size == 8
 
-pub table Official | title: Str  | desk: Ministry {
-  clerk            | "Clerk"     | :ink
-  secretary        | "Secretary" | :keys
+// A side is named after its desk, whoever is sitting there. Ink always moves first.
+pub table Side | desk: Ministry {
+  ink          | :ink
+  keys         | :keys
 }
 
-pub fn Official.rival(self) -> Official {
+pub fn Side.rival(self) -> Side {
   claim result != self
 
-  if self == :clerk { :secretary } else { :clerk }
+  if self == :ink { :keys } else { :ink }
 }
 
-// The official whose desk is in this ministry.
-pub fn Ministry.resident(self) -> Official? {
-  Official.all.first_where(official => official.desk == self)
-}
+// The side whose desk is in this ministry.
+pub fn Ministry.resident(self) -> Side? { Side.all.first_where(side => side.desk == self) }

@@ -26,11 +26,11 @@ pub live is_sketching = @sketch is not none
 pub live game = @inked.continued(@sketch else [])
 
 // The moves that the player may make now.
-pub live choices = if @is_sketching or @inked.awaits(:clerk) { @game.choices() } else { [] }
+pub live choices = if @is_sketching or @inked.awaits(:ink) { @game.choices() } else { [] }
 
 pub live can_take_back = @game.moves.size > if @is_sketching { @inked.moves.size } else { 0 }
 pub live can_start_again = @can_take_back or (@career.had_help and not @is_sketching)
-pub live can_get_help = @inked.awaits(:clerk) and not @is_sketching
+pub live can_get_help = @inked.awaits(:ink) and not @is_sketching
 
 var help: Help? = none
 pub live hint = if @help == :hint { @future.moves.first()?.line } else { none }
@@ -38,7 +38,7 @@ pub live is_reading_plan = @help == :plan
 
 // Another tab can change the career too, which no proof follows.
 tested claim if @help is not none { @career.had_help }
-tested claim if @is_sketching { @inked.awaits(:clerk) and @help is none }
+tested claim if @is_sketching { @inked.awaits(:ink) and @help is none }
 
 // The choice that the pointer or the focus is on.
 var considered: Line? = none
@@ -72,7 +72,7 @@ fn save(was: Career, now: Career) {
 }
 
 task answer_as_secretary {
-  run while @inked.awaits(:secretary)
+  run while @inked.awaits(:keys)
   restart on @career
 
   await sleep(deliberation)

@@ -67,14 +67,14 @@ test "a tab that hasn't yet heard of an award doesn't save over it" {
   tab = open_office()
   play(tab, ["Forward to Tea"])
   var elsewhere = Career()
-  for (official, line) in [(ministries.Official.clerk, 1), (:secretary, 1), (:clerk, 0)] {
-    elsewhere.play(official, line)
+  for (side, line) in [(ministries.Side.ink, 1), (:keys, 1), (:ink, 0)] {
+    elsewhere.play(side, line)
   }
 
   // The other tab is back at the same position, so only the award differs.
   elsewhere.open(:goose)
-  elsewhere.play(:clerk, 1)
-  elsewhere.play(:secretary, 1)
+  elsewhere.play(:ink, 1)
+  elsewhere.play(:keys, 1)
   tab.store(:local, "career", json.encode(elsewhere), is_heard: false)
   tab.click(each("Start again", "Take back", "Get a hint"))
   expect saved_career(tab).awards.get(:goose) == :distinction

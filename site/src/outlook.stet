@@ -17,7 +17,7 @@ pub fn foresee(game: Game) -> Outlook {
   claim end.ending(game.book) == some(result.ending)
 
   // He never boasts of a plan that leaves a referral outstanding.
-  claim if result.ending is :granted(official) { end.at == official.desk and end.seals.is_empty() }
+  claim if result.ending is :granted(side) { end.at == side.desk and end.seals.is_empty() }
 
   claim result.ending == search.forecast(game.book, game.petition)
   claim result.ending == :shelved
@@ -63,11 +63,11 @@ pub fn fatal_slip(game: Game) -> Move? {
   }
 
   // The player is never blamed for the Secretary's move.
-  claim if result is some(slip) { slip.before.turn == :clerk }
+  claim if result is some(slip) { slip.before.turn == :ink }
 
   // The page congratulates the player when there's no slip, so that has to mean a real win.
   claim if game.ending() is some(ending) and clerk_can_win(book, Petition()) {
-    (result is none) == (ending == :granted(:clerk))
+    (result is none) == (ending == :granted(:ink))
   }
 
   if clerk_can_win(game.book, game.petition) { return none }
@@ -75,18 +75,18 @@ pub fn fatal_slip(game: Game) -> Move? {
 }
 
 fn clerk_can_win(book: Rulebook, petition: Petition) -> Bool {
-  search.forecast(book, petition) == :granted(:clerk)
+  search.forecast(book, petition) == :granted(:ink)
 }
 
 pub fn remark(case: Case, game: Game, outlook: Outlook) -> Text {
   last = game.moves.last() else return greeting(case)
   if game.ending() is some(ending) { return farewell(ending) }
-  if game.awaits(:secretary) { return "One moment. I am consulting the precedents…" }
+  if game.awaits(:keys) { return "One moment. I am consulting the precedents…" }
 
   match outlook.ending {
-    :granted(:secretary) => "How kind. It will be on my desk within {outlook.moves.size.with_noun("move", "moves")}, with nothing outstanding."
+    :granted(:keys) => "How kind. It will be on my desk within {outlook.moves.size.with_noun("move", "moves")}, with nothing outstanding."
     :shelved => "Oh dear. You shan’t have the seal now. I foresee a very high shelf."
-    :granted(:clerk) => excuse(last)
+    :granted(:ink) => excuse(last)
   }
 }
 
@@ -102,16 +102,16 @@ table greeting(case: Case) -> Str {
 }
 
 table farewell(ending: Ending) -> Str {
-  :granted(:clerk)     => "Something has been done. In all my years of service, I never thought to see it."
-  :granted(:secretary) => "Refused, with regret. You are welcome to apply again."
-  :shelved             => "No decision, and nobody to blame. The system works."
+  :granted(:ink)  => "Something has been done. In all my years of service, I never thought to see it."
+  :granted(:keys) => "Refused, with regret. You are welcome to apply again."
+  :shelved        => "No decision, and nobody to blame. The system works."
 }
 
 // This is for his own last move, while he's losing.
 fn excuse(move: Move) -> Text {
   place = move.after.at.title
-  if move.after.at.resident() is some(official) {
-    return "On {if official == :clerk { "your" } else { "my" }} desk, yes. But it doesn’t count while a referral remains."
+  if move.after.at.resident() is some(side) {
+    return "On {if side == :ink { "your" } else { "my" }} desk, yes. But it doesn’t count while a referral remains."
   }
 
   match move.action {

@@ -6,8 +6,8 @@ test "the Secretary keeps every boast, whatever the Clerk does" (case: Case, pic
     expect game.play(choices[Int(pick) % choices.size].line)
 
     outlook = foresee(game)
-    if outlook.ending != :granted(:clerk) { is_beyond_winning = true }
-    if deadline is none and outlook.ending == :granted(:secretary) {
+    if outlook.ending != :granted(:ink) { is_beyond_winning = true }
+    if deadline is none and outlook.ending == :granted(:keys) {
       deadline = game.moves.size + outlook.moves.size
     }
 
@@ -15,7 +15,7 @@ test "the Secretary keeps every boast, whatever the Clerk does" (case: Case, pic
   }
 
   expect game.ending() is not none
-  expect is_beyond_winning == (game.ending() != :granted(:clerk))
+  expect is_beyond_winning == (game.ending() != :granted(:ink))
   if deadline is some(last_move) {
     expect game.petition.at == :keys and game.petition.seals.is_empty()
     expect game.moves.size <= last_move
@@ -26,7 +26,7 @@ test "the Secretary keeps every boast, whatever the Clerk does" (case: Case, pic
 fn clerk_forces_win(book: Rulebook, petition: Petition) -> Bool {
   lines = petition.open_lines(book)
   if lines.is_empty() { return petition.at == :ink and petition.seals.is_empty() }
-  if petition.turn == :clerk {
+  if petition.turn == :ink {
     lines.any(line => clerk_forces_win(book, petition.after(book, line)))
   } else {
     lines.all(line => clerk_forces_win(book, petition.after(book, line)))
@@ -45,5 +45,5 @@ test "the slip is the last move before which a win could be forced, however both
   }
 
   expect fatal_slip(game)?.number()
-    == if game.ending() == :granted(:clerk) { none } else { last_chance }
+    == if game.ending() == :granted(:ink) { none } else { last_chance }
 }

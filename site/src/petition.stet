@@ -1,12 +1,12 @@
 // The rules of play. Other files can read a Petition, but can only get one from `new` and `after`.
 must not panic
 
-import ./ministries { Ministry, Official, Wax }
+import ./ministries { Ministry, Side, Wax }
 import ./rulebook { Line, Rulebook, lines_per_ministry, option_count, slot }
 
 pub type Petition {
   pub readonly at: Ministry,
-  pub readonly turn: Official,
+  pub readonly turn: Side,
   // The ministry that issued each outstanding referral. The last is the top seal.
   pub readonly seals: List<Ministry>,
   pub readonly options_left: Int,
@@ -15,14 +15,14 @@ pub type Petition {
   claim @options_left == @spent.count(is_spent => not is_spent)
   claim @seals.size + @options_left <= option_count
 
-pub type Ending = granted(Official) | shelved
+pub type Ending = granted(Side) | shelved
 
 pub fn Petition.new() -> Petition {
   claim result.seals.is_empty() and result.options_left == option_count
 
   Petition {
     at: :forms,
-    turn: :clerk,
+    turn: :ink,
     seals: [],
     options_left: option_count,
     spent: [false; option_count],
@@ -40,9 +40,9 @@ pub fn Petition.is_spent(self, ministry: Ministry, line: Line) -> Bool {
 }
 
 // A desk's owner wins no matter who sent the petition there.
-pub fn Petition.winner(self) -> Official? {
-  claim every official: Official {
-    (result == some(official)) == (@at == official.desk and @seals.is_empty())
+pub fn Petition.winner(self) -> Side? {
+  claim every side: Side {
+    (result == some(side)) == (@at == side.desk and @seals.is_empty())
   }
 
   if @seals.is_empty() { @at.resident() } else { none }
@@ -73,11 +73,11 @@ pub fn Petition.open_lines(self, book: Rulebook) -> List<Line> {
 
 pub fn Petition.ending(self, book: Rulebook) -> Ending? {
   claim (result is none) == any line: Line { @can_use(book, line) }
-  claim every official: Official {
-    (result == some(Ending.granted(official))) == (@at == official.desk and @seals.is_empty())
+  claim every side: Side {
+    (result == some(Ending.granted(side))) == (@at == side.desk and @seals.is_empty())
   }
 
-  if @winner() is some(official) { return :granted(official) }
+  if @winner() is some(side) { return :granted(side) }
   if @open_lines(book).is_empty() { :shelved } else { none }
 }
 

@@ -14,13 +14,13 @@ test "a desk wins only when nothing is outstanding" {
   book = nested_book()
   expect petition_after(book, [0, 0]).ending(book) is none
   expect petition_after(book, [0, 0, 0]).ending(book) is none
-  expect petition_after(book, [1]).ending(book) == :granted(:clerk)
+  expect petition_after(book, [1]).ending(book) == :granted(:ink)
 }
 
 test "the desk's owner wins even if the rival delivers the petition, and then play stops" {
   book = nested_book()
   petition = petition_after(book, [0, 0, 0, 0, 1, 1])
-  expect petition.ending(book) == :granted(:clerk)
+  expect petition.ending(book) == :granted(:ink)
   expect petition.open_lines(book).is_empty()
 }
 

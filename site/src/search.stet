@@ -158,8 +158,8 @@ pub fn plan(book: Rulebook, petition: Petition) -> Plan {
   claim forecast(book, petition) == :shelved or result.lines.size == moves_to_win(book, petition)
 
   // Nobody counts on a win unless the plan ends on their own desk with no referral left.
-  claim if forecast(book, petition) is :granted(official) {
-    result.end.at == official.desk and result.end.seals.is_empty()
+  claim if forecast(book, petition) is :granted(side) {
+    result.end.at == side.desk and result.end.seals.is_empty()
   }
 
   var lines = List<Line>(), end = petition

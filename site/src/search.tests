@@ -7,7 +7,7 @@ test "the Secretary passes up their own desk while a referral remains" {
   // Going straight to Keys would strand the petition there. Settling makes the Clerk deliver it.
   petition = petition_after(book, [0])
   expect best_line(book, petition) == 1
-  expect forecast(book, petition) == :granted(:secretary)
+  expect forecast(book, petition) == :granted(:keys)
   expect forecast(book, petition_after(book, [0, 0])) == :shelved
 }
 
@@ -15,7 +15,7 @@ test "a plan runs through one errand inside another" {
   book = nested_book()
   found = plan(book, petition_after(book, [0, 0]))
   expect found.lines == [0, 0, 1, 1]
-  expect found.end.winner() == :clerk
+  expect found.end.winner() == :ink
 }
 
 test "a winner takes the short way, and a loser the long one" {

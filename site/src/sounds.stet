@@ -21,7 +21,7 @@ pub fn play_last_move(game: Game) {
 
   ending = game.ending() else return
   thump(delay: 0.8)
-  if ending == :granted(:clerk) {
+  if ending == :granted(:ink) {
     for i, pitch in [523.25, 659.25, 783.99, 1046.5] {
       tone(pitch, 0.9, delay: 0.95 + 0.11 * F64(i))
     }

@@ -39,7 +39,7 @@ pub fn move_text(move: Move) -> Text {
 
 // This follows "You" or "He".
 pub fn deed_text(move: Move) -> Text {
-  s = if move.official() == :clerk { "" } else { "s" }
+  s = if move.side() == :ink { "" } else { "s" }
   match move.action {
     :forward(to) => "forward{s} to {to.title}"
     :refer(to) => "refer{s} to {to.title}"
@@ -56,8 +56,8 @@ pub fn consequence_text(book: Rulebook, move: Move) -> Text {
   }
 
   change + match move.after.ending(book) {
-    some(:granted(:clerk)) => "It lands on your desk, and you win."
-    some(:granted(:secretary)) => "It lands on his desk, and he wins."
+    some(:granted(:ink)) => "It lands on your desk, and you win."
+    some(:granted(:keys)) => "It lands on his desk, and he wins."
     some(:shelved) => "No option applies there, so it’s shelved."
     none => replies_text(book, move.after)
   }
@@ -66,7 +66,7 @@ pub fn consequence_text(book: Rulebook, move: Move) -> Text {
 fn replies_text(book: Rulebook, petition: Petition) -> Text {
   replies = petition.open_lines(book)
     .map(line => uncapitalized(action_text(book.option(petition.at, line).action)))
-  who = if petition.turn == :clerk { "You" } else { "He" }
+  who = if petition.turn == :ink { "You" } else { "He" }
   "{who} {if replies.size == 1 { "must" } else { "may" }} then {either(replies)}."
 }
 
@@ -75,13 +75,13 @@ fn uncapitalized(text: Str) -> Text { text[..1].lower_ascii() + text[1..] }
 pub fn status_text(game: Game, is_sketch: Bool = false) -> Text {
   place = game.petition.at.title
   match game.ending() {
-    some(:granted(:clerk)) if is_sketch => "That way, you would win."
-    some(:granted(:secretary)) if is_sketch => "That way, he would win."
+    some(:granted(:ink)) if is_sketch => "That way, you would win."
+    some(:granted(:keys)) if is_sketch => "That way, he would win."
     some(:shelved) if is_sketch => "That way, it would be shelved."
-    some(:granted(:clerk)) => "Granted! The seal is yours."
-    some(:granted(:secretary)) => "Refused. The seal is his."
+    some(:granted(:ink)) => "Granted! The seal is yours."
+    some(:granted(:keys)) => "Refused. The seal is his."
     some(:shelved) => "Shelved. No option at {place} applies."
-    none if game.petition.turn == :clerk => "Your move, at {place}"
+    none if game.petition.turn == :ink => "Your move, at {place}"
     none => "The Secretary’s move, at {place}"
   }
 }

@@ -18,7 +18,7 @@ fn arc(from: Ministry, to: Ministry) -> Text {
 
 pub view Arrow(move: Move) {
   <svg
-    class="arrow by-{move.official().name}"
+    class="arrow by-{move.side().name}"
     viewBox="0 0 300 300"
     preserveAspectRatio="none"
     aria-hidden="true"

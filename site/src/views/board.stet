@@ -19,8 +19,8 @@ pub view Board(game: Game, preview: Move?, verdict: Ending?) {
     if preview is some(move) { <Arrow move={move}/> }
     <Token petition={game.petition}/>
     match verdict {
-      some(:granted(:clerk)) => <p class="verdict by-clerk">"Granted"</p>
-      some(:granted(:secretary)) => <p class="verdict by-secretary">"Refused"</p>
+      some(:granted(:ink)) => <p class="verdict by-ink">"Granted"</p>
+      some(:granted(:keys)) => <p class="verdict by-keys">"Refused"</p>
       some(:shelved) => <p class="verdict">"Shelved"</p>
       none => {}
     }

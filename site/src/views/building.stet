@@ -26,8 +26,8 @@ pub view Building(ministry: Ministry, book: Rulebook, petition: Petition, is_cur
       }
     </div>
     match ministry.resident() {
-      some(:clerk) => <p class="steps desk by-clerk">"Your desk"</p>
-      some(:secretary) => <p class="steps desk by-secretary">"Secretary’s desk"</p>
+      some(:ink) => <p class="steps desk by-ink">"Your desk"</p>
+      some(:keys) => <p class="steps desk by-keys">"Secretary’s desk"</p>
       none => <div class="steps"></div>
     }
   </section>

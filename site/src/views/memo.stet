@@ -11,11 +11,9 @@ pub view Memo(outlook: Outlook, on.close) {
     <p class="conclusion">
       match outlook.ending {
         :granted(
-          :clerk
+          :ink
         ) => "It ends on your desk, with nothing outstanding. He hopes you won’t notice."
-        :granted(
-          :secretary
-        ) => "It ends on his desk, with nothing outstanding. He has ordered biscuits."
+        :granted(:keys) => "It ends on his desk, with nothing outstanding. He has ordered biscuits."
         :shelved => "It ends on a shelf, and nobody gets the seal. He can live with that."
       }
     </p>

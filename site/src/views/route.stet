@@ -12,7 +12,7 @@ pub view Route(moves: [Move], inked: Int = option_count) {
 
 view Entry(move: Move, is_penciled: Bool) {
   <li
-    class="by-{move.official().name}"
+    class="by-{move.side().name}"
     class.penciled={is_penciled}
     class.opens={move.action is :refer(_)}
     class.closes={move.action == :settle}
@@ -23,7 +23,7 @@ view Entry(move: Move, is_penciled: Bool) {
     </span>
     <span class="entry">
       <b>
-        if move.official() == :clerk { "You" } else { "He" }
+        if move.side() == :ink { "You" } else { "He" }
       </b>
       " {wording.deed_text(move)}"
     </span>

@@ -1,7 +1,7 @@
 // A ministry's emblem, and the wax seal that bears it.
 import icons { Icon }
 import math { tau }
-import ../ministries { Ministry, Official }
+import ../ministries { Ministry, Side }
 
 pub table emblem(ministry: Ministry) -> icons.Drawing {
   :fog   => icons.cloud_fog
@@ -42,12 +42,12 @@ pub view Seal(ministry: Ministry, ...svg) {
 const wafer = outline(64, angle => 44.5 + 2.5 * (32.0 * angle).cos())
 
 // This is what the winner gets.
-pub view GreatSeal(winner: Official) {
+pub view GreatSeal(winner: Side) {
   <svg
     class="great by-{winner.name}"
     viewBox="-50 -50 100 122"
     role="img"
-    aria-label="The {winner.title}’s seal"
+    aria-label={if winner == :ink { "The Clerk’s seal" } else { "The Secretary’s seal" }}
   >
     <path class="ribbon" d="M-22 20-36 66l14-6 8 11L0 24l14 47 8-11 14 6-14-46z"/>
     <polygon class="wafer" points={wafer}/>

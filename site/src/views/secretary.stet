@@ -11,9 +11,9 @@ table Mood | description: Str | brows: Str                   | mouth: Str {
 fn mood_for(prospect: Ending?) -> Mood {
   match prospect {
     none => :stern
-    some(:granted(:clerk)) => :worried
+    some(:granted(:ink)) => :worried
     some(:shelved) => :bored
-    some(:granted(:secretary)) => :smug
+    some(:granted(:keys)) => :smug
   }
 }
 

@@ -8,7 +8,7 @@ pub view Tools() {
     <button
       class="pencil"
       class.primary={office.is_sketching}
-      disabled={not office.inked.awaits(:clerk)}
+      disabled={not office.inked.awaits(:ink)}
       on.click={office.act(:toggle_pencil)}
     >
       if office.is_sketching {

@@ -22,7 +22,7 @@ pub view Turn() {
     for i, move in office.choices key (move.before.options_left, move.line) {
       <Choice move={move} number={i + 1}/>
     }
-    if office.inked.awaits(:secretary) { <Deliberation/> }
+    if office.inked.awaits(:keys) { <Deliberation/> }
     if office.inked.ending() is some(:granted(winner)) { <GreatSeal winner={winner}/> }
     if office.inked.ending() is not none { <Aftermath/> }
     <Tools/>
