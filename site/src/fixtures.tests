@@ -1,4 +1,4 @@
-// Small rulebooks that are written by hand, for the tests to share.
+// Small rulebooks that are written by hand, and a plain search, for the tests to share.
 import ./ministries { Ministry, Wax }
 import ./petition { Petition }
 import ./rulebook { Action, Line, Option, Rulebook, option_count, slot, tops }
@@ -33,4 +33,23 @@ pub fn nested_book() -> Rulebook {
     (:keys, [:forward(:ink)]),
     (:ink, [:settle]),
   ])
+}
+
+// The ticket's way of looking ahead, which tries every move and shares nothing with the search.
+// These are the options that come out best, from the top down.
+pub fn plain_best_lines(book: Rulebook, petition: Petition, sight: Int) -> List<Line> {
+  lines = petition.open_lines(book)
+  best = plain_value(book, petition, sight)
+  lines.filter(line => -plain_value(book, petition.after(book, line), sight - 1) == best)
+}
+
+// For the side to move, a win is above zero and a loss below it, by the sight that's left over.
+pub fn plain_value(book: Rulebook, petition: Petition, sight: Int) -> Int {
+  if petition.seals.is_empty() and petition.at is :ink | :keys {
+    return if petition.at == petition.turn.desk { sight + 1 } else { -sight - 1 }
+  }
+
+  if sight == 0 { return 0 }
+  lines = petition.open_lines(book)
+  lines.map(line => -plain_value(book, petition.after(book, line), sight - 1)).max() else 0
 }

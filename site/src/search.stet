@@ -1,4 +1,5 @@
-// Looks ahead to the very end of the game, through every nested errand.
+// Looks ahead through every nested errand, to the very end of the game or just a few moves.
+import ./ministries { Side }
 import ./petition { Ending, Petition }
 import ./rulebook { Line, Rulebook, lines_per_ministry, option_count }
 
@@ -173,4 +174,66 @@ pub fn plan(book: Rulebook, petition: Petition) -> Plan {
   }
 
   Plan { lines, end }
+}
+
+// What the game is worth to someone who sees only this many moves ahead, counting both sides'. To
+// them, a game that's still running by then is like one that's shelved.
+spec fn worth_within(book: Rulebook, petition: Petition, sight: Int) -> Int {
+  if moves_to_win(book, petition) <= sight { worth(book, petition) } else { 0 }
+}
+
+// The bounds leave out every ending that's out of sight, so the search stops there.
+fn score_within(book: Rulebook, petition: Petition, sight: Size) -> Int {
+  claim result == worth_within(book, petition, sight)
+
+  unseen = max(petition.options_left - sight, 0)
+  win = bounded_score(book, petition, unseen, best_score)
+  if win > unseen { return win }
+  loss = bounded_score(book, petition, -best_score, -unseen)
+  if loss < -unseen { loss } else { 0 }
+}
+
+pub data ForcedWin { winner: Side, moves: Int }
+
+// The win that either side can force within sight, if there is one.
+pub fn forced_win(book: Rulebook, petition: Petition, sight: Size) -> ForcedWin? {
+  claim if result is some(win) {
+    forecast(book, petition) == :granted(win.winner)
+      and win.moves == moves_to_win(book, petition)
+      and win.moves <= sight
+  } else {
+    forecast(book, petition) == :shelved or moves_to_win(book, petition) > sight
+  }
+
+  seen = score_within(book, petition, sight)
+  if seen == 0 { return none }
+  ForcedWin {
+    winner: if seen > 0 { petition.turn } else { petition.turn.rival() },
+    moves: petition.options_left + 1 - seen.abs(),
+  }
+}
+
+// The moves that look best to someone who sees this far, from the top option down.
+pub fn best_lines_within(book: Rulebook, petition: Petition, sight: Size) -> List<Line> {
+  require sight > 0
+  claim every line: Line { result.has(line) == is_best_within(book, petition, line, sight) }
+
+  target = -score_within(book, petition, sight)
+  var lines = List<Line>()
+  for line in 0..lines_per_ministry {
+    invariant every other: Line {
+      lines.has(other) == (other < line and is_best_within(book, petition, other, sight))
+    }
+
+    if not petition.can_use(book, line) { continue }
+    if score_within(book, petition.after(book, line), sight - 1) == target { lines.push(line) }
+  }
+
+  lines
+}
+
+pub spec fn is_best_within(book: Rulebook, petition: Petition, line: Line, sight: Int) -> Bool {
+  petition.can_use(book, line)
+    and -worth_within(book, petition.after(book, line), sight - 1)
+      == worth_within(book, petition, sight)
 }
