@@ -1,0 +1,74 @@
+// Finds seeds for the files. This is a tool for whoever adds some, and the page doesn't run it.
+// Most rulebooks that are dealt at random make dull games, so it deals until it gets a good one.
+import random
+import ./dealing { deal }
+import ./ministries { Side }
+import ./opponents { Opponent }
+import ./petition { Petition }
+import ./rulebook { Rulebook }
+import ./search
+
+const fewest_moves = 7
+const most_moves = 16
+const most_shelved = 0.25
+
+// No search can take longer than trying every game, so this keeps the page quick at every move.
+const most_positions = 30_000
+
+// The first seed after this one that deals a good game for the player on this side.
+pub fn next_seed(after: Int, player: Side) -> Int {
+  var seed = after
+  loop {
+    seed += 1
+    var rng = random.new(seed)
+    if is_good(deal(edit rng), player) { return seed }
+  }
+}
+
+fn is_good(book: Rulebook, player: Side) -> Bool {
+  start = Petition()
+  win = search.forced_win(book, start, most_moves) else return false
+
+  // The win is long enough even if the opponent's opening move isn't counted.
+  opening = if player == start.turn { 0 } else { 1 }
+  win.winner == player
+    and win.moves - opening >= fewest_moves
+    and count_positions(book, start, most_positions) <= most_positions
+    and shelved_share(book, start, player) <= most_shelved
+    and has_errand(book)
+}
+
+// This stops counting once it's past the limit.
+fn count_positions(book: Rulebook, petition: Petition, limit: Int) -> Int {
+  var count = 1
+  for line in petition.open_lines(book) {
+    if count > limit { break }
+    count += count_positions(book, petition.after(book, line), limit - count)
+  }
+
+  count
+}
+
+// How often the Junior's games end shelved, against a player who looks 4 moves ahead and picks at
+// random among equals.
+fn shelved_share(book: Rulebook, petition: Petition, player: Side) -> F64 {
+  reply = Opponent.junior.reply(book, petition)
+    else return if petition.winner() is none { 1.0 } else { 0.0 }
+  if petition.turn != player {
+    return shelved_share(book, petition.after(book, reply), player)
+  }
+
+  lines = search.best_lines_within(book, petition, 4)
+  lines.sum(line => shelved_share(book, petition.after(book, line), player)) / F64(lines.size)
+}
+
+// Whether perfect play makes any referral.
+fn has_errand(book: Rulebook) -> Bool {
+  var petition = Petition()
+  for line in search.plan(book, petition).lines {
+    petition = petition.after(book, line)
+    if not petition.seals.is_empty() { return true }
+  }
+
+  false
+}
