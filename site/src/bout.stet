@@ -1,0 +1,56 @@
+// A bout is one game between particular people, whether it's a duel or the case in hand.
+import json { Json }
+import ./cases { Case }
+import ./files { FileNumber }
+import ./game { Game, Move }
+import ./ministries { Side }
+import ./opponents { Opponent }
+import ./rulebook { Line, Rulebook }
+
+pub type Papers = case(Case) | file(FileNumber)
+pub Papers is Json
+
+pub fn Papers.rulebook(self) -> Rulebook {
+  match self {
+    :case(case) => case.rulebook()
+    :file(number) => files.rulebook(number)
+  }
+}
+
+pub data Terms { papers: Papers, opponent: Opponent }
+pub Terms is Json
+
+// The side that the page calls "you", or none if two friends are sharing the screen.
+pub fn Terms.player(self) -> Side? {
+  claim (result is none) == (@opponent == :friend)
+  claim (result == some(Side.keys))
+    == (@opponent != :friend and @papers is :file(number) and number % 2 == 0)
+
+  if @opponent == :friend { return none }
+  if @papers is :file(number) { files.player(number) } else { :ink }
+}
+
+// Whether a person moves for this side, and not the page.
+pub fn Terms.is_human(self, side: Side) -> Bool { @player() != side.rival() }
+
+// The number of the first move that a person makes.
+pub fn Terms.first_move(self) -> Int {
+  if @is_human(:ink) { 1 } else { 2 }
+}
+
+pub data Bout { terms: Terms, lines: List<Line> = [], had_help: Bool = false }
+pub Bout is Json
+
+pub fn Bout.game(self) -> Game { Game(@terms.papers.rulebook()).continued(@lines) }
+
+pub fn Terms.awaits_human(self, game: Game) -> Bool {
+  game.ending() is none and @is_human(game.petition.turn)
+}
+
+pub fn Terms.awaits_page(self, game: Game) -> Bool {
+  game.ending() is none and not @is_human(game.petition.turn)
+}
+
+pub fn Terms.last_human_move(self, game: Game) -> Move? {
+  game.moves.last_where(move => @is_human(move.side()))
+}
