@@ -1,6 +1,7 @@
 // The player's career as the Clerk: the case in hand, and those that have been won. This is what
 // the browser saves.
 import json { Json, RawJson }
+import ./bout { Bout, Terms }
 import ./cases { Case }
 import ./game { Game, replay_restores }
 import ./ministries { Side }
@@ -93,7 +94,16 @@ pub fn read_saved(text: Str) -> Career? {
 type SavedAwards { awards: List<RawJson> = [], set_aside: List<RawJson> = [] }
 SavedAwards is Json
 
-pub fn Career.game(self) -> Game { Game(@case.rulebook()).continued(@lines) }
+// A case is always played against the Secretary.
+pub fn Career.bout(self) -> Bout {
+  Bout {
+    terms: Terms { papers: :case(@case), opponent: :secretary },
+    lines: @lines,
+    had_help: @had_help,
+  }
+}
+
+pub fn Career.game(self) -> Game { @bout().game() }
 
 // Does nothing unless it's this side's turn and the option can be used.
 pub fn Career.play(edit self, side: Side, line: Line) {

@@ -1,12 +1,17 @@
 // What each of the page's controls does. It's all plain values, so that it can be proved.
+import ./bout { Bout, Terms }
 import ./career { Career, is_fair }
 import ./cases { Case }
+import ./duels { Duels, is_fair_duel }
+import ./ministries { Side }
 import ./rulebook { Line }
-import ./search
 
 pub type Help = hint | plan
 
-// `answer` is the Secretary's move, and the rest are the player's controls.
+// The two games that are kept, of which the page shows one.
+pub type Tray = case | duel
+
+// `answer` is the opponent's move, and the rest are the player's controls.
 pub type Step =
   | choose(Line)
   | take_back
@@ -14,114 +19,177 @@ pub type Step =
   | ask_for(Help)
   | reseal_plan
   | start_again
-  | open(Case)
   | rewind_to(Int)
   | answer
+  | open(Case)
+  | start_duel(Terms)
+  | switch_to(Tray)
 
-// What the player has in front of them. Only the career is saved.
+// Whether this step picks a game to show. The others act on the one that's showing.
+pub spec fn Step.picks_game(self) -> Bool { self is :open(_) | :start_duel(_) | :switch_to(_) }
+
+// What the player has in front of them. Only the career and the duels are saved.
 pub data Desk {
   career: Career,
+  duels: Duels,
   // The moves that are being tried out in pencil, or none if the pencil is down.
   sketch: List<Line>? = none,
   // The help that's on show.
   help: Help? = none,
 }
 
-pub fn Desk.after(self, step: Step) -> Desk {
-  spec was = @career.game()
-  spec now = result.career.game()
-  claim is_fair(@career, result.career)
+pub fn Desk.tray(self) -> Tray {
+  if @duels.showing() is none { :case } else { :duel }
+}
 
-  // In pencil, nothing that the player does is saved, short of opening a case.
-  claim if @sketch is not none and step is not (:open(_) | :answer) {
-    identical(result.career, @career)
+// The game that's showing, as it really stands.
+pub fn Desk.bout(self) -> Bout { @duels.showing() else @career.bout() }
+
+pub fn Desk.after(self, step: Step) -> Desk {
+  spec terms = @bout().terms
+  spec was = @bout().game()
+  spec now = result.bout().game()
+  claim is_fair(@career, result.career) and is_fair_duel(@duels, result.duels)
+
+  // Nothing done in a duel changes the case in hand, its help or any award.
+  claim if result.tray() == :duel or step is :switch_to(_) { identical(result.career, @career) }
+
+  // Nor does a case, or switching, change the duel or the record.
+  claim if result.tray() == :case or step is :switch_to(_) {
+    result.duels.in_hand == @duels.in_hand and identical(result.duels.record, @duels.record)
   }
 
-  // A real move is only lost when the player asks for that, with the pencil down or in the cabinet.
-  claim (result.career.case == @career.case and now.extends(was)) or match step {
-    :take_back | :rewind_to(_) | :start_again => @sketch is none
-    :open(case) => case != @career.case or was.ending() is not none
-    else => false
+  // Each way of picking a game shows that one, and nothing else changes which is showing.
+  claim match step {
+    :open(case) => result.tray() == :case and result.career.case == case
+    :start_duel(chosen) => result.duels.showing() == Bout { terms: chosen }
+    :switch_to(tray) => result.tray() == if @duels.in_hand is none { :case } else { tray }
+    else => result.tray() == @tray() and result.bout().terms == terms
+  }
+
+  // Neither a sketch nor the help that's on show follows the player to another game.
+  claim if result.tray() != @tray() or step is :start_duel(_) {
+    result.sketch is none and result.help is none
+  }
+
+  // In pencil, nothing that the player does is saved, short of picking another game.
+  claim if @sketch is not none and not step.picks_game() and step != :answer {
+    identical(result.career, @career) and identical(result.duels, @duels)
+  }
+
+  // A real move is only lost when the player asks for that, with the pencil down or in a dialog.
+  claim match step {
+    :take_back | :rewind_to(_) | :start_again => @sketch is none or now.extends(was)
+    :open(case) => identical(result.career, @career)
+      or case != @career.case
+      or @career.game().ending() is not none
+    :start_duel(_) | :switch_to(_) => true
+    else => now.extends(was)
   }
 
   // Going back keeps just the moves before the one that's named.
   claim if step is :rewind_to(number) and @sketch is none and 1 <= number <= was.moves.size {
-    result.career.case == @career.case and now.moves == was.moves[..number - 1]
+    now.moves == was.moves[..number - 1]
   }
 
-  // Taking back drops one move of the player's, and any answer to it.
-  claim if step == :take_back and @sketch is none and not was.moves.is_empty() {
-    was.extends(now) and now.petition.turn == :ink and 1 <= was.moves.size - now.moves.size <= 2
+  // Taking back drops one move of the player's, and any answer to it. It never undoes his opening.
+  claim if step == :take_back and @sketch is none {
+    if was.moves.size < terms.first_move() {
+      now == was
+    } else {
+      was.extends(now)
+        and terms.is_human(now.petition.turn)
+        and 1 <= was.moves.size - now.moves.size <= if terms.opponent == :friend { 1 } else { 2 }
+    }
   }
 
-  claim if step is :open(case) { result.career.case == case }
-
-  // Help that's on show is always on the record.
-  claim if @help is none or @career.had_help { result.help is none or result.career.had_help }
+  // Help that's on show is always on the record, and friends get none.
+  claim if @help is none or @bout().had_help { result.help is none or result.bout().had_help }
+  claim if @help is none and terms.opponent == :friend { result.help is none }
 
   // Nothing else counts as help, so the pencil is free.
-  claim if result.career.had_help and not @career.had_help {
-    result.help is not none or result.career.game().moves.size < @career.game().moves.size
+  claim if result.bout().had_help and not @bout().had_help and result.tray() == @tray() {
+    result.help is not none or now.moves.size < was.moves.size
   }
 
   // With the pencil down, a choice that the rules allow is really made.
-  claim if step is :choose(line) and @sketch is none and was.awaits(:ink) {
-    if was.petition.can_use(was.book, line) { result.career.lines == was.lines() + [line] }
+  claim if step is :choose(line) and @sketch is none and terms.awaits_human(was) {
+    if was.petition.can_use(was.book, line) { result.bout().lines == was.lines() + [line] }
   }
 
-  // The Secretary answers with one perfect move, and nobody else moves for him.
-  claim if step == :answer and was.awaits(:keys) {
-    now.extends(was)
-      and now.moves.size == was.moves.size + 1
-      and search.is_perfect(was.book, was.petition, now.moves[was.moves.size].line)
+  // An official answers with one move of his own choosing, and nobody else moves for him. Nor does
+  // the page ever move for a person.
+  claim if step == :answer and terms.awaits_page(was) {
+    now.moves.size == was.moves.size + 1
+      and terms.opponent.would_play(was.book, was.petition, now.moves[was.moves.size].line)
   }
 
-  claim if now.moves.size > was.moves.size {
-    if was.petition.turn == :keys {
-      step == :answer
-    } else {
+  claim if now.moves.size > was.moves.size and result.tray() == @tray() {
+    if terms.is_human(was.petition.turn) {
       @sketch is none and step == Step.choose(now.moves[was.moves.size].line)
+    } else {
+      step == :answer
     }
   }
 
   // In pencil, every move is the player's.
+  bare = Desk { career: @career, duels: @duels }
   match (@sketch, step) {
-    (some(lines), :choose(line)) => Desk { career: @career, sketch: lines + [line] }
-    (some(lines), :take_back) => Desk { career: @career, sketch: lines[..max(lines.size - 1, 0)] }
-    (some(_), :start_again) => Desk { career: @career, sketch: [] }
-    (some(_), :toggle_pencil) => Desk { career: @career }
+    (some(lines), :choose(line)) => Desk { ..bare, sketch: lines + [line] }
+    (some(lines), :take_back) => Desk { ..bare, sketch: lines[..max(lines.size - 1, 0)] }
+    (some(_), :start_again) => Desk { ..bare, sketch: [] }
+    (some(_), :toggle_pencil) => bare
     (some(_), :ask_for(_) | :reseal_plan | :rewind_to(_)) => self
-    (none, _) | (_, :open(_) | :answer) => in_ink(@career, step) else self
+    (none, _) | (_, :answer | :open(_) | :start_duel(_) | :switch_to(_)) =>
+      in_ink(bare, step) else self
   }
 }
 
-// This isn't given the sketch, so it can't mistake that for the real game. It returns none if the
-// step doesn't apply.
-fn in_ink(take career: Career, step: Step) -> Desk? {
-  game = career.game()
+// This is given a desk without its sketch, so it can't mistake that for the real game. It returns
+// none if the step doesn't apply.
+fn in_ink(take desk: Desk, step: Step) -> Desk? {
+  terms = desk.bout().terms
+  game = desk.bout().game()
   match step {
-    :choose(line) => career.play(:ink, line)
-    :answer => career.play(:keys, try search.best_line(game.book, game.petition))
+    :choose(_) | :toggle_pencil | :ask_for(_) if not terms.awaits_human(game) => return none
+    :choose(line) => desk.play(game.petition.turn, line)
+    :answer if not terms.awaits_page(game) => return none
+    :answer => desk.play(game.petition.turn, try terms.opponent.reply(game.book, game.petition))
     // Any answer to the player's last move goes with it.
-    :take_back => {
-      last = try game.moves.last_where(move => move.side() == :ink)
-      career.rewind_to(last.number())
-    }
-    :rewind_to(number) => career.rewind_to(number)
-    :start_again => career.open(career.case)
-    // The case in hand carries on from where it was, unless it's over.
-    :open(case) if case == career.case and game.ending() is none => return none
-    :open(case) => career.open(case)
-    :toggle_pencil | :ask_for(_) if not game.awaits(:ink) => return none
-    :toggle_pencil => return Desk { career, sketch: [] }
+    :take_back => desk.rewind_to((try terms.last_human_move(game)).number())
+    :rewind_to(number) => desk.rewind_to(number)
+    :start_again if desk.tray() == :case => desk.career.open(desk.career.case)
+    :start_again => desk.duels.start(terms)
+    :toggle_pencil => desk.sketch = []
+    :ask_for(_) if terms.opponent == :friend => return none
     :ask_for(help) => {
-      career.accept_help()
-      return Desk { career, help }
+      if desk.tray() == :case { desk.career.accept_help() } else { desk.duels.accept_help() }
+      desk.help = help
     }
     :reseal_plan => {}
+    // The case in hand carries on from where it was, unless it's over.
+    :open(case) if case == desk.career.case and desk.career.game().ending() is none => {
+      if desk.tray() == :case { return none }
+      desk.duels.show(false)
+    }
+    :open(case) => {
+      desk.career.open(case)
+      desk.duels.show(false)
+    }
+    :start_duel(chosen) => desk.duels.start(chosen)
+    :switch_to(tray) if tray == desk.tray() => return none
+    :switch_to(tray) => desk.duels.show(tray == :duel)
   }
 
-  Desk { career }
+  desk
+}
+
+fn Desk.play(edit self, side: Side, line: Line) {
+  if @tray() == :case { @career.play(side, line) } else { @duels.play(side, line) }
+}
+
+fn Desk.rewind_to(edit self, number: Int) {
+  if @tray() == :case { @career.rewind_to(number) } else { @duels.rewind_to(number) }
 }
 
 // Whichever control is used next, what has been penciled makes no difference to anything but the
@@ -132,5 +200,8 @@ pub proof fn penciled_moves_decide_nothing(a: Desk, b: Desk, step: Step) {
 }
 
 spec fn differ_only_in_sketch(a: Desk, b: Desk) -> Bool {
-  identical(a.career, b.career) and a.help == b.help and (a.sketch is none) == (b.sketch is none)
+  identical(a.career, b.career)
+    and identical(a.duels, b.duels)
+    and a.help == b.help
+    and (a.sketch is none) == (b.sketch is none)
 }

@@ -16,12 +16,12 @@ pub type Duels {
   // Wins that this version can't read, which are kept for one that can.
   set_aside: List<RawJson> = [],
 }
-  claim every pub method { is_fair(old self, self) }
+  claim every pub method { is_fair_duel(old self, self) }
 
 pub Duels is Json
 
 // What has to be true of any change to the duels.
-pub spec fn is_fair(was: Duels, now: Duels) -> Bool {
+pub spec fn is_fair_duel(was: Duels, now: Duels) -> Bool {
   keeps_record(was, now)
     and earns_record(was, now)
     and records_wins(was, now)

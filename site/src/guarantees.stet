@@ -2,6 +2,7 @@
 // every way of playing, and never run.
 import ./career { Career }
 import ./desk { Desk, Step }
+import ./duels { Duels }
 import ./ministries { Side }
 import ./petition { Petition }
 import ./rulebook { Line, Rulebook, option_count }
@@ -96,13 +97,14 @@ spec fn is_on_schedule(book: Rulebook, start: Petition, now: Petition) -> Bool {
 }
 
 // An examiner watches any steps at all, and keeps their own note of the help that's seen in each
-// run. This returns false if a distinction is ever given for a run that they've noted.
-pub fn every_distinction_is_earned(start: Career, steps: [Step]) -> Bool {
+// run of a case. This returns false if a distinction is ever given for a run that they've noted.
+pub fn every_distinction_is_earned(career: Career, duels: Duels, steps: [Step]) -> Bool {
   claim result
 
-  var desk = Desk { career: start }, saw_help = start.had_help
+  var desk = Desk { career, duels }, saw_help = career.had_help
   for step in steps {
-    invariant if saw_help or desk.help is not none { desk.career.had_help }
+    invariant if saw_help { desk.career.had_help }
+    invariant if desk.help is not none { desk.bout().had_help }
 
     next = desk.after(step)
     if saw_help and gains_distinction(desk.career, next.career) { return false }
@@ -111,7 +113,7 @@ pub fn every_distinction_is_earned(start: Career, steps: [Step]) -> Bool {
     moves = next.career.game().moves.size
     if moves < desk.career.game().moves.size { saw_help = moves > 0 }
     if starts_case(desk, step) { saw_help = false }
-    if next.help is not none { saw_help = true }
+    if next.help is not none and next.tray() == :case { saw_help = true }
     desk = next
   }
 
@@ -127,5 +129,5 @@ fn starts_case(desk: Desk, step: Step) -> Bool {
     return case != desk.career.case or desk.career.game().ending() is not none
   }
 
-  step == :start_again and desk.sketch is none
+  step == :start_again and desk.sketch is none and desk.tray() == :case
 }

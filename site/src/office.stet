@@ -2,6 +2,7 @@
 import storage
 import ./career { Career, read_saved }
 import ./desk { Desk, Help, Step }
+import ./duels { Duels }
 import ./outlook { foresee }
 import ./rulebook { Line }
 import ./sounds
@@ -54,7 +55,7 @@ fn clear_desk() {
 }
 
 pub fn act(step: Step) {
-  seen = Desk { career: @career, sketch: @sketch, help: @help }
+  seen = Desk { career: @career, duels: Duels(), sketch: @sketch, help: @help }
   next = seen.after(step)
   if next == seen { return }
 
