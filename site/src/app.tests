@@ -141,6 +141,24 @@ test "a hint marks the winning move, for this turn only" {
   expect tab.count(css(".hinted")) == 0
 }
 
+test "a hint says when no win can be forced, whether the game is lost or bound for the shelf" {
+  warning = "The porter sighs. No win can be forced from here."
+  tab = open_office()
+  tab.click("Get a hint")
+  expect tab.texts(css(".hinted strong")) == ["Forward to Tea"] and not tab.is_visible(warning)
+  if each(true, false) {
+    play(tab, ["Forward to Tea", "Forward to Bells"])
+    expect status(tab) == "Your move, at Birds"
+  } else {
+    open_case(tab, "The Bench")
+    play(tab, ["Refer to Keys"])
+  }
+
+  expect not tab.is_visible(warning)
+  tab.click("Get a hint")
+  expect tab.is_visible(warning) and tab.count(css(".hinted")) == 1
+}
+
 test "his plan has the rest of the game, numbered from where it stands" {
   tab = open_office()
   play(tab, ["Forward to Bells"])

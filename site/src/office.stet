@@ -35,6 +35,7 @@ pub live can_get_help = @inked.awaits(:ink) and not @is_sketching
 
 var help: Help? = none
 pub live hint = if @help == :hint { @future.moves.first()?.line } else { none }
+pub live is_hint_hopeless = @help == :hint and @future.ending != :granted(@inked.petition.turn)
 pub live is_reading_plan = @help == :plan
 
 // Another tab can change the career too, which no proof follows.

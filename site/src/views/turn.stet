@@ -19,6 +19,9 @@ pub view Turn() {
     if office.is_sketching {
       <p class="note">"In pencil, you move for both sides, and nothing counts."</p>
     }
+    if office.is_hint_hopeless {
+      <p class="note" role="status">"The porter sighs. No win can be forced from here."</p>
+    }
     for i, move in office.choices key (move.before.options_left, move.line) {
       <Choice move={move} number={i + 1}/>
     }
