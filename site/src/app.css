@@ -29,7 +29,7 @@ main {
   main { display: flex; flex-direction: column; align-items: stretch; gap: .6rem }
   .left, .right { display: contents }
   .middle { order: -2 }
-  main :global(.secretary) { order: -3 }
+  main :global(.opponent) { order: -3 }
   main :global(.turn) { order: -1 }
   main :global(.petition), main :global(.slip) { order: 1 }
 }

@@ -2,13 +2,13 @@ import ./career { is_fair }
 import ./desk { Desk }
 import ./keys
 import ./office
-import ./outlook
+import ./remarks { remark }
 import ./sounds
 import ./views/board { Board }
 import ./views/guide { Briefing }
 import ./views/masthead { Masthead }
+import ./views/opponent { Adversary }
 import ./views/route { RoutingSlip }
-import ./views/secretary { Secretary }
 import ./views/sheet { PetitionSheet }
 import ./views/turn { Turn }
 
@@ -38,9 +38,10 @@ view Page() {
         <Board game={office.game} preview={office.preview} verdict={office.inked.ending()}/>
       </div>
       <div class="right">
-        <Secretary
-          prospect={if office.inked.moves.is_empty() { none } else { office.future.ending }}
-          remark={outlook.remark(office.career.case, office.inked, office.future)}
+        <Adversary
+          opponent={office.terms.opponent}
+          prospect={office.prospect}
+          remark={remark(office.terms, office.inked, office.prospect)}
         />
         <Turn/>
       </div>

@@ -3,7 +3,7 @@ import storage
 import ./career { Career, read_saved }
 import ./desk { Desk, Help, Step }
 import ./duels { Duels }
-import ./outlook { foresee }
+import ./outlook { Prospect, foresee }
 import ./rulebook { Line }
 import ./sounds
 
@@ -17,7 +17,11 @@ pub live career = @saved.value
 
 // The game as it really stands, which is all that the Secretary sees.
 pub live inked = @career.game()
+pub live terms = @career.bout().terms
 pub live future = foresee(@inked)
+
+// He gives nothing away before the first move.
+pub live prospect: Prospect = if @inked.moves.is_empty() { :unclear } else { outlook.prospect(@terms, @inked) }
 
 // The moves that are being tried out in pencil, or none if the pencil is down.
 var sketch: List<Line>? = none

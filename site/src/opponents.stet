@@ -14,6 +14,10 @@ pub table Opponent | title: Str  | sight: Size {
 
 pub Opponent is Json
 
+pub fn Opponent.full_name(self) -> Text {
+  if self == :friend { "A friend" } else { "The {@title}" }
+}
+
 // The opponents that the page plays.
 pub const officials: List<Opponent> = [:junior, :deputy, :secretary]
 

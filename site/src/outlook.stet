@@ -1,5 +1,5 @@
-// What the Secretary sees coming, and what he says about it.
-import ./cases { Case }
+// How a game will go with perfect play, and how much of that the opponent sees.
+import ./bout { Terms }
 import ./game { Game, Move, is_route }
 import ./petition { Ending, Petition }
 import ./rulebook { Line, Rulebook }
@@ -78,47 +78,28 @@ fn clerk_can_win(book: Rulebook, petition: Petition) -> Bool {
   search.forecast(book, petition) == :granted(:ink)
 }
 
-pub fn remark(case: Case, game: Game, outlook: Outlook) -> Text {
-  last = game.moves.last() else return greeting(case)
-  if game.ending() is some(ending) { return farewell(ending) }
-  if game.awaits(:keys) { return "One moment. I am consulting the precedents…" }
+// How the opponent expects the game to end.
+pub type Prospect = win(moves: Int) | loss | shelf | unclear
 
-  match outlook.ending {
-    :granted(:keys) => "How kind. It will be on my desk within {outlook.moves.size.with_noun("move", "moves")}, with nothing outstanding."
-    :shelved => "Oh dear. You shan’t have the seal now. I foresee a very high shelf."
-    :granted(:ink) => excuse(last)
-  }
-}
+pub fn prospect(terms: Terms, game: Game) -> Prospect {
+  spec ending = search.forecast(game.book, game.petition)
+  spec moves_left = search.moves_to_win(game.book, game.petition)
 
-// The first cases teach the game, so he lets a little advice slip.
-table greeting(case: Case) -> Str {
-  :goose     => "You must be the new Clerk. Get this to your desk at Ink, with no seals on it, and you win. I shan’t help."
-  :window    => "Get anywhere near your desk, and I shall simply refer it to another ministry."
-  :pencil    => "A referral can be referred, you know. And the last one made is the first one answered."
-  :puddle    => "Options wear out. I hope you don’t mean to go round in circles until mine are gone."
-  :gander    => "Another goose. I said at the time that it would set a precedent."
-  :abolition => "Abolish referrals? A bold idea. I shall have to ask absolutely everyone."
-  else       => "I have read this file to the very end, every way that it can end. After you."
-}
-
-table farewell(ending: Ending) -> Str {
-  :granted(:ink)  => "Something has been done. In all my years of service, I never thought to see it."
-  :granted(:keys) => "Refused, with regret. You are welcome to apply again."
-  :shelved        => "No decision, and nobody to blame. The system works."
-}
-
-// This is for his own last move, while he's losing.
-fn excuse(move: Move) -> Text {
-  place = move.after.at.title
-  if move.after.at.resident() is some(side) {
-    return "On {if side == :ink { "your" } else { "my" }} desk, yes. But it doesn’t count while a referral remains."
+  // He boasts only of a win that's really his, and that he saw when he last looked ahead.
+  claim if result is :win(moves) {
+    terms.player() is some(player)
+      and ending == :granted(player.rival())
+      and moves == moves_left
+      and moves + (if game.petition.turn == player { 1 } else { 0 }) <= terms.opponent.sight
   }
 
-  match move.action {
-    :forward(_) => "This is really more of a matter for {place}."
-    :refer(_) if move.after.seals.size > 2 =>
-      "Before anyone answers anyone, we ought to ask {place}."
-    :refer(_) => "I couldn’t possibly act without hearing from {place}."
-    :settle => "Very well. {place} may have its answer."
+  player = terms.player() else return :unclear
+
+  // On the player's turn, the first of the moves that he looked ahead has been made.
+  sight = terms.opponent.sight - if game.petition.turn == player { 1 } else { 0 }
+  if search.forced_win(game.book, game.petition, sight) is some(win) {
+    return if win.winner == player { :loss } else { :win(win.moves) }
   }
+
+  if terms.opponent == :secretary or game.ending() is not none { :shelf } else { :unclear }
 }

@@ -1,4 +1,9 @@
-test "the Secretary keeps every boast, whatever the Clerk does" (case: Case, picks: [u8; 18]) {
+import ./cases { Case }
+
+test "the Secretary keeps every boast, whatever the Clerk does" (
+  case: Case,
+  picks: [u8; 18],
+) {
   var game = Game(case.rulebook()), deadline: Int? = none, is_beyond_winning = false
   for pick in picks {
     choices = game.choices()
@@ -36,7 +41,8 @@ fn clerk_forces_win(book: Rulebook, petition: Petition) -> Bool {
 test "the slip is the last move before which a win could be forced, however both sides play" (
   picks: [u8; 36],
 ) {
-  var game = Game(each(Case.goose, Case.window, Case.pencil).rulebook()), last_chance: Int? = none
+  var game = Game(each(Case.goose, Case.window, Case.pencil).rulebook())
+  var last_chance: Int? = none
   for done, pick in picks {
     choices = game.choices()
     if choices.is_empty() { break }
