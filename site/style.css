@@ -28,12 +28,13 @@ body {
     radial-gradient(ellipse at 50% 40%, #2a5648, var(--baize) 75%);
 }
 
-/* Anything that belongs to a wax or an official takes its colors from one of these classes. */
+/* Anything that belongs to a wax or a side takes its colors from one of these classes. The player is
+   green at either desk. */
 .wax-red { --wax: #b8362d; --wax-dark: #7c1d18; --wax-light: #f8cfc4 }
 .wax-gold { --wax: #d29a22; --wax-dark: #7d560b; --wax-light: #fff3cf }
 .wax-blue { --wax: #3467b0; --wax-dark: #1c3c6e; --wax-light: #d3e3fb }
-.by-ink { --official: #1b7552; --official-light: #8fe3bb }
-.by-keys { --official: #77398c; --official-light: #dcaef0 }
+.by-ink, .at-keys .by-keys { --official: #1b7552; --official-light: #8fe3bb }
+.by-keys, .at-keys .by-ink { --official: #77398c; --official-light: #dcaef0 }
 
 .paper { padding: 1rem; border-radius: 3px; background: var(--paper); color: var(--ink); box-shadow: var(--lift), inset 0 0 2.5rem #b9a06a30 }
 .paper button:not(.plain, .primary, .ghost) { background: #e9dab2 }

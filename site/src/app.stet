@@ -1,5 +1,6 @@
 import ./career { is_fair }
 import ./desk { Desk }
+import ./duels { is_fair_duel }
 import ./keys
 import ./office
 import ./remarks { remark }
@@ -12,9 +13,10 @@ import ./views/route { RoutingSlip }
 import ./views/sheet { PetitionSheet }
 import ./views/turn { Turn }
 
-// No handler or task can save a career but one that a step has made, so the claims in
+// No handler or task can save a career or a duel but one that a step has made, so the claims in
 // desk.stet cover any control that's added later.
 claim before office.save(was, now) { is_fair(was, now) }
+claim before office.save_duels(was, now) { is_fair_duel(was, now) }
 
 claim before office.save(was, now) {
   any Desk.after(seen, _) returned next {
@@ -22,20 +24,40 @@ claim before office.save(was, now) {
   }
 }
 
-claim never uses Storage.set except [office.save, sounds.toggle]
+claim before office.save_duels(was, now) {
+  any Desk.after(seen, _) returned next {
+    identical(was, seen.duels) and identical(now, next.duels)
+  }
+}
+
+claim never uses Storage.set except [office.save, office.save_duels, sounds.toggle]
 claim never uses office.save except [office.act]
+claim never uses office.save_duels except [office.act]
 
 view Page() {
-  <div class="office light" on.keydown={keys.press(event)}>
+  <div
+    class="office light"
+    class.at-keys={office.terms.player() == :keys}
+    on.keydown={keys.press(event)}
+  >
     <Masthead/>
     <main>
       <div class="left">
-        <PetitionSheet case={office.career.case} seals={office.game.petition.seals}/>
-        if office.game.moves.is_empty() { <Briefing/> }
-        <RoutingSlip moves={office.game.moves} inked={office.inked.moves.size}/>
+        <PetitionSheet terms={office.terms} seals={office.game.petition.seals}/>
+        if not office.has_human_moved { <Briefing opponent={office.terms.opponent}/> }
+        <RoutingSlip
+          terms={office.terms}
+          moves={office.game.moves}
+          inked={office.inked.moves.size}
+        />
       </div>
       <div class="middle" class.sketching={office.is_sketching}>
-        <Board game={office.game} preview={office.preview} verdict={office.inked.ending()}/>
+        <Board
+          terms={office.terms}
+          game={office.game}
+          preview={office.preview}
+          verdict={office.inked.ending()}
+        />
       </div>
       <div class="right">
         <Adversary

@@ -5,7 +5,9 @@ import ./files { FileNumber }
 import ./game { Game, Move }
 import ./ministries { Side }
 import ./opponents { Opponent }
-import ./rulebook { Line, Rulebook }
+import ./petition { Petition }
+import ./rulebook { Line, Rulebook, option_count }
+import ./search
 
 pub type Papers = case(Case) | file(FileNumber)
 pub Papers is Json
@@ -17,6 +19,32 @@ pub fn Papers.rulebook(self) -> Rulebook {
   }
 }
 
+pub fn Papers.title(self) -> Text {
+  match self {
+    :case(case) => case.title
+    :file(number) => "File {number}"
+  }
+}
+
+pub fn Papers.plea(self) -> Text {
+  match self {
+    :case(case) => cases.plea(case)
+    :file(number) => files.plea(number)
+  }
+}
+
+// The side that can force a win.
+pub fn Papers.favorite(self) -> Side {
+  if self is :file(number) { files.player(number) } else { :ink }
+}
+
+// How long that takes, counting both sides' moves, when neither makes a mistake.
+pub fn Papers.moves(self) -> Int {
+  if self is :case(case) { return case.moves }
+  win = search.forced_win(@rulebook(), Petition(), option_count) else panic("every file can be won")
+  win.moves
+}
+
 pub data Terms { papers: Papers, opponent: Opponent }
 pub Terms is Json
 
@@ -26,8 +54,7 @@ pub fn Terms.player(self) -> Side? {
   claim (result == some(Side.keys))
     == (@opponent != :friend and @papers is :file(number) and number % 2 == 0)
 
-  if @opponent == :friend { return none }
-  if @papers is :file(number) { files.player(number) } else { :ink }
+  if @opponent == :friend { none } else { @papers.favorite() }
 }
 
 // Whether a person moves for this side, and not the page.

@@ -80,7 +80,7 @@ pub fn Duels.new() -> Duels {
 
 // As with a career, the duel and each win are read separately, so that one that can't be read
 // doesn't cost the rest.
-pub fn read_saved(text: Str) -> Duels? {
+pub fn read_saved_duels(text: Str) -> Duels? {
   saved = try json.try_decode<SavedRecord>(text)
   in_hand = json.merged(text, `{"record": [], "set_aside": []}`) catch _ { return none }
   var duels = json.try_decode<Duels>(in_hand) else Duels()

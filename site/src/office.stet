@@ -2,22 +2,32 @@
 import storage
 import ./career { Career, read_saved }
 import ./desk { Desk, Help, Step }
-import ./duels { Duels }
+import ./duels { Duels, read_saved_duels }
 import ./outlook { Prospect, foresee }
 import ./rulebook { Line }
 import ./sounds
 
-// The Secretary needs no time to think, but the player needs time to see what happened.
+// The opponent needs no time to think, but the player needs time to see what happened.
 const deliberation = 1400ms
 
 live saved =
   storage.slot("career", Career(), from_text: read_saved, on.outside_change: clear_desk())
 
-pub live career = @saved.value
+live saved_duels =
+  storage.slot("duels", Duels(), from_text: read_saved_duels, on.outside_change: clear_desk())
 
-// The game as it really stands, which is all that the Secretary sees.
-pub live inked = @career.game()
-pub live terms = @career.bout().terms
+pub live career = @saved.value
+pub live duels = @saved_duels.value
+
+live bare_desk = Desk { career: @career, duels: @duels }
+pub live tray = @bare_desk.tray()
+pub live bout = @bare_desk.bout()
+pub live terms = @bout.terms
+
+// The game as it really stands, which is all that the opponent sees.
+pub live inked = @bout.game()
+pub live awaits_human = @terms.awaits_human(@inked)
+pub live awaits_page = @terms.awaits_page(@inked)
 pub live future = foresee(@inked)
 
 // He gives nothing away before the first move.
@@ -31,20 +41,21 @@ pub live is_sketching = @sketch is not none
 pub live game = @inked.continued(@sketch else [])
 
 // The moves that the player may make now.
-pub live choices = if @is_sketching or @inked.awaits(:ink) { @game.choices() } else { [] }
+pub live choices = if @is_sketching or @awaits_human { @game.choices() } else { [] }
 
-pub live can_take_back = @game.moves.size > if @is_sketching { @inked.moves.size } else { 0 }
-pub live can_start_again = @can_take_back or (@career.had_help and not @is_sketching)
-pub live can_get_help = @inked.awaits(:ink) and not @is_sketching
+pub live has_human_moved = @terms.last_human_move(@game) is not none
+pub live can_take_back = if @is_sketching { @game.moves.size > @inked.moves.size } else { @has_human_moved }
+pub live can_start_again = @can_take_back or (@bout.had_help and not @is_sketching)
+pub live can_get_help = @awaits_human and not @is_sketching
 
 var help: Help? = none
 pub live hint = if @help == :hint { @future.moves.first()?.line } else { none }
 pub live is_hint_hopeless = @help == :hint and @future.ending != :granted(@inked.petition.turn)
 pub live is_reading_plan = @help == :plan
 
-// Another tab can change the career too, which no proof follows.
-tested claim if @help is not none { @career.had_help }
-tested claim if @is_sketching { @inked.awaits(:ink) and @help is none }
+// Another tab can change what's saved too, which no proof follows.
+tested claim if @help is not none { @bout.had_help }
+tested claim if @is_sketching { @awaits_human and @help is none }
 
 // The choice that the pointer or the focus is on.
 var considered: Line? = none
@@ -60,16 +71,17 @@ fn clear_desk() {
 }
 
 pub fn act(step: Step) {
-  seen = Desk { career: @career, duels: Duels(), sketch: @sketch, help: @help }
+  seen = Desk { career: @career, duels: @duels, sketch: @sketch, help: @help }
   next = seen.after(step)
   if next == seen { return }
 
   clear_desk()
   if next.career != seen.career { save(seen.career, next.career) }
-  if @career != next.career { return }
+  if next.duels != seen.duels { save_duels(seen.duels, next.duels) }
+  if @career != next.career or @duels != next.duels { return }
   @sketch = next.sketch
   @help = next.help
-  if step is :choose(_) | :answer and not @is_sketching { sounds.play_last_move(@inked) }
+  if step is :choose(_) | :answer and not @is_sketching { sounds.play_last_move(@terms, @inked) }
 }
 
 // If another tab has got there first, this change was meant for a game that's gone, and is dropped.
@@ -77,9 +89,13 @@ fn save(was: Career, now: Career) {
   @saved.change(it => if it == was { it = copy now })
 }
 
-task answer_as_secretary {
-  run while @inked.awaits(:keys)
-  restart on @career
+fn save_duels(was: Duels, now: Duels) {
+  @saved_duels.change(it => if it == was { it = copy now })
+}
+
+task answer_as_opponent {
+  run while @awaits_page
+  restart on @bout, @tray
 
   await sleep(deliberation)
   act(:answer)

@@ -1,6 +1,7 @@
 // How a game will go with perfect play, and how much of that the opponent sees.
 import ./bout { Terms }
 import ./game { Game, Move, is_route }
+import ./ministries { Side }
 import ./petition { Ending, Petition }
 import ./rulebook { Line, Rulebook }
 import ./search
@@ -50,32 +51,32 @@ proof fn replay_follows_plan(game: Game, lines: [Line], count: Int) {
   if count > 0 { replay_follows_plan(game, lines, count - 1) }
 }
 
-// The move with which the Clerk threw away the win for good. A saved game may have been written by
-// hand, or for an older rulebook, so the Secretary may have let an earlier mistake go unpunished.
-pub fn fatal_slip(game: Game) -> Move? {
+// The move with which the player threw away the win for good. The opponent may have let an earlier
+// mistake go unpunished.
+pub fn fatal_slip(game: Game, player: Side) -> Move? {
   spec book = game.book
-  spec had_a_chance = any move in game.moves { clerk_can_win(book, move.before) }
-  claim (result is none) == (clerk_can_win(book, game.petition) or not had_a_chance)
+  spec had_a_chance = any move in game.moves { can_win(book, move.before, player) }
+  claim (result is none) == (can_win(book, game.petition, player) or not had_a_chance)
   claim if result is some(slip) {
     game.moves.get(slip.number() - 1) == some(slip)
-      and clerk_can_win(book, slip.before)
-      and every move in game.moves[slip.number() - 1..] { not clerk_can_win(book, move.after) }
+      and can_win(book, slip.before, player)
+      and every move in game.moves[slip.number() - 1..] { not can_win(book, move.after, player) }
   }
 
-  // The player is never blamed for the Secretary's move.
-  claim if result is some(slip) { slip.before.turn == :ink }
+  // The player is never blamed for the opponent's move.
+  claim if result is some(slip) { slip.before.turn == player }
 
   // The page congratulates the player when there's no slip, so that has to mean a real win.
-  claim if game.ending() is some(ending) and clerk_can_win(book, Petition()) {
-    (result is none) == (ending == :granted(:ink))
+  claim if game.ending() is some(ending) and can_win(book, Petition(), player) {
+    (result is none) == (ending == :granted(player))
   }
 
-  if clerk_can_win(game.book, game.petition) { return none }
-  game.moves.last_where(move => clerk_can_win(game.book, move.before))
+  if can_win(game.book, game.petition, player) { return none }
+  game.moves.last_where(move => can_win(game.book, move.before, player))
 }
 
-fn clerk_can_win(book: Rulebook, petition: Petition) -> Bool {
-  search.forecast(book, petition) == :granted(:ink)
+fn can_win(book: Rulebook, petition: Petition, side: Side) -> Bool {
+  search.forecast(book, petition) == :granted(side)
 }
 
 // How the opponent expects the game to end.

@@ -1,9 +1,7 @@
 import ./cases { Case }
+import ./files
 
-test "the Secretary keeps every boast, whatever the Clerk does" (
-  case: Case,
-  picks: [u8; 18],
-) {
+test "the Secretary keeps every boast, whatever the Clerk does" (case: Case, picks: [u8; 18]) {
   var game = Game(case.rulebook()), deadline: Int? = none, is_beyond_winning = false
   for pick in picks {
     choices = game.choices()
@@ -28,28 +26,37 @@ test "the Secretary keeps every boast, whatever the Clerk does" (
 }
 
 // This tries every game, and shares nothing with the search.
-fn clerk_forces_win(book: Rulebook, petition: Petition) -> Bool {
+fn forces_win(book: Rulebook, petition: Petition, side: Side) -> Bool {
   lines = petition.open_lines(book)
-  if lines.is_empty() { return petition.at == :ink and petition.seals.is_empty() }
-  if petition.turn == :ink {
-    lines.any(line => clerk_forces_win(book, petition.after(book, line)))
+  if lines.is_empty() {
+    return petition.at == side.desk and petition.seals.is_empty()
+  }
+
+  if petition.turn == side {
+    lines.any(line => forces_win(book, petition.after(book, line), side))
   } else {
-    lines.all(line => clerk_forces_win(book, petition.after(book, line)))
+    lines.all(line => forces_win(book, petition.after(book, line), side))
   }
 }
 
 test "the slip is the last move before which a win could be forced, however both sides play" (
   picks: [u8; 36],
 ) {
-  var game = Game(each(Case.goose, Case.window, Case.pencil).rulebook())
-  var last_chance: Int? = none
+  (book, player) = each(
+    (Case.goose.rulebook(), Side.ink),
+    (Case.window.rulebook(), Side.ink),
+    (Case.pencil.rulebook(), Side.ink),
+    (files.rulebook(2), Side.keys),
+  )
+
+  var game = Game(book), last_chance: Int? = none
   for done, pick in picks {
     choices = game.choices()
     if choices.is_empty() { break }
-    if clerk_forces_win(game.book, game.petition) { last_chance = done + 1 }
+    if forces_win(game.book, game.petition, player) { last_chance = done + 1 }
     expect game.play(choices[Int(pick) % choices.size].line)
   }
 
-  expect fatal_slip(game)?.number()
-    == if game.ending() == :granted(:ink) { none } else { last_chance }
+  expect fatal_slip(game, player)?.number()
+    == if game.ending() == :granted(player) { none } else { last_chance }
 }

@@ -1,5 +1,9 @@
 // Steps for the page tests to share.
 import test_tabs { BrowserTab, css, open_blank_tab, wait }
+import json
+import ./bout { Papers, Terms }
+import ./duels { Duels }
+import ./opponents { Opponent }
 
 // It's muted, since any sound would move the test to Chromium, which is slower.
 pub fn open_office() -> BrowserTab {
@@ -26,4 +30,26 @@ pub fn open_cabinet(tab: BrowserTab) { tab.click(css("header button", showing: "
 pub fn open_case(tab: BrowserTab, title: Str) {
   open_cabinet(tab)
   tab.click(css(".folder strong", text: title))
+}
+
+// Puts a new duel in storage, as another tab would.
+pub fn store_duel(tab: BrowserTab, papers: Papers, opponent: Opponent) {
+  var duels = Duels()
+  duels.start(Terms { papers, opponent })
+  tab.store(:local, "duels", json.encode(duels))
+}
+
+pub fn slip(tab: BrowserTab) -> List<Text> { tab.texts(css(".slip .entry")) }
+
+// Follows the hints to the end of the game, and returns the moves that they named.
+pub fn follow_hints(tab: BrowserTab) -> List<Text> {
+  var moves = List<Text>()
+  while tab.count(css(".choice")) > 0 {
+    tab.click("Get a hint")
+    moves.extend(tab.texts(css(".hinted strong")))
+    tab.click(css(".hinted"))
+    wait(2s)
+  }
+
+  moves
 }

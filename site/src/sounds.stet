@@ -1,6 +1,7 @@
 // The sounds of the office, all made from a few short tones.
 import browser
 import storage
+import ./bout { Terms }
 import ./game { Game }
 
 live muted = storage.slot("muted", false)
@@ -11,7 +12,7 @@ var audio: AudioContext? = none
 
 pub fn toggle() { @muted.set(not @muted.value) }
 
-pub fn play_last_move(game: Game) {
+pub fn play_last_move(terms: Terms, game: Game) {
   move = game.moves.last() else return
   match move.action {
     :forward(_) => tone(300.0, 0.1, slide: 1.5)
@@ -21,7 +22,7 @@ pub fn play_last_move(game: Game) {
 
   ending = game.ending() else return
   thump(delay: 0.8)
-  if ending == :granted(:ink) {
+  if ending is :granted(winner) and terms.is_human(winner) {
     for i, pitch in [523.25, 659.25, 783.99, 1046.5] {
       tone(pitch, 0.9, delay: 0.95 + 0.11 * F64(i))
     }

@@ -1,6 +1,7 @@
 // The words in which the page describes the game.
+import ./bout { Terms }
 import ./game { Game, Move }
-import ./ministries { Wax }
+import ./ministries { Side, Wax }
 import ./petition { Petition }
 import ./rulebook { Action, Option, Rulebook }
 
@@ -37,9 +38,21 @@ pub fn move_text(move: Move) -> Text {
   }
 }
 
-// This follows "You" or "He".
-pub fn deed_text(move: Move) -> Text {
-  s = if move.side() == :ink { "" } else { "s" }
+// What the page calls a side. Friends go by the names of their desks.
+pub fn who(terms: Terms, side: Side) -> Str {
+  player = terms.player() else return side.desk.title
+  if side == player { "You" } else { "He" }
+}
+
+// This goes before a noun, as in "Junior’s desk".
+pub fn whose(terms: Terms, side: Side) -> Text {
+  player = terms.player() else return if side == :ink { "Ink’s" } else { "Keys’" }
+  if side == player { "Your" } else { "{terms.opponent.title}’s" }
+}
+
+// This follows `who`.
+pub fn deed_text(terms: Terms, move: Move) -> Text {
+  s = if move.side() == terms.player() { "" } else { "s" }
   match move.action {
     :forward(to) => "forward{s} to {to.title}"
     :refer(to) => "refer{s} to {to.title}"
@@ -48,7 +61,7 @@ pub fn deed_text(move: Move) -> Text {
 }
 
 // What a move does to the seals, and what it leaves for the next official.
-pub fn consequence_text(book: Rulebook, move: Move) -> Text {
+pub fn consequence_text(terms: Terms, book: Rulebook, move: Move) -> Text {
   change = match move.action {
     :forward(_) => ""
     :refer(_) => "Adds a {move.before.at.wax.name} seal. "
@@ -56,32 +69,48 @@ pub fn consequence_text(book: Rulebook, move: Move) -> Text {
   }
 
   change + match move.after.ending(book) {
-    some(:granted(:ink)) => "It lands on your desk, and you win."
-    some(:granted(:keys)) => "It lands on his desk, and he wins."
+    some(:granted(side)) if terms.opponent == :friend =>
+      "It lands on {whose(terms, side)} desk, and {who(terms, side)} wins."
+    some(:granted(side)) if side == terms.player() => "It lands on your desk, and you win."
+    some(:granted(_)) => "It lands on his desk, and he wins."
     some(:shelved) => "No option applies there, so it’s shelved."
-    none => replies_text(book, move.after)
+    none => replies_text(terms, book, move.after)
   }
 }
 
-fn replies_text(book: Rulebook, petition: Petition) -> Text {
+fn replies_text(terms: Terms, book: Rulebook, petition: Petition) -> Text {
   replies = petition.open_lines(book)
     .map(line => uncapitalized(action_text(book.option(petition.at, line).action)))
-  who = if petition.turn == :ink { "You" } else { "He" }
-  "{who} {if replies.size == 1 { "must" } else { "may" }} then {either(replies)}."
+  verb = if replies.size == 1 { "must" } else { "may" }
+  "{who(terms, petition.turn)} {verb} then {either(replies)}."
 }
 
 fn uncapitalized(text: Str) -> Text { text[..1].lower_ascii() + text[1..] }
 
-pub fn status_text(game: Game, is_sketch: Bool = false) -> Text {
-  place = game.petition.at.title
+pub fn status_text(terms: Terms, game: Game, is_sketch: Bool = false) -> Text {
+  (place, turn) = (game.petition.at.title, game.petition.turn)
   match game.ending() {
-    some(:granted(:ink)) if is_sketch => "That way, you would win."
-    some(:granted(:keys)) if is_sketch => "That way, he would win."
+    some(:granted(winner)) => win_text(terms, winner, is_sketch)
     some(:shelved) if is_sketch => "That way, it would be shelved."
-    some(:granted(:ink)) => "Granted! The seal is yours."
-    some(:granted(:keys)) => "Refused. The seal is his."
     some(:shelved) => "Shelved. No option at {place} applies."
-    none if game.petition.turn == :ink => "Your move, at {place}"
-    none => "The Secretary’s move, at {place}"
+    none if terms.opponent == :friend => "{who(terms, turn)} to move, at {place}"
+    none if turn == terms.player() => "Your move, at {place}"
+    none => "The {whose(terms, turn)} move, at {place}"
   }
+}
+
+fn win_text(terms: Terms, winner: Side, is_sketch: Bool) -> Text {
+  name = who(terms, winner)
+  match terms.player() {
+    none if is_sketch => "That way, {name} would win."
+    none => "Granted! {name} has won."
+    some(_) if is_sketch => "That way, {uncapitalized(name)} would win."
+    some(player) if player == winner => "Granted! The seal is yours."
+    some(_) => "Refused. The seal is his."
+  }
+}
+
+pub fn seal_text(terms: Terms, winner: Side) -> Text {
+  if terms.opponent == :friend { return "{whose(terms, winner)} seal" }
+  if winner == terms.player() { "The Clerk’s seal" } else { "The {whose(terms, winner)} seal" }
 }

@@ -1,4 +1,5 @@
 // The nine ministries, and the petition on its way among them.
+import ../bout { Terms }
 import ../game { Game, Move }
 import ../ministries { Ministry }
 import ../petition { Ending, Petition }
@@ -6,7 +7,7 @@ import ./arrow { Arrow }
 import ./building { Building }
 import ./seal { Seal }
 
-pub view Board(game: Game, preview: Move?, verdict: Ending?) {
+pub view Board(terms: Terms, game: Game, preview: Move?, verdict: Ending?) {
   <div class="board">
     for ministry in Ministry.all {
       <Building
@@ -19,8 +20,9 @@ pub view Board(game: Game, preview: Move?, verdict: Ending?) {
     if preview is some(move) { <Arrow move={move}/> }
     <Token petition={game.petition}/>
     match verdict {
-      some(:granted(:ink)) => <p class="verdict by-ink">"Granted"</p>
-      some(:granted(:keys)) => <p class="verdict by-keys">"Refused"</p>
+      some(:granted(winner)) => <p class="verdict by-{winner.name}">
+        if terms.is_human(winner) { "Granted" } else { "Refused" }
+      </p>
       some(:shelved) => <p class="verdict">"Shelved"</p>
       none => {}
     }

@@ -25,10 +25,10 @@ pub view Building(ministry: Ministry, book: Rulebook, petition: Petition, is_cur
         <PrintedOption ministry={ministry} line={line} option={option} petition={petition}/>
       }
     </div>
-    match ministry.resident() {
-      some(:ink) => <p class="steps desk by-ink">"Your desk"</p>
-      some(:keys) => <p class="steps desk by-keys">"Secretary’s desk"</p>
-      none => <div class="steps"></div>
+    if ministry.resident() is some(side) {
+      <p class="steps desk by-{side.name}">"{wording.whose(office.terms, side)} desk"</p>
+    } else {
+      <div class="steps"></div>
     }
   </section>
 }

@@ -2,13 +2,14 @@
 import widgets/dialog
 import widgets/shortcuts
 import ../keys
+import ../opponents { Opponent }
 import ../rulebook { Action }
 import ./marks { ActionMark, Dot }
 
 pub view Guide(on.close) {
   <dialog.Dialog class="paper guide" aria-label="How to play" on.close={on.close()}>
     <h2 tabindex="-1" autofocus>"How to play"</h2>
-    <Goal/>
+    <Goal opponent={:secretary}/>
     <p>
       "On each turn, one of you uses an option that’s printed at the ministry where the petition is."
     </p>
@@ -38,16 +39,23 @@ pub view Guide(on.close) {
 }
 
 // This is all that a newcomer needs for a first move.
-pub view Briefing() {
-  <aside class="briefing" aria-label="The rules in brief"><Goal/><DotsKey/></aside>
+pub view Briefing(opponent: Opponent) {
+  <aside class="briefing" aria-label="The rules in brief"><Goal opponent={opponent}/><DotsKey/></aside>
 }
 
-view Goal() {
-  <p>
-    "You and the Secretary take turns moving one petition. "
-    <b>"Land it on your desk with no seals on it, "</b>
-    "and you win."
-  </p>
+view Goal(opponent: Opponent) {
+  if opponent == :friend {
+    <p>
+      "Ink and Keys take turns moving one petition. "
+      <b>"A desk wins when it lands there with no seals on it."</b>
+    </p>
+  } else {
+    <p>
+      "You and the {opponent.title} take turns moving one petition. "
+      <b>"Land it on your desk with no seals on it, "</b>
+      "and you win."
+    </p>
+  }
 }
 
 view DotsKey() {

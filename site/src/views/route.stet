@@ -1,16 +1,17 @@
 // A list of moves, in which a bracket of wax joins each referral to the move that settles it.
+import ../bout { Terms }
 import ../game { Move }
 import ../rulebook { option_count }
 import ../wording
 
 // The moves after the first `inked` are shown in pencil.
-pub view Route(moves: [Move], inked: Int = option_count) {
+pub view Route(terms: Terms, moves: [Move], inked: Int = option_count) {
   <ol class="route">
-    for move in moves key move.number() { <Entry move={move} is_penciled={move.number() > inked}/> }
+    for move in moves key move.number() { <Entry terms={terms} move={move} is_penciled={move.number() > inked}/> }
   </ol>
 }
 
-view Entry(move: Move, is_penciled: Bool) {
+view Entry(terms: Terms, move: Move, is_penciled: Bool) {
   <li
     class="by-{move.side().name}"
     class.penciled={is_penciled}
@@ -22,15 +23,13 @@ view Entry(move: Move, is_penciled: Bool) {
       for depth, issuer in move.errands() key depth { <span class="wax-{issuer.wax.name}"></span> }
     </span>
     <span class="entry">
-      <b>
-        if move.side() == :ink { "You" } else { "He" }
-      </b>
-      " {wording.deed_text(move)}"
+      <b>{wording.who(terms, move.side())}</b>
+      " {wording.deed_text(terms, move)}"
     </span>
   </li>
 }
 
-pub view RoutingSlip(moves: [Move], inked: Int) {
+pub view RoutingSlip(terms: Terms, moves: [Move], inked: Int) {
   <section class="slip paper" aria-label="Routing slip">
     <header>
       <h2 class="typed">"Routing slip"</h2>
@@ -40,7 +39,7 @@ pub view RoutingSlip(moves: [Move], inked: Int) {
       <p class="blank">"The petition has just been handed in at Forms."</p>
     } else {
       <div class="scroller" tabindex="0" role="group" aria-label="Moves so far">
-        <Route moves={moves} inked={inked}/>
+        <Route terms={terms} moves={moves} inked={inked}/>
       </div>
     }
   </section>

@@ -1,14 +1,16 @@
 // The petition itself, with its seals stacked on a ribbon.
-import ../cases { Case, plea }
+import ../bout { Terms }
 import ../ministries { Ministry }
 import ./seal { Seal }
 
-pub view PetitionSheet(case: Case, seals: [Ministry]) {
+pub view PetitionSheet(terms: Terms, seals: [Ministry]) {
   <section class="petition paper" aria-label="The petition">
-    <p class="typed">"Petition No. {case.number()}"</p>
-    <h2>{case.title}</h2>
-    <p class="plea">"The undersigned humbly begs {plea(case)}."</p>
-    <p class="par">"Perfect play wins it in {case.moves} moves."</p>
+    <p class="typed">
+      if terms.papers is :case(case) { "Petition No. {case.number()}" } else { "A fresh petition" }
+    </p>
+    <h2>{terms.papers.title()}</h2>
+    <p class="plea">"The undersigned humbly begs {terms.papers.plea()}."</p>
+    <Par terms={terms}/>
     <h3 class="typed">
       if seals.is_empty() {
         "Nothing outstanding"
@@ -30,6 +32,13 @@ pub view PetitionSheet(case: Case, seals: [Ministry]) {
       }
     </p>
   </section>
+}
+
+view Par(terms: Terms) {
+  live moves = terms.papers.moves()
+
+  for_whom = if terms.opponent == :friend { " for {terms.papers.favorite().desk.title}" } else { "" }
+  <p class="par">"Perfect play wins it{for_whom} in {@moves} moves."</p>
 }
 
 view Referral(ministry: Ministry, seals_above: Int) {

@@ -8,7 +8,7 @@ pub view Tools() {
     <button
       class="pencil"
       class.primary={office.is_sketching}
-      disabled={not office.inked.awaits(:ink)}
+      disabled={not office.awaits_human}
       on.click={office.act(:toggle_pencil)}
     >
       if office.is_sketching {
@@ -27,23 +27,25 @@ pub view Tools() {
     >
       "Start again"
     </Tool>
-    <Tool
-      icon={icons.concierge_bell}
-      disabled={not office.can_get_help}
-      on.click={office.act(:ask_for(:hint))}
-    >
-      "Get a hint"
-    </Tool>
-    <Tool
-      icon={icons.mail_open}
-      disabled={not office.can_get_help}
-      on.click={office.act(:ask_for(:plan))}
-    >
-      "Read his plan"
-    </Tool>
+    if office.terms.opponent != :friend {
+      <Tool
+        icon={icons.concierge_bell}
+        disabled={not office.can_get_help}
+        on.click={office.act(:ask_for(:hint))}
+      >
+        "Get a hint"
+      </Tool>
+      <Tool
+        icon={icons.mail_open}
+        disabled={not office.can_get_help}
+        on.click={office.act(:ask_for(:plan))}
+      >
+        "Read his plan"
+      </Tool>
+    }
   </footer>
   if office.is_reading_plan {
-    <Memo outlook={office.future} on.close={office.act(:reseal_plan)}/>
+    <Memo terms={office.terms} outlook={office.future} on.close={office.act(:reseal_plan)}/>
   }
 }
 

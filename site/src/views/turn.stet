@@ -1,5 +1,6 @@
 // Whose move it is, and what the player can do about it.
 import ../game { Move }
+import ../ministries { Side }
 import ../office
 import ../outlook { fatal_slip }
 import ../wording
@@ -15,9 +16,15 @@ pub view Turn() {
     aria-label="This turn"
     tabindex="-1"
   >
-    <h2 aria-live="polite">{wording.status_text(office.game, is_sketch: office.is_sketching)}</h2>
+    <h2 aria-live="polite">{wording.status_text(office.terms, office.game, is_sketch: office.is_sketching)}</h2>
     if office.is_sketching {
-      <p class="note">"In pencil, you move for both sides, and nothing counts."</p>
+      <p class="note">
+        if office.terms.opponent == :friend {
+          "In pencil, either desk’s moves can be tried, and nothing counts."
+        } else {
+          "In pencil, you move for both sides, and nothing counts."
+        }
+      </p>
     }
     if office.is_hint_hopeless {
       <p class="note" role="status">"The porter sighs. No win can be forced from here."</p>
@@ -25,9 +32,9 @@ pub view Turn() {
     for i, move in office.choices key (move.before.options_left, move.line) {
       <Choice move={move} number={i + 1}/>
     }
-    if office.inked.awaits(:keys) { <Deliberation/> }
-    if office.inked.ending() is some(:granted(winner)) { <GreatSeal winner={winner}/> }
-    if office.inked.ending() is not none { <Aftermath/> }
+    if office.awaits_page { <Deliberation/> }
+    if office.inked.ending() is some(:granted(winner)) { <GreatSeal winner={winner} label={wording.seal_text(office.terms, winner)}/> }
+    if office.inked.ending() is not none and office.terms.player() is some(player) { <Aftermath player={player}/> }
     <Tools/>
   </section>
 }
@@ -46,12 +53,12 @@ view Choice(move: Move, number: Int) {
     <ActionMark ministry={move.before.at} action={move.action}/>
     <strong>{wording.move_text(move)}</strong>
     <kbd class="wide-only" aria-hidden="true">"{number}"</kbd>
-    <small>{wording.consequence_text(office.game.book, move)}</small>
+    <small>{wording.consequence_text(office.terms, office.game.book, move)}</small>
     if office.hint == move.line { <em>"The porter nods at this one."</em> }
   </button>
 }
 
-// The options that the Secretary is choosing among.
+// The options that the opponent is choosing among.
 view Deliberation() {
   for move in office.inked.choices() key move.line {
     <p class="pondered">
@@ -60,8 +67,8 @@ view Deliberation() {
   }
 }
 
-view Aftermath() {
-  live slip = fatal_slip(office.inked)
+view Aftermath(player: Side) {
+  live slip = fatal_slip(office.inked, player)
 
   if @slip is some(slip) {
     <p>
@@ -70,19 +77,18 @@ view Aftermath() {
     <button class="primary" on.click={office.act(:rewind_to(slip.number()))}>
       "Go back to move {slip.number()}"
     </button>
+  } else if office.bout.had_help {
+    <p>"You won, with a little help."</p>
+    if office.tray == :case { <NextCase/> }
+  } else if office.tray == :case {
+    <p>"You won with no help, which earns a distinction."</p>
+    <NextCase/>
   } else {
-    <Congratulations/>
+    <p>"You won with no help."</p>
   }
 }
 
-view Congratulations() {
-  <p>
-    if office.career.had_help {
-      "You won, with a little help."
-    } else {
-      "You won with no help, which earns a distinction."
-    }
-  </p>
+view NextCase() {
   if office.career.next_case() is some(next) {
     <button class="primary" on.click={office.act(:open(next))}>"Next case: {next.title}"</button>
   } else {

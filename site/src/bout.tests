@@ -1,0 +1,125 @@
+// These play duels on the page.
+import test_tabs { css, role, wait }
+import ./playing { choose, follow_hints, open_office, play, slip, status, store_duel }
+
+with test_tabs
+
+test "the Junior hands back a win in The Goose, which earns no award" {
+  tab = open_office()
+  store_duel(tab, :case(:goose), :junior)
+  expect tab.texts(css(".desk")) == ["Junior’s desk", "Your desk"]
+  expect tab.texts(css(".opponent h2")) == ["The Junior"]
+  choose(tab, "Refer to Haste")
+  expect status(tab) == "The Junior’s move, at Haste"
+  wait(2s)
+  play(tab, ["Forward to Tea", "Forward to Ink"])
+  expect slip(tab) == [
+    "You refer to Haste",
+    "He settles, back to Forms",
+    "You forward to Tea",
+    "He forwards to Rain",
+    "You forward to Ink",
+  ]
+
+  expect status(tab) == "Granted! The seal is yours."
+  expect tab.texts(css(".turn > p")) == ["You won with no help."]
+  expect tab.is_visible("0 of 16 won") and tab.stored(:local, "career") is none
+}
+
+test "blame goes to the last move before which a win could be forced" {
+  tab = open_office()
+  store_duel(tab, :case(:window), :junior)
+  play(tab, ["Refer to Ink", "Forward to Bells"])
+  expect status(tab) == "Refused. The seal is his."
+    and tab.is_visible(role(:img, "The Junior’s seal"))
+  tab.click("Go back to move 3")
+  play(tab, ["Forward to Haste", "Settle, back to Haste", "Forward to Ink"])
+  expect slip(tab)[3] == "He refers to Birds" and slip(tab)[5] == "He forwards to Tea"
+  expect tab.texts(css(".turn > p")) == ["You won, with a little help."]
+}
+
+test "friends are called Ink and Keys, and the page never moves for them" {
+  tab = open_office()
+  store_duel(tab, :case(:goose), :friend)
+  expect tab.texts(css(".desk")) == ["Keys’ desk", "Ink’s desk"]
+  expect tab.is_visible("Perfect play wins it for Ink in 3 moves.")
+  expect tab.is_visible("Keys may then forward to Ink or forward to Rain.")
+  choose(tab, "Forward to Tea")
+  wait(1h)
+  expect status(tab) == "Keys to move, at Tea"
+  expect tab.is_visible("It lands on Ink’s desk, and Ink wins.")
+  choose(tab, "Forward to Ink")
+  expect status(tab) == "Granted! Ink has won." and tab.texts(css(".verdict")) == ["Granted"]
+  expect slip(tab) == ["Ink forwards to Tea", "Keys forwards to Ink"]
+  tab.click("Take back")
+  expect status(tab) == "Keys to move, at Tea"
+}
+
+test "friends have the pencil, but no hint, plan or blame, and are never called you or he" {
+  tab = open_office()
+  store_duel(tab, :case(:goose), :friend)
+  var shown = tab.screen()
+  tab.press("h")
+  expect tab.count(css(".hinted")) == 0
+  for is_sketch in [true, false] {
+    if is_sketch { tab.click("Think ahead in pencil") } else { tab.click("Rub out the pencil") }
+    for move in ["Forward to Bells", "Forward to Birds", "Forward to Keys"] {
+      choose(tab, move)
+      shown += " {tab.screen()}"
+    }
+
+    expect status(tab)
+      == if is_sketch { "That way, Keys would win." } else { "Granted! Keys has won." }
+  }
+
+  for mark in ["[", "]", "(", ")", ",", "."] { shown = shown.replace(mark, " ") }
+  words = shown.lower_ascii().words().list()
+  expect words.has("pencil")
+  expect ["you", "your", "he", "his", "hint", "plan", "slipped"].all(word => not words.has(word))
+}
+
+test "in an even file your desk is at Keys, he opens, and that can't be taken back" {
+  tab = open_office()
+  store_duel(tab, :file(2), :junior)
+  expect tab.texts(css("#keys .desk, #ink .desk")) == ["Your desk", "Junior’s desk"]
+  expect tab.texts(css(".petition h2")) == ["File 2"]
+  expect tab.is_visible("The undersigned humbly begs to borrow the town clock until Thursday.")
+  expect tab.is_visible("Perfect play wins it in 8 moves.")
+  expect status(tab) == "The Junior’s move, at Forms" and tab.count(css(".choice")) == 0
+  wait(2s)
+  opening = slip(tab)
+  expect opening.size == 1 and opening[0].starts_with("He ") and tab.is_disabled("Take back")
+  tab.press("z")
+  expect slip(tab) == opening
+  tab.press("1")
+  wait(2s)
+  expect slip(tab)[1].starts_with("You ")
+  tab.click("Take back")
+  expect slip(tab) == opening and tab.is_disabled("Take back")
+}
+
+test "the hints win from Keys against each official" {
+  set_time_limit(120s)
+  tab = open_office()
+  store_duel(tab, :file(2), each(Opponent.junior, :deputy, :secretary))
+  wait(2s)
+  _ = follow_hints(tab)
+  expect status(tab) == "Granted! The seal is yours." and tab.texts(css(".verdict")) == ["Granted"]
+  expect tab.texts(css("[aria-current=location] h2")) == ["Ministry of Keys"]
+}
+
+test "the plan warns that a Junior or a Deputy may stray from it" {
+  (opponent, warning) = each(
+    (Opponent.junior, "The Junior looks only 2 moves ahead, and may stray from it."),
+    (Opponent.deputy, "The Deputy looks only 6 moves ahead, and may stray from it."),
+    (Opponent.secretary, ""),
+  )
+
+  tab = open_office()
+  store_duel(tab, :file(2), opponent)
+  wait(2s)
+  tab.click("Read his plan")
+  expect tab.texts(css(".caveat")).join("") == warning
+  expect tab.texts(css("dialog .entry"))[0].starts_with("You ")
+  expect tab.has_text(css(".conclusion"), "It ends on your desk")
+}
