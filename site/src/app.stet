@@ -1,3 +1,4 @@
+import widgets/tabs
 import ./career { is_fair }
 import ./desk { Desk }
 import ./duels { is_fair_duel }
@@ -41,32 +42,37 @@ view Page() {
     on.keydown={keys.press(event)}
   >
     <Masthead/>
-    <main>
-      <div class="left">
-        <PetitionSheet terms={office.terms} seals={office.game.petition.seals}/>
-        if not office.has_human_moved { <Briefing opponent={office.terms.opponent}/> }
-        <RoutingSlip
-          terms={office.terms}
-          moves={office.game.moves}
-          inked={office.inked.moves.size}
-        />
-      </div>
-      <div class="middle" class.sketching={office.is_sketching}>
-        <Board
-          terms={office.terms}
-          game={office.game}
-          preview={office.preview}
-          verdict={office.inked.ending()}
-        />
-      </div>
-      <div class="right">
-        <Adversary
-          opponent={office.terms.opponent}
-          prospect={office.prospect}
-          remark={remark(office.terms, office.inked, office.prospect)}
-        />
-        <Turn/>
-      </div>
-    </main>
+    if office.duels.in_hand is none { <Table/> } else { <tabs.Panel id="trays"><Table/></tabs.Panel> }
   </div>
+}
+
+// The game that's showing.
+view Table() {
+  <main>
+    <div class="left">
+      <PetitionSheet terms={office.terms} seals={office.game.petition.seals}/>
+      if office.game.moves.is_empty() and office.awaits_human { <Briefing opponent={office.terms.opponent}/> }
+      <RoutingSlip
+        terms={office.terms}
+        moves={office.game.moves}
+        inked={office.inked.moves.size}
+      />
+    </div>
+    <div class="middle" class.sketching={office.is_sketching}>
+      <Board
+        terms={office.terms}
+        game={office.game}
+        preview={office.preview}
+        verdict={office.inked.ending()}
+      />
+    </div>
+    <div class="right">
+      <Adversary
+        opponent={office.terms.opponent}
+        prospect={office.prospect}
+        remark={remark(office.terms, office.inked, office.prospect)}
+      />
+      <Turn/>
+    </div>
+  </main>
 }

@@ -1,12 +1,12 @@
 // These play duels on the page.
 import test_tabs { css, role, wait }
-import ./playing { choose, follow_hints, open_office, play, slip, status, store_duel }
+import ./playing { choose, follow_hints, open_office, play, slip, status, start_duel }
 
 with test_tabs
 
 test "the Junior hands back a win in The Goose, which earns no award" {
   tab = open_office()
-  store_duel(tab, :case(:goose), :junior)
+  start_duel(tab, :case(:goose), :junior)
   expect tab.texts(css(".desk")) == ["Junior’s desk", "Your desk"]
   expect tab.texts(css(".opponent h2")) == ["The Junior"]
   choose(tab, "Refer to Haste")
@@ -28,7 +28,7 @@ test "the Junior hands back a win in The Goose, which earns no award" {
 
 test "blame goes to the last move before which a win could be forced" {
   tab = open_office()
-  store_duel(tab, :case(:window), :junior)
+  start_duel(tab, :case(:window), :junior)
   play(tab, ["Refer to Ink", "Forward to Bells"])
   expect status(tab) == "Refused. The seal is his."
     and tab.is_visible(role(:img, "The Junior’s seal"))
@@ -40,7 +40,7 @@ test "blame goes to the last move before which a win could be forced" {
 
 test "friends are called Ink and Keys, and the page never moves for them" {
   tab = open_office()
-  store_duel(tab, :case(:goose), :friend)
+  start_duel(tab, :case(:goose), :friend)
   expect tab.texts(css(".desk")) == ["Keys’ desk", "Ink’s desk"]
   expect tab.is_visible("Perfect play wins it for Ink in 3 moves.")
   expect tab.is_visible("Keys may then forward to Ink or forward to Rain.")
@@ -57,7 +57,7 @@ test "friends are called Ink and Keys, and the page never moves for them" {
 
 test "friends have the pencil, but no hint, plan or blame, and are never called you or he" {
   tab = open_office()
-  store_duel(tab, :case(:goose), :friend)
+  start_duel(tab, :case(:goose), :friend)
   var shown = tab.screen()
   tab.press("h")
   expect tab.count(css(".hinted")) == 0
@@ -80,7 +80,7 @@ test "friends have the pencil, but no hint, plan or blame, and are never called 
 
 test "in an even file your desk is at Keys, he opens, and that can't be taken back" {
   tab = open_office()
-  store_duel(tab, :file(2), :junior)
+  start_duel(tab, :file(2), :junior)
   expect tab.texts(css("#keys .desk, #ink .desk")) == ["Your desk", "Junior’s desk"]
   expect tab.texts(css(".petition h2")) == ["File 2"]
   expect tab.is_visible("The undersigned humbly begs to borrow the town clock until Thursday.")
@@ -101,7 +101,7 @@ test "in an even file your desk is at Keys, he opens, and that can't be taken ba
 test "the hints win from Keys against each official" {
   set_time_limit(120s)
   tab = open_office()
-  store_duel(tab, :file(2), each(Opponent.junior, :deputy, :secretary))
+  start_duel(tab, :file(2), each(Opponent.junior, :deputy, :secretary))
   wait(2s)
   _ = follow_hints(tab)
   expect status(tab) == "Granted! The seal is yours." and tab.texts(css(".verdict")) == ["Granted"]
@@ -116,7 +116,7 @@ test "the plan warns that a Junior or a Deputy may stray from it" {
   )
 
   tab = open_office()
-  store_duel(tab, :file(2), opponent)
+  start_duel(tab, :file(2), opponent)
   wait(2s)
   tab.click("Read his plan")
   expect tab.texts(css(".caveat")).join("") == warning

@@ -31,7 +31,11 @@ pub live awaits_page = @terms.awaits_page(@inked)
 pub live future = foresee(@inked)
 
 // He gives nothing away before the first move.
-pub live prospect: Prospect = if @inked.moves.is_empty() { :unclear } else { outlook.prospect(@terms, @inked) }
+pub live prospect: Prospect = if @inked.moves.is_empty() {
+  :unclear
+} else {
+  outlook.prospect(@terms, @inked)
+}
 
 // The moves that are being tried out in pencil, or none if the pencil is down.
 var sketch: List<Line>? = none
@@ -43,8 +47,13 @@ pub live game = @inked.continued(@sketch else [])
 // The moves that the player may make now.
 pub live choices = if @is_sketching or @awaits_human { @game.choices() } else { [] }
 
-pub live has_human_moved = @terms.last_human_move(@game) is not none
-pub live can_take_back = if @is_sketching { @game.moves.size > @inked.moves.size } else { @has_human_moved }
+
+pub live can_take_back = if @is_sketching {
+  @game.moves.size > @inked.moves.size
+} else {
+  @terms.last_human_move(@inked) is not none
+}
+
 pub live can_start_again = @can_take_back or (@bout.had_help and not @is_sketching)
 pub live can_get_help = @awaits_human and not @is_sketching
 

@@ -1,7 +1,8 @@
 // The proofs stop at the controls, so these check that each one is joined to the right step.
 import json
 import test_tabs { BrowserTab, css, role, wait }
-import ./playing { choose, open_case, open_office, play, status }
+import ./playing { choose, open_case, open_office, play, slip, start_duel, status }
+import ./bout { Terms }
 import ./ministries
 
 with test_tabs
@@ -110,4 +111,79 @@ test "a game carries on beside an award that can't be read, and his answer doesn
   play(tab, ["Forward to Ink"])
   expect status(tab) == "Granted! The seal is yours." and tab.is_visible("1 of 16 won")
   expect (tab.stored(:local, "career") else "").contains(`["seventeenth","pass"]`)
+}
+
+test "a duel is kept beside the case in hand, and its help doesn't count against the case" {
+  tab = open_office()
+  open_case(tab, "The Window")
+  play(tab, ["Forward to Haste"])
+  start_duel(tab, :case(:goose), :deputy)
+  tab.click("Read his plan")
+  tab.click("Reseal it")
+  play(tab, ["Forward to Tea"])
+  tab.reload()
+  expect slip(tab) == ["You forward to Tea", "He forwards to Rain"]
+
+  tab.click("Case: The Window")
+  tab.reload()
+  expect slip(tab) == ["You forward to Haste", "He refers to Birds"]
+  play(tab, ["Settle, back to Haste", "Forward to Ink"])
+  expect saved_career(tab).awards.get(:window) == :distinction
+
+  tab.click("Duel: The Goose")
+  expect slip(tab) == ["You forward to Tea", "He forwards to Rain"]
+  play(tab, ["Forward to Ink"])
+  expect tab.is_visible("You won, with a little help.") and tab.is_visible("1 of 16 won")
+}
+
+test "nobody moves in the game that isn't showing, and switching rubs out a sketch" {
+  tab = open_office()
+  choose(tab, "Forward to Tea")
+  start_duel(tab, :case(:goose), :junior)
+  tab.click("Think ahead in pencil")
+  play(tab, ["Refer to Haste"])
+  expect saved_career(tab).lines == [1]
+
+  if each(true, false) { tab.click("Case: The Goose") } else { open_case(tab, "The Goose") }
+  wait(2s)
+  expect slip(tab) == ["You forward to Tea", "He forwards to Rain"]
+  tab.click("Duel: The Goose")
+  expect slip(tab).is_empty() and tab.is_visible("Think ahead in pencil")
+}
+
+test "a save from before duels keeps its game and awards, even beside a duel that can't be read" {
+  tab = open_office()
+  old_save =
+    `{"case":"window","lines":[1,2],"had_help":false,"awards":[["goose","pass"]],"set_aside":[]}`
+  tab.store(:local, "career", old_save)
+  if each(none, some("not a duel"), some(`{"in_hand":7,"is_showing":true}`)) is some(text) {
+    tab.store(:local, "duels", text)
+  }
+
+  tab.reload()
+  expect slip(tab) == ["You forward to Haste", "He refers to Birds"]
+    and tab.is_visible("1 of 16 won")
+  expect tab.count(role(:tab)) == 0
+  start_duel(tab, :file(1), :junior)
+  expect tab.count(role(:tab)) == 2 and tab.stored(:local, "career") == old_save
+}
+
+test "with two tabs on a duel, he opens just once, and one tab's move puts away the other's hint" {
+  (first, second) = (open_office(), open_office())
+  start_duel(first, :file(2), :deputy)
+  wait(5s)
+  expect slip(first).size == 1 and slip(second) == slip(first)
+  second.click("Get a hint")
+  first.press("1")
+  expect slip(second).size == 2 and second.count(css(".hinted")) == 0
+}
+
+test "a move meant for one duel isn't made in another that a second tab has started" {
+  tab = open_office()
+  start_duel(tab, :case(:goose), :junior)
+  var elsewhere = Duels()
+  elsewhere.start(Terms { papers: :file(1), opponent: :junior })
+  tab.store(:local, "duels", json.encode(elsewhere), is_heard: false)
+  choose(tab, "Forward to Tea")
+  expect tab.texts(css(".petition h2")) == ["File 1"] and slip(tab).is_empty()
 }

@@ -1,8 +1,6 @@
 // Steps for the page tests to share.
-import test_tabs { BrowserTab, css, open_blank_tab, wait }
-import json
-import ./bout { Papers, Terms }
-import ./duels { Duels }
+import test_tabs { BrowserTab, css, open_blank_tab, role, wait }
+import ./bout { Papers }
 import ./opponents { Opponent }
 
 // It's muted, since any sound would move the test to Chromium, which is slower.
@@ -32,11 +30,17 @@ pub fn open_case(tab: BrowserTab, title: Str) {
   tab.click(css(".folder strong", text: title))
 }
 
-// Puts a new duel in storage, as another tab would.
-pub fn store_duel(tab: BrowserTab, papers: Papers, opponent: Opponent) {
-  var duels = Duels()
-  duels.start(Terms { papers, opponent })
-  tab.store(:local, "duels", json.encode(duels))
+pub fn open_challenge(tab: BrowserTab) { tab.click(css("header button", showing: "New duel")) }
+
+pub fn start_duel(tab: BrowserTab, papers: Papers, opponent: Opponent) {
+  open_challenge(tab)
+  tab.click(role(:radio, opponent.full_name()))
+  match papers {
+    :case(case) => tab.type("Papers", case.title)
+    :file(number) => tab.type("File number", "{number}")
+  }
+
+  tab.click("Start the duel")
 }
 
 pub fn slip(tab: BrowserTab) -> List<Text> { tab.texts(css(".slip .entry")) }

@@ -7,9 +7,16 @@ button { font-size: 1rem; color: var(--paper); background: #0002; border-color: 
 button:hover { background: #ffffff1c }
 small { color: var(--brass) }
 
+.trays { flex: 1 1 14rem; justify-content: center; gap: .2rem; min-width: 0; border: 0; box-shadow: none }
+.trays :global([role=tab]) { flex: 0 1 auto; display: block; min-width: 0; min-height: 2rem; height: auto; margin: 0; padding: 0 .6rem; overflow: hidden; text-overflow: ellipsis; font-size: .95rem; color: var(--paper); border: 0; border-radius: 4px; box-shadow: none }
+.trays :global([role=tab]::after) { display: none }
+.trays :global([role=tab][aria-selected=true]) { color: var(--ink); background: var(--brass) }
+
+@media (width < 72rem) { .trays { flex-basis: 100%; order: 1 } }
+
 @media (width < 46rem) {
-  header { flex-wrap: nowrap; gap: .3rem; margin-bottom: .4rem; padding-block: .35rem }
-  h1 { font-size: .95rem; letter-spacing: .02em }
+  header { gap: .3rem; margin-bottom: .4rem; padding-block: .35rem }
+  h1 { flex: 1 1 0; font-size: .95rem; letter-spacing: .02em }
   .buttons { gap: .2rem }
   button span, small { position: absolute; clip-path: inset(50%); width: 1px; overflow: hidden }
 }

@@ -1,13 +1,18 @@
-// The page's title, and the dialogs that open from beside it.
+// The page's title, the tabs for its two games, and the dialogs that open from beside it.
 import icons { Icon }
+import widgets/tabs
+import ../bout { Bout, Terms }
 import ../cases { Case }
+import ../desk { Tray }
 import ../office
 import ../sounds
 import ./cabinet { Cabinet }
+import ./challenge { Challenge }
 import ./guide { Guide }
 
 pub view Masthead() {
   var shows_cabinet = false
+  var shows_challenge = false
   var shows_guide = false
 
   fn pick(case: Case) {
@@ -15,13 +20,22 @@ pub view Masthead() {
     @shows_cabinet = false
   }
 
+  fn start(terms: Terms) {
+    office.act(:start_duel(terms))
+    @shows_challenge = false
+  }
+
   <header>
     <h1>"Referred " <em>"to Another"</em> " Ministry"</h1>
+    if office.duels.in_hand is some(duel) { <Trays duel={duel}/> }
     <div class="buttons">
       <button on.click={@shows_cabinet = true}>
         <Icon name={icons.archive}/>
         <span>"Case files"</span>
         <small>"{office.career.awards.size} of {Case.all.size} won"</small>
+      </button>
+      <button on.click={@shows_challenge = true}>
+        <Icon name={icons.swords}/><span>"New duel"</span>
       </button>
       <button on.click={@shows_guide = true}>
         <Icon name={icons.book_open}/><span>"How to play"</span>
@@ -36,7 +50,26 @@ pub view Masthead() {
     </div>
   </header>
   if @shows_guide { <Guide on.close={@shows_guide = false}/> }
+  if @shows_challenge {
+    <Challenge last={office.duels.in_hand?.terms} on.start={start(value)} on.close={@shows_challenge = false}/>
+  }
   if @shows_cabinet {
     <Cabinet career={office.career} on.pick={pick(value)} on.close={@shows_cabinet = false}/>
   }
+}
+
+// Switches between the case in hand and the duel.
+view Trays(duel: Bout) {
+  <tabs.Tabs
+    id="trays"
+    class="trays"
+    aria-label="Games in hand"
+    items={Tray.all}
+    selected={office.tray}
+    on.select={office.act(:switch_to(value))}
+  >
+    view label(tray) {
+      if tray == :case { "Case: {office.career.case.title}" } else { "Duel: {duel.terms.papers.title()}" }
+    }
+  </tabs.Tabs>
 }

@@ -1,0 +1,33 @@
+import test_tabs { css, role, wait }
+import ../playing { open_challenge, open_office, play, slip, start_duel }
+
+with test_tabs
+
+test "a file that doesn't exist is refused with a message, and the duel is as it was" {
+  tab = open_office()
+  start_duel(tab, :case(:goose), :deputy)
+  play(tab, ["Forward to Tea"])
+  saved = tab.stored(:local, "duels")
+  open_challenge(tab)
+  for number in ["0", "201", "1.5", "", "-3", "two"] {
+    tab.type("File number", number)
+    expect tab.count(role(:alert)) == 0
+    tab.click("Start the duel")
+    expect tab.texts(css(".refusal"))
+      == ["There’s no such file. Ask for a whole number from 1 to 200."]
+  }
+
+  tab.click("Cancel")
+  expect tab.stored(:local, "duels") == saved
+  expect slip(tab) == ["You forward to Tea", "He forwards to Rain"]
+}
+
+test "the first and last files open, and a new duel replaces the old" {
+  tab = open_office()
+  start_duel(tab, :file(200), :deputy)
+  wait(2s)
+  expect tab.texts(css(".petition h2, .opponent h2")) == ["File 200", "The Deputy"]
+  start_duel(tab, :file(1), :secretary)
+  expect tab.texts(css(".petition h2, .opponent h2")) == ["File 1", "The Secretary"]
+  expect slip(tab).is_empty() and tab.texts(role(:tab)) == ["Case: The Goose", "Duel: File 1"]
+}
