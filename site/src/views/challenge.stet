@@ -2,9 +2,11 @@
 import widgets/dialog
 import ../bout { Papers, Terms }
 import ../cases { Case }
+import ../duels { Duels }
 import ../files { file_count }
 import ../opponents { Opponent }
 import ./opponent { Portrait }
+import ./record { Record }
 
 fn reputation(opponent: Opponent) -> Text {
   match opponent {
@@ -15,10 +17,15 @@ fn reputation(opponent: Opponent) -> Text {
 }
 
 // The form starts with the last duel's opponent and file, if there was one.
-pub view Challenge(last: Terms?, on.start: Terms, on.close) {
-  var opponent = last?.opponent else :junior
+pub view Challenge(duels: Duels, on.start: Terms, on.close) {
+  var opponent = duels.in_hand?.terms.opponent else :junior
   var case: Case? = none
-  var number = if last?.papers is some(:file(last_number)) { "{last_number}" } else { "1" }
+  var number = if duels.in_hand?.terms.papers is some(:file(last_number)) {
+    "{last_number}"
+  } else {
+    "1"
+  }
+
   var is_refused = false
 
   fn submit() {
@@ -52,6 +59,7 @@ pub view Challenge(last: Terms?, on.start: Terms, on.close) {
           </label>
         }
       </fieldset>
+      <Record duels={duels}/>
       <div class="papers">
         <label>
           <span class="typed">"Papers"</span>

@@ -51,7 +51,7 @@ pub view Masthead() {
   </header>
   if @shows_guide { <Guide on.close={@shows_guide = false}/> }
   if @shows_challenge {
-    <Challenge last={office.duels.in_hand?.terms} on.start={start(value)} on.close={@shows_challenge = false}/>
+    <Challenge duels={office.duels} on.start={start(value)} on.close={@shows_challenge = false}/>
   }
   if @shows_cabinet {
     <Cabinet career={office.career} on.pick={pick(value)} on.close={@shows_cabinet = false}/>

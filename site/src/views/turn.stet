@@ -1,10 +1,14 @@
 // Whose move it is, and what the player can do about it.
+import ../bout { Terms }
+import ../files { FileNumber }
 import ../game { Move }
 import ../ministries { Side }
 import ../office
+import ../opponents { Opponent }
 import ../outlook { fatal_slip }
 import ../wording
 import ./marks { ActionMark }
+import ./record { Record }
 import ./seal { GreatSeal }
 import ./tools { Tools }
 
@@ -77,14 +81,35 @@ view Aftermath(player: Side) {
     <button class="primary" on.click={office.act(:rewind_to(slip.number()))}>
       "Go back to move {slip.number()}"
     </button>
-  } else if office.bout.had_help {
-    <p>"You won, with a little help."</p>
-    if office.tray == :case { <NextCase/> }
-  } else if office.tray == :case {
-    <p>"You won with no help, which earns a distinction."</p>
-    <NextCase/>
   } else {
-    <p>"You won with no help."</p>
+    <Congratulations/>
+  }
+}
+
+view Congratulations() {
+  <p>
+    if office.bout.had_help {
+      "You won, with a little help."
+    } else if office.tray == :case {
+      "You won with no help, which earns a distinction."
+    } else {
+      "You won with no help."
+    }
+  </p>
+  if office.tray == :case { <NextCase/> }
+  if office.terms.papers is :file(number) {
+    <Record duels={office.duels}/>
+    if not office.bout.had_help { <NextFile opponent={office.terms.opponent} after={number}/> }
+  }
+}
+
+view NextFile(opponent: Opponent, after: FileNumber) {
+  if office.duels.next_file(opponent, after) is some(next) {
+    <button class="primary" on.click={office.act(:start_duel(Terms { papers: :file(next), opponent }))}>
+      "Next duel: File {next}"
+    </button>
+  } else {
+    <p>"Every file is on his record. He has asked for a transfer."</p>
   }
 }
 
