@@ -42,7 +42,11 @@ view Page() {
     on.keydown={keys.press(event)}
   >
     <Masthead/>
-    if office.duels.in_hand is none { <Table/> } else { <tabs.Panel id="trays"><Table/></tabs.Panel> }
+    if office.duels.in_hand is none {
+      <Table/>
+    } else {
+      <tabs.Panel id="trays"><Table/></tabs.Panel>
+    }
   </div>
 }
 
@@ -51,12 +55,10 @@ view Table() {
   <main>
     <div class="left">
       <PetitionSheet terms={office.terms} seals={office.game.petition.seals}/>
-      if office.game.moves.is_empty() and office.awaits_human { <Briefing opponent={office.terms.opponent}/> }
-      <RoutingSlip
-        terms={office.terms}
-        moves={office.game.moves}
-        inked={office.inked.moves.size}
-      />
+      if office.game.moves.is_empty() and office.awaits_human {
+        <Briefing opponent={office.terms.opponent}/>
+      }
+      <RoutingSlip terms={office.terms} moves={office.game.moves} inked={office.inked.moves.size}/>
     </div>
     <div class="middle" class.sketching={office.is_sketching}>
       <Board

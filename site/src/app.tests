@@ -538,7 +538,7 @@ test "every dialog opens at its heading, even on a phone that's on its side" {
   tab.set_reduced_motion(true)
   tab.resize(740, 340)
   open_case(tab, "The Abolition")
-  for opener in ["Case files", "How to play", "Read his plan"] {
+  for opener in ["Case files", "New duel", "How to play", "Read his plan"] {
     tab.click(css("button", showing: opener))
     (frame, heading) = (tab.bounding_box(css("dialog")), tab.bounding_box(css("dialog h2")))
     expect frame.y <= heading.y and heading.y + heading.height <= frame.y + frame.height

@@ -1,6 +1,8 @@
 // These play duels on the page.
 import test_tabs { css, role, wait }
-import ./playing { choose, follow_hints, open_office, play, slip, status, start_duel }
+import ./playing {
+  choose, follow_hints, open_case, open_challenge, open_office, play, slip, status, start_duel,
+}
 
 with test_tabs
 
@@ -122,4 +124,42 @@ test "the plan warns that a Junior or a Deputy may stray from it" {
   expect tab.texts(css(".caveat")).join("") == warning
   expect tab.texts(css("dialog .entry"))[0].starts_with("You ")
   expect tab.has_text(css(".conclusion"), "It ends on your desk")
+}
+
+test "How to play explains duels" {
+  tab = open_office()
+  tab.click("How to play")
+  expect tab.has_text(css("dialog"), "The Junior looks 2 moves ahead and the Deputy 6,")
+  expect tab.has_text(css("dialog"), "a fresh file from 1 to 200.")
+}
+
+test "a duel, its tabs and its form fit a phone, a tablet and a laptop" {
+  set_time_limit(120s)
+  tab = open_office()
+  tab.set_reduced_motion(true)
+
+  // This case has the longest title.
+  open_case(tab, "The Second Goose")
+  start_duel(tab, :case(:gander), :deputy)
+  for width in [320, 360, 800, 1280] {
+    tab.resize(width, 720)
+    expect not tab.overflows_horizontally(css("html"))
+    expect not tab.overflows_horizontally(css(".trays"))
+    open_challenge(tab)
+    frame = tab.bounding_box(css("dialog"))
+    expect frame.x >= 0.0 and frame.x + frame.width <= F64(width)
+    expect not tab.overflows_horizontally(css("dialog"))
+    tab.press("escape")
+  }
+}
+
+test "after any jumble of clicks in a duel, the board agrees with the slip" {
+  set_time_limit(120s)
+  tab = open_office()
+  start_duel(tab, :file(2), each(Opponent.junior, :friend))
+  for _ in 0..3 {
+    tab.run_random_steps(10)
+    tab.press("escape")
+    expect tab.count(css(".spent")) == slip(tab).size
+  }
 }

@@ -1,6 +1,7 @@
 // The rules, in full and in brief.
 import widgets/dialog
 import widgets/shortcuts
+import ../files { file_count }
 import ../keys
 import ../opponents { Opponent }
 import ../rulebook { Action }
@@ -30,12 +31,29 @@ pub view Guide(on.close) {
       "If there’s none to use, the petition is shelved, and nobody wins. A desk’s owner wins whoever delivers it, so you can force each other’s hand."
     </p>
     <p>
-      <b>"He never makes a mistake, "</b>
+      <b>"In a case, he never makes a mistake, "</b>
       "but you move first, and every case can be won. Thinking ahead in pencil is free."
     </p>
+    <AboutDuels/>
     <shortcuts.Sheet commands={keys.commands} class="keys wide-only"/>
     <footer><button class="primary" on.click={on.close()}>"Understood"</button></footer>
   </dialog.Dialog>
+}
+
+view AboutDuels() {
+  <h3 class="typed">"Duels"</h3>
+  <p>
+    <b>"New duel "</b>
+    "lets you pick the papers: any case, or a fresh file from 1 to {file_count}. You can force a win in every one. In an even file your desk is at Keys, and he opens."
+  </p>
+  <p>
+    <b>"You pick the opponent too. "</b>
+    "The Junior looks {Opponent.junior.sight} moves ahead and the Deputy {Opponent.deputy.sight}, counting both sides’, so they may hand a win back. The Secretary sees to the end. A friend shares the screen, with Ink moving first, and no hint or plan."
+  </p>
+  <p>
+    <b>"Your record "</b>
+    "counts the files that you’ve won against each official with no hint, no taking back and no look at his plan. One duel is kept beside your case, and never affects it. The tabs at the top switch between them, and a new duel replaces the old."
+  </p>
 }
 
 // This is all that a newcomer needs for a first move.

@@ -12,6 +12,11 @@ small { color: var(--brass) }
 .trays :global([role=tab]::after) { display: none }
 .trays :global([role=tab][aria-selected=true]) { color: var(--ink); background: var(--brass) }
 
+/* The tabs go on two lines between the title and the buttons, or else have a row of their own. */
+@media (width >= 72rem) {
+  .trays :global([role=tab]) { line-height: 1 }
+  i { display: block; font-size: .8rem }
+}
 @media (width < 72rem) { .trays { flex-basis: 100%; order: 1 } }
 
 @media (width < 46rem) {

@@ -69,7 +69,11 @@ view Trays(duel: Bout) {
     on.select={office.act(:switch_to(value))}
   >
     view label(tray) {
-      if tray == :case { "Case: {office.career.case.title}" } else { "Duel: {duel.terms.papers.title()}" }
+      if tray == :case {
+        <i>"Case: "</i>{office.career.case.title}
+      } else {
+        <i>"Duel: "</i>{duel.terms.papers.title()}
+      }
     }
   </tabs.Tabs>
 }
