@@ -80,9 +80,9 @@ pub fn Desk.after(self, step: Step) -> Desk {
   // A real move is only lost when the player asks for that, with the pencil down or in a dialog.
   claim match step {
     :take_back | :rewind_to(_) | :start_again => @sketch is none or now.extends(was)
-    :open(case) => identical(result.career, @career)
-      or case != @career.case
-      or @career.game().ending() is not none
+    :open(case) if case == @career.case and @career.game().ending() is none =>
+      identical(result.career, @career)
+    :open(_) => result.career.lines.is_empty() and not result.career.had_help
     :start_duel(_) | :switch_to(_) => true
     else => now.extends(was)
   }
@@ -110,6 +110,12 @@ pub fn Desk.after(self, step: Step) -> Desk {
   // Nothing else counts as help, so the pencil is free.
   claim if result.bout().had_help and not @bout().had_help and result.tray() == @tray() {
     result.help is not none or now.moves.size < was.moves.size
+  }
+
+  // Help is only forgiven by starting again, or by taking back every move of the player's.
+  claim if @bout().had_help and not result.bout().had_help and not step.picks_game() {
+    @sketch is none
+      and (step == :start_again or now.moves.size < min(was.moves.size, terms.first_move()))
   }
 
   // With the pencil down, a choice that the rules allow is really made.

@@ -4,9 +4,10 @@ import ./career { Career }
 import ./desk { Desk, Step }
 import ./duels { Duels }
 import ./ministries { Side }
+import ./opponents { Opponent }
 import ./petition { Petition }
 import ./rulebook { Line, Rulebook, option_count }
-import ./search { best_line, forecast, moves_to_win }
+import ./search { forecast, moves_to_win }
 
 // However many moves are attempted, no more than 36 can be made.
 pub proof fn every_game_ends(book: Rulebook, attempts: [Line]) {
@@ -60,39 +61,55 @@ fn end_of_errand(book: Rulebook, start: Petition, attempts: [Line]) -> Petition?
   none
 }
 
-// Once the Secretary has boasted of a win, nothing that the Clerk tries can end the game in any
-// other way, or make it last longer than he said.
-pub proof fn every_boast_is_kept(book: Rulebook, start: Petition, attempts: [Line]) {
-  require forecast(book, start) == :granted(:keys)
+// Once an official can see a win for his side, at either desk, nothing that his rival tries can end
+// the game in any other way, or make it last longer than he said. The Secretary sees every win that
+// can be forced, so this is also how a player who moves as he would wins a file.
+pub proof fn every_boast_is_kept(
+  official: Opponent,
+  side: Side,
+  book: Rulebook,
+  start: Petition,
+  attempts: [Line],
+) {
+  require official != :friend and forecast(book, start) == :granted(side)
+  require official == :secretary or moves_to_win(book, start) <= official.sight
 
-  spec end = against_secretary(book, start, attempts)
+  spec end = played_against(official, side, book, start, attempts)
   spec made = start.options_left - end.options_left
   claim made <= moves_to_win(book, start)
   claim if made == moves_to_win(book, start) or end.ending(book) is not none {
-    end.at == Side.keys.desk and end.seals.is_empty()
+    end.at == side.desk and end.seals.is_empty()
   }
 }
 
-// On his turns, the Secretary's own choice takes the place of the attempt.
-fn against_secretary(book: Rulebook, start: Petition, attempts: [Line]) -> Petition {
-  proved require forecast(book, start) == :granted(:keys)
-  claim is_on_schedule(book, start, result)
+// On his turns, the official's own choice takes the place of the attempt.
+fn played_against(
+  official: Opponent,
+  side: Side,
+  book: Rulebook,
+  start: Petition,
+  attempts: [Line],
+) -> Petition {
+  proved require forecast(book, start) == :granted(side)
+  proved require moves_to_win(book, start) <= official.sight
+  claim is_on_schedule(side, book, start, result)
 
   var petition = start
   for attempt in attempts {
-    invariant is_on_schedule(book, start, petition)
+    invariant is_on_schedule(side, book, start, petition)
 
-    best = best_line(book, petition) else break
-    line = if petition.turn == :keys { best } else { attempt }
+    reply = official.reply(book, petition) else break
+    line = if petition.turn == side { reply } else { attempt }
     if petition.can_use(book, line) { petition = petition.after(book, line) }
   }
 
   petition
 }
 
-spec fn is_on_schedule(book: Rulebook, start: Petition, now: Petition) -> Bool {
+spec fn is_on_schedule(side: Side, book: Rulebook, start: Petition, now: Petition) -> Bool {
   made = start.options_left - now.options_left
-  forecast(book, now) == :granted(:keys)
+  forecast(book, now) == :granted(side)
+    and made >= 0
     and made + moves_to_win(book, now) <= moves_to_win(book, start)
 }
 
@@ -130,4 +147,36 @@ fn starts_case(desk: Desk, step: Step) -> Bool {
   }
 
   step == :start_again and desk.sketch is none and desk.tray() == :case
+}
+
+// The same examiner watches the duel. This returns false if the record ever loses a file, or gains
+// one in a run that they've noted.
+pub fn every_record_is_earned(career: Career, duels: Duels, steps: [Step]) -> Bool {
+  claim result
+
+  var desk = Desk { career, duels }, saw_help = duels.in_hand?.had_help == true
+  for step in steps {
+    invariant if saw_help { desk.duels.in_hand?.had_help == true }
+    invariant if desk.help is not none { desk.bout().had_help }
+
+    next = desk.after(step)
+    if desk.duels.record.any(win => not next.duels.record.has(win)) { return false }
+    if saw_help and next.duels.record.any(win => not desk.duels.record.has(win)) { return false }
+
+    // A new run starts when the player gives up every move of their own.
+    if desk.tray() == :duel and next.tray() == :duel {
+      moves = next.bout().game().moves.size
+      if moves < desk.bout().game().moves.size {
+        saw_help = moves >= next.bout().terms.first_move()
+      }
+
+      if step == :start_again and desk.sketch is none { saw_help = false }
+    }
+
+    if step is :start_duel(_) { saw_help = false }
+    if next.help is not none and next.tray() == :duel { saw_help = true }
+    desk = next
+  }
+
+  true
 }

@@ -47,7 +47,6 @@ pub live game = @inked.continued(@sketch else [])
 // The moves that the player may make now.
 pub live choices = if @is_sketching or @awaits_human { @game.choices() } else { [] }
 
-
 pub live can_take_back = if @is_sketching {
   @game.moves.size > @inked.moves.size
 } else {

@@ -94,6 +94,13 @@ pub fn prospect(terms: Terms, game: Game) -> Prospect {
       and moves + (if game.petition.turn == player { 1 } else { 0 }) <= terms.opponent.sight
   }
 
+  // And a win that he counts on ends on his desk with no referral outstanding, whichever desk it
+  // is.
+  claim if result is :win(_) and terms.player() is some(player) {
+    spec end = search.plan(game.book, game.petition).end
+    end.at == player.rival().desk and end.seals.is_empty()
+  }
+
   player = terms.player() else return :unclear
 
   // On the player's turn, the first of the moves that he looked ahead has been made.

@@ -216,7 +216,9 @@ pub fn forced_win(book: Rulebook, petition: Petition, sight: Size) -> ForcedWin?
 // The moves that look best to someone who sees this far, from the top option down.
 pub fn best_lines_within(book: Rulebook, petition: Petition, sight: Size) -> List<Line> {
   require sight > 0
-  claim every line: Line { result.has(line) == is_best_within(book, petition, line, sight) }
+  claim every line: Line {
+    result.has(line) == is_best_within(book, petition, line, sight)
+  }
 
   target = -score_within(book, petition, sight)
   var lines = List<Line>()

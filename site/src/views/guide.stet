@@ -58,7 +58,9 @@ view AboutDuels() {
 
 // This is all that a newcomer needs for a first move.
 pub view Briefing(opponent: Opponent) {
-  <aside class="briefing" aria-label="The rules in brief"><Goal opponent={opponent}/><DotsKey/></aside>
+  <aside class="briefing" aria-label="The rules in brief">
+    <Goal opponent={opponent}/><DotsKey/>
+  </aside>
 }
 
 view Goal(opponent: Opponent) {

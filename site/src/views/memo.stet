@@ -16,8 +16,9 @@ pub view Memo(terms: Terms, outlook: Outlook, on.close) {
     <Route terms={terms} moves={outlook.moves}/>
     <p class="conclusion">
       match outlook.ending {
-        :granted(winner) if winner == terms.player() =>
-          "It ends on your desk, with nothing outstanding. He hopes you won’t notice."
+        :granted(winner)
+          if winner
+            == terms.player() => "It ends on your desk, with nothing outstanding. He hopes you won’t notice."
         :granted(_) => "It ends on his desk, with nothing outstanding. He has ordered biscuits."
         :shelved => "It ends on a shelf, and nobody gets the seal. He can live with that."
       }

@@ -28,11 +28,14 @@ pub view Adversary(opponent: Opponent, prospect: Prospect, remark: Str) {
 
 pub view Portrait(opponent: Opponent, prospect: Prospect) {
   mood = mood_for(prospect)
+
   <svg
     class="portrait {opponent.name}"
     viewBox="0 0 100 120"
     role="img"
-    aria-label={if opponent == :friend { "A friendly face" } else { "He looks {mood.description}." }}
+    aria-label={
+      if opponent == :friend { "A friendly face" } else { "He looks {mood.description}." }
+    }
   >
     match opponent {
       :junior => <Junior mood={mood}/>
@@ -69,8 +72,15 @@ view Junior(mood: Mood) {
   <path d="M47 86h6l5 20-6 5-5-6z" fill="#c9483c"/>
   <path d="M30 46c-12-6-11 15 1 13zM70 46c12-6 11 15-1 13z" fill="#f0b896"/>
   <Head skin="#f6d3b4"/>
-  <path d="M28 42q-4-24 16-27l3-8 4 7 7-6v8q18 4 14 26-3-9-8-13-14 7-29 1-5 4-7 12z" fill="#c9642a"/>
-  <path d="M50 53q-3 8 2 8M36 58h.1M40 60h.1M36 62h.1M64 58h.1M60 60h.1M64 62h.1" class="line" stroke="#cf8f62"/>
+  <path
+    d="M28 42q-4-24 16-27l3-8 4 7 7-6v8q18 4 14 26-3-9-8-13-14 7-29 1-5 4-7 12z"
+    fill="#c9642a"
+  />
+  <path
+    d="M50 53q-3 8 2 8M36 58h.1M40 60h.1M36 62h.1M64 58h.1M60 60h.1M64 62h.1"
+    class="line"
+    stroke="#cf8f62"
+  />
   <Expression mood={mood} hair="#c9642a"/>
 }
 
@@ -80,7 +90,11 @@ view Deputy(mood: Mood) {
   <Head skin="#c89468"/>
   <path d="M28 48q-4-33 22-33t22 33q-4-16-13-19-6-2-9-8-3 6-9 8-9 3-13 19z" fill="#241c18"/>
   <path d="M50 52q-4 10 2 10" class="line" stroke="#9a6640"/>
-  <path d="M33 45h14v9H33zM53 45h14v9H53zM47 48h6M49 66l-8 2M51 66l8 2" class="line" stroke="#241c18"/>
+  <path
+    d="M33 45h14v9H33zM53 45h14v9H53zM47 48h6M49 66l-8 2M51 66l8 2"
+    class="line"
+    stroke="#241c18"
+  />
   <Expression mood={mood} hair="#241c18"/>
 }
 

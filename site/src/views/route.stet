@@ -7,7 +7,9 @@ import ../wording
 // The moves after the first `inked` are shown in pencil.
 pub view Route(terms: Terms, moves: [Move], inked: Int = option_count) {
   <ol class="route">
-    for move in moves key move.number() { <Entry terms={terms} move={move} is_penciled={move.number() > inked}/> }
+    for move in moves key move.number() {
+      <Entry terms={terms} move={move} is_penciled={move.number() > inked}/>
+    }
   </ol>
 }
 

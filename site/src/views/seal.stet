@@ -43,12 +43,7 @@ const wafer = outline(64, angle => 44.5 + 2.5 * (32.0 * angle).cos())
 
 // This is what the winner gets.
 pub view GreatSeal(winner: Side, label: Str) {
-  <svg
-    class="great by-{winner.name}"
-    viewBox="-50 -50 100 122"
-    role="img"
-    aria-label={label}
-  >
+  <svg class="great by-{winner.name}" viewBox="-50 -50 100 122" role="img" aria-label={label}>
     <path class="ribbon" d="M-22 20-36 66l14-6 8 11L0 24l14 47 8-11 14 6-14-46z"/>
     <polygon class="wafer" points={wafer}/>
     <circle class="ribbon" r="34"/>

@@ -37,7 +37,12 @@ pub view PetitionSheet(terms: Terms, seals: [Ministry]) {
 view Par(terms: Terms) {
   live moves = terms.papers.moves()
 
-  for_whom = if terms.opponent == :friend { " for {terms.papers.favorite().desk.title}" } else { "" }
+  for_whom = if terms.opponent == :friend {
+    " for {terms.papers.favorite().desk.title}"
+  } else {
+    ""
+  }
+
   <p class="par">"Perfect play wins it{for_whom} in {@moves} moves."</p>
 }
 

@@ -20,7 +20,9 @@ pub view Turn() {
     aria-label="This turn"
     tabindex="-1"
   >
-    <h2 aria-live="polite">{wording.status_text(office.terms, office.game, is_sketch: office.is_sketching)}</h2>
+    <h2 aria-live="polite">
+      {wording.status_text(office.terms, office.game, is_sketch: office.is_sketching)}
+    </h2>
     if office.is_sketching {
       <p class="note">
         if office.terms.opponent == :friend {
@@ -37,8 +39,12 @@ pub view Turn() {
       <Choice move={move} number={i + 1}/>
     }
     if office.awaits_page { <Deliberation/> }
-    if office.inked.ending() is some(:granted(winner)) { <GreatSeal winner={winner} label={wording.seal_text(office.terms, winner)}/> }
-    if office.inked.ending() is not none and office.terms.player() is some(player) { <Aftermath player={player}/> }
+    if office.inked.ending() is some(:granted(winner)) {
+      <GreatSeal winner={winner} label={wording.seal_text(office.terms, winner)}/>
+    }
+    if office.inked.ending() is not none and office.terms.player() is some(player) {
+      <Aftermath player={player}/>
+    }
     <Tools/>
   </section>
 }
@@ -99,13 +105,18 @@ view Congratulations() {
   if office.tray == :case { <NextCase/> }
   if office.terms.papers is :file(number) {
     <Record duels={office.duels}/>
-    if not office.bout.had_help { <NextFile opponent={office.terms.opponent} after={number}/> }
+    if not office.bout.had_help {
+      <NextFile opponent={office.terms.opponent} after={number}/>
+    }
   }
 }
 
 view NextFile(opponent: Opponent, after: FileNumber) {
   if office.duels.next_file(opponent, after) is some(next) {
-    <button class="primary" on.click={office.act(:start_duel(Terms { papers: :file(next), opponent }))}>
+    <button
+      class="primary"
+      on.click={office.act(:start_duel(Terms { papers: :file(next), opponent }))}
+    >
       "Next duel: File {next}"
     </button>
   } else {
