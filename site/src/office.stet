@@ -103,7 +103,7 @@ fn save_duels(was: Duels, now: Duels) {
 
 task answer_as_opponent {
   run while @awaits_page
-  restart on @bout, @tray
+  restart on @career, @duels
 
   await sleep(deliberation)
   act(:answer)

@@ -187,3 +187,14 @@ test "a move meant for one duel isn't made in another that a second tab has star
   choose(tab, "Forward to Tea")
   expect tab.texts(css(".petition h2")) == ["File 1"] and slip(tab).is_empty()
 }
+
+test "he still answers if another tab has added to the record while he was thinking" {
+  tab = open_office()
+  start_duel(tab, :file(2), :junior)
+  text = tab.stored(:local, "duels") else panic("nothing is saved")
+  elsewhere = json.merged(text, `{"record": [["deputy", 7]]}`)
+  tab.store(:local, "duels", elsewhere, is_heard: false)
+  wait(5s)
+  expect slip(tab).size == 1
+  expect (tab.stored(:local, "duels") else "").contains(`["deputy",7]`)
+}
