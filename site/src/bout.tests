@@ -100,6 +100,32 @@ test "in an even file your desk is at Keys, he opens, and that can't be taken ba
   expect slip(tab) == opening and tab.is_disabled("Take back")
 }
 
+test "a loss from Keys is blamed on your own move, and going back there counts as help" {
+  tab = open_office()
+  start_duel(tab, :file(2), :secretary)
+  wait(2s)
+  play(tab, ["Settle, back to Forms", "Forward to Tea"])
+  expect status(tab) == "Refused. The seal is his." and tab.texts(css(".verdict")) == ["Refused"]
+  tab.click("Go back to move 4")
+  play(tab, ["Forward to Bells", "Settle, back to Bells", "Forward to Keys"])
+  expect tab.is_visible("You won, with a little help.")
+}
+
+test "going back to your first move at Keys keeps his opening, and forgives a hint" {
+  tab = open_office()
+  start_duel(tab, :file(2), :secretary)
+  wait(2s)
+  tab.click("Get a hint")
+  while tab.count(css(".choice")) > 0 {
+    tab.press("1")
+    wait(2s)
+  }
+
+  expect status(tab) == "Shelved. No option at Forms applies."
+  tab.click("Go back to move 2")
+  expect slip(tab) == ["He refers to Bells"] and tab.is_disabled("Start again")
+}
+
 test "the hints win from Keys against each official" {
   set_time_limit(120s)
   tab = open_office()
