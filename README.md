@@ -1,6 +1,6 @@
 # Referred to Another Ministry
 
-A duel of paperwork, in HTML and SVG. You are the Clerk. You and the Secretary take turns routing one petition through nine ministries, and you win by landing it on your desk with no referral outstanding. He has planned every nested errand to the end of the game, but you move first, and all sixteen cases can be won.
+A duel of paperwork, in HTML and SVG. You are the Clerk. You and the Secretary take turns routing one petition through nine ministries, and you win by landing it on your desk with no referral outstanding. He has planned every nested errand to the end of the game, but you move first, and all sixteen cases can be won. Duels add 200 fresh files, two gentler opponents, and a game for two friends.
 
 It's written in Stet, whose pages are experimental. It has only been tried in Chromium.
 
@@ -31,9 +31,9 @@ In *New duel* you pick the papers and the opponent. The papers are a case, or a 
 
 Help works as it does in a case, and counts only against that duel. The hint and the plan assume perfect play. His opening move is never taken back, and taking back every move of your own begins a new run.
 
-*The record* counts the different files that you've won against each official in a run with no help. After such a win, the page offers the next file that isn't on his record.
+*The record* counts the different files that you've won against each official in a run with no help. It's shown in *New duel*, and when a file is won. After a win that counts, the page offers the next file that isn't on his record.
 
-One duel is saved beside the case in hand, and a new one replaces it. Switching between them rubs out any sketch, and so does opening a case from a duel. Nobody moves in the game that isn't showing.
+One duel is saved beside the case in hand, and a new one replaces it. The tabs at the top switch between them. That rubs out any sketch, and so does opening a case from a duel. Nobody moves in the game that isn't showing.
 
 ## The rules that it keeps
 
@@ -52,40 +52,49 @@ The first three are the brief's. It leaves two things open, which the owner has 
 
 ## What's proved
 
-The claims about a game hold for any set of printed options, and not just the sixteen cases.
+The claims about a game hold for any set of printed options, and not just the cases and files.
 
 - A move changes only the top of the stack. However many errands are nested in a referral, the move that takes its seal off returns the petition to its issuer, with the older seals as they were (petition.stet, guarantees.stet).
 - An option can be used exactly when it's unspent, it matches the top seal, nobody has won, and, for Settle, there's a seal to take off. A move spends that option and no other, so no game has more than 36 moves (the same files).
 - The options that are listed for a ministry are the ones that the rules use there (rulebook.stet).
-- An official has won exactly when the petition is at their desk with no seals (petition.stet).
+- A side has won exactly when the petition is at its desk with no seals (petition.stet).
 - The Secretary's search finds a legal move whenever there is one, and that move is as good as any that trying every possible game would find. A desk scores nothing there while a referral remains (search.stet).
-- The moves of his plan are all perfect, and lead from where the game stands to the ending that he names. If that's a win, they end on the winner's desk with no seals (outlook.stet). Once he foresees his own win, he gets it within that many moves, whatever the Clerk tries (guarantees.stet).
+- The Junior and the Deputy find a legal move whenever there is one, at either desk. Each takes the quickest win within his sight, or else avoids a loss within it, or delays that longest, and among equals takes the lowest option (opponents.stet). They score a desk as the Secretary does.
+- The moves of the plan are all perfect, and lead from where the game stands to the ending that it names. If that's a win, they end on the winner's desk with no seals (outlook.stet).
+- An official expects to win only if he can force that within his sight, with no referral outstanding (outlook.stet). He then wins within that many moves, at either desk, whatever the player tries (guarantees.stet).
 - A game's moves are legal, are numbered from 1, and lead from a new petition to the present one. A replay makes the moves that it's given, up to the first illegal one. So the list that's saved brings back the same game, and a shorter list brings back the game as it was then (game.stet).
-- The move that's blamed is the Clerk's. A win could be forced just before it, and never after it. In a finished case that could have been won, a move is blamed exactly when the Clerk didn't win (outlook.stet).
+- The move that's blamed is the player's, at either desk. A win could be forced just before it, and never after it. In a finished game that could have been won, a move is blamed exactly when the player didn't win (outlook.stet).
 
-Those about the player's career hold for any saved career, and any *step*, which is one use of a control or one answer by the Secretary.
+Those about what's saved hold for any career, any duel and record, and any *step*, which is one use of a control or one answer by an official.
 
-- With the pencil down, a legal choice on your turn is made. On his turn, his answer is one perfect move. No other step makes the game longer. Going back to a move restores the game as it was just before it, and taking back drops your last move and any answer. Opening a case makes it the case in hand (desk.stet, career.stet).
-- What has been penciled makes no difference to the real game, to what's saved or to the help that's given, whichever steps follow. In pencil, no step of the player's changes what's saved, short of opening a case (desk.stet).
-- A real move is only lost by taking back, going back or starting again with the pencil down, or by opening another case, or the same one once it's over (desk.stet).
+- With the pencil down, a legal choice on a person's turn is made. On an official's turn, his answer is one move, chosen as above. No other step adds a move, so the page never moves for a friend. Going back to a move restores the game as it was just before it. Taking back drops your last move and any answer, or one move between friends, and never his opening (desk.stet).
+- Opening a case, starting a duel and switching each show the game that was picked, and nothing else changes which is showing. No sketch or help follows from a case to a duel, or back (desk.stet).
+- Nothing done in a duel changes the case in hand, its help or any award. Nothing done in a case changes the duel or the record, and switching changes neither (desk.stet).
+- What has been penciled makes no difference to the real game, to what's saved or to the help that's given, whichever steps follow. In pencil, no step of the player's changes what's saved, short of picking another game (desk.stet).
+- A real move is only lost by taking back, going back or starting again with the pencil down, by starting a new duel, or by opening another case, or the same one once it's over (desk.stet).
 - A step that wins a case earns its award, which is a distinction if there was no help. No other step gives or raises an award, and none lowers or removes one (career.stet, desk.stet).
-- No run earns a distinction if a hint or his plan was shown in it, or a move was taken back (guarantees.stet). Nothing else counts as help (desk.stet).
-- Apart from the mute button, the page saves through just one function, which is only ever given a career and what a step made of it (app.stet). This assumes that a page runs as Stet's experimental model says.
+- A step that wins a file against an official, with no help, puts it on his record. No other step adds to the record, and none takes from it. The next file is the first after this one that isn't on his record, going round (duels.stet, desk.stet).
+- No run earns a distinction or a place on the record if a hint or the plan was shown in it, or a move was taken back (guarantees.stet). Nothing else counts as help, and friends are shown none (desk.stet).
+- Apart from the mute button, the page saves through just two functions, which are only ever given a career or the duels, and what a step made of them (app.stet). This assumes that a page runs as Stet's experimental model says.
 
 ## Where the proofs stop
 
 They don't cover what's drawn, the browser's storage, or other tabs, and most say nothing about a call that panics. These are only tested:
 
 - That each case can be won in the number of moves that it shows, and that its ministries offer different options under each seal.
-- That each button and key sends the right step, just once if the key is held, and that the Secretary is asked to answer.
-- That *Go back* names the move that's blamed, how a sketch grows and shrinks, and which case is offered next.
-- What's drawn and said, including the hint, the number in his boast and the move that's blamed, and the fit on a phone, in a short window and under a tall stack of seals.
+- That each of the 200 files can be won from the player's desk, in no fewer than 7 moves, and that at most a third of a 4-move player's games against the Junior end shelved. The tests try every game of every file, with a search of their own. They also check that the files differ from each other, and haven't changed.
+- That a file number which doesn't exist is refused, and that the form starts the duel that was picked.
+- That each button and key sends the right step, just once if the key is held, and that an official is asked to answer.
+- That *Go back* names the move that's blamed, how a sketch grows and shrinks, which case is offered next, and when a file is.
+- What's drawn and said, including the hint, the number in his boast, the record's counts, what each side is called and the move that's blamed, and the fit on a phone, in a short window and under a tall stack of seals.
 - That his face and words come from the real game, and so give away nothing about a sketch.
-- That a save is read back as it was written, and keeps its awards when another part can't be read. An award for a case that this version hasn't got is set aside for one that has, and a game that can't be read gives way to the first case.
-- That the function which saves really does so, and drops a change if another tab got there first.
+- That a save is read back as it was written, and keeps its awards when another part can't be read. An award for a case that this version hasn't got is set aside for one that has, and a game that can't be read gives way to the first case. In the same way, a duel that can't be read is dropped, and the record is kept.
+- That the functions which save really do so, and drop a change if another tab got there first.
 - That another tab's change puts away the pencil, the hint and his plan. office.stet also has two `tested claim`s about that, which are tried after every event in the page tests.
 
-What's in the browser's storage is trusted, so an award can be forged by hand. A save that isn't JSON, or whose awards aren't a list, is replaced by a new career. If two tabs save within a few milliseconds, one change may be lost.
+What's in the browser's storage is trusted, so an award or a record can be forged by hand. The career is saved under one key, and the duel and the record under another. One that isn't JSON, or whose awards or record aren't a list, starts afresh, and leaves the other alone. If two tabs save within a few milliseconds, one change may be lost, even a new award. Tabs all show the same game.
+
+That a file opens within a second was measured by hand. The slowest of the 200 took 139 ms in the built page.
 
 A test plays a game with the sound on, but nobody has listened to it.
 
@@ -96,16 +105,21 @@ It's all in site/src.
 | Files | What they have |
 |-|-|
 | ministries, rulebook, petition, game, guarantees | The rules and their proofs |
-| search, outlook | The Secretary's planning, and his remarks |
+| search, opponents, outlook, remarks | How the opponents plan, what they see, and what they say |
 | cases, rulebooks.txt, notation, drafting | The cases, and the tool that drafted them |
-| career, desk | What's saved, and what each control does to it |
+| files, dealing, sifting | The files, which are dealt from seeds as the page is built, and the tool that found the seeds |
+| bout, career, duels, desk | What's saved, and what each control does to it |
 | office, keys, sounds | The page's state |
 | app, views/, wording | What's drawn and said |
 
-To add a control, add a `Step` in desk.stet and pass it to `office.act`. No other way to save a career is allowed.
+To add a control, add a `Step` in desk.stet and pass it to `office.act`. No other way to save a career or a duel is allowed.
 
 To add a case, draft a rulebook, put it at the end of rulebooks.txt under its name, add its rows to cases.stet, and run `stet accept`, since cases are saved by name. This one has the seed 1, and aims for a win in 7 moves that goes 2 seals deep:
 
     stet eval site/src/drafting.stet --for 5m 'draft(1, 7, 2).map(book => notation.write(book))'
 
-The page uses Stet's look, icons, dialog and shortcuts. It leaves out extra/undo, since a game is saved as its list of moves and taking back just shortens that. It leaves out tooltips and toasts, since what a move does is printed on its button, where a phone shows it too, and a result should stay on the screen.
+Saves name a file only by its number, so its seed and dealing.stet have to stay as they are. This finds the seed for a 201st:
+
+    stet eval site/src/sifting.stet 'next_seed(73049, :ink)'
+
+The page uses Stet's look, icons, dialog, tabs and shortcuts. It leaves out extra/data_table, since the record is three numbers, and combobox, since a plain select holds the sixteen cases. It leaves out extra/undo, since a game is saved as its list of moves and taking back just shortens that. It leaves out tooltips and toasts, since what a move does is printed on its button, where a phone shows it too, and a result should stay on the screen.
