@@ -28,12 +28,12 @@ fn dealt_from(seed: Int) -> Rulebook {
 const seeds: [Int; file_count] = [
   1481, 1772, 1805, 1916, 3156, 3219, 3253, 4628, 4894, 5256,
   6908, 6924, 7634, 7862, 8103, 8199, 8563, 8909, 9500, 9692,
-  10458, 10485, 10565, 10741, 11901, 12376, 12466, 12902, 13084, 13169,
+  10458, 10485, 10565, 10741, 11901, 12376, 12798, 12902, 13084, 13169,
   14509, 14814, 15132, 15138, 15143, 15650, 16675, 16676, 17173, 17468,
-  17528, 17548, 17728, 17965, 18526, 18568, 18774, 18942, 19123, 19361,
+  17528, 17548, 17909, 17965, 18526, 18568, 18774, 18942, 19123, 19361,
   20371, 21454, 21683, 21949, 21972, 22275, 22490, 22576, 22594, 22647,
   22710, 22735, 23229, 23340, 23515, 24150, 24480, 24845, 24858, 24972,
-  25435, 25826, 26467, 27616, 27622, 27824, 28186, 28252, 28386, 29310,
+  25435, 25871, 26467, 27616, 27622, 27824, 28186, 28252, 28386, 29310,
   29512, 29604, 30224, 30225, 30514, 30869, 31021, 31059, 31411, 31753,
   32310, 32401, 32719, 32962, 33436, 33921, 34401, 34561, 34717, 34996,
   35078, 35105, 35133, 35173, 35603, 35684, 35856, 36693, 38009, 38198,
@@ -41,7 +41,7 @@ const seeds: [Int; file_count] = [
   44379, 44617, 44643, 44768, 44882, 44926, 45824, 45898, 46562, 46616,
   46712, 46781, 47504, 47644, 48518, 48627, 48726, 48756, 49480, 50110,
   51054, 51339, 51740, 52513, 52907, 53093, 53297, 53458, 54152, 54806,
-  55698, 56151, 56162, 56295, 56897, 56966, 57303, 57402, 57980, 58855,
+  55700, 56151, 56162, 56295, 56897, 56966, 57303, 57402, 57980, 58855,
   59038, 59477, 60329, 61470, 63033, 63037, 64350, 64449, 64659, 64827,
   65152, 65285, 65530, 65651, 65927, 65962, 66102, 66205, 67661, 67726,
   67893, 67954, 68011, 68510, 68623, 68990, 69086, 69169, 69445, 69533,

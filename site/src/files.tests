@@ -68,7 +68,7 @@ test "in every file, each ministry offers two or three options under each seal" 
 // Saved duels and records name a file only by its number.
 test "the files are the same as when they were first dealt" {
   printed = numbers().map(number => notation.write(rulebook(number))).join("\n")
-  expect codec.hex(sha256.sha256(printed))[..16] == "8318de86165486b0"
+  expect codec.hex(sha256.sha256(printed))[..16] == "c8b80c1c85412869"
 }
 
 test "the seeds are the ones that sifting finds" {

@@ -2,8 +2,10 @@
 // Most rulebooks that are dealt at random make dull games, so it deals until it gets a good one.
 import random
 import ./dealing { deal }
+import ./game { Game }
 import ./ministries { Side }
 import ./opponents { Opponent }
+import ./outlook { foresee }
 import ./petition { Petition }
 import ./rulebook { Rulebook }
 import ./search
@@ -35,7 +37,7 @@ fn is_good(book: Rulebook, player: Side) -> Bool {
     and win.moves - opening >= fewest_moves
     and count_positions(book, start, most_positions) <= most_positions
     and shelved_share(book, start, player) <= most_shelved
-    and has_errand(book)
+    and has_twists(book, player)
 }
 
 // This stops counting once it's past the limit.
@@ -62,13 +64,14 @@ fn shelved_share(book: Rulebook, petition: Petition, player: Side) -> F64 {
   lines.sum(line => shelved_share(book, petition.after(book, line), player)) / F64(lines.size)
 }
 
-// Whether perfect play makes any referral.
-fn has_errand(book: Rulebook) -> Bool {
-  var petition = Petition()
-  for line in search.plan(book, petition).lines {
-    petition = petition.after(book, line)
-    if not petition.seals.is_empty() { return true }
-  }
+// Whether perfect play makes a referral, and passes a turn at which the player could lose the win.
+fn has_twists(book: Rulebook, player: Side) -> Bool {
+  moves = foresee(Game(book)).moves
+  moves.any(move => move.action is :refer(_))
+    and moves.any(move => can_slip(book, move.before, player))
+}
 
-  false
+fn can_slip(book: Rulebook, petition: Petition, player: Side) -> Bool {
+  petition.open_lines(book)
+    .any(line => search.forecast(book, petition.after(book, line)) != :granted(player))
 }
