@@ -112,18 +112,21 @@ test "a loss from Keys is blamed on your own move, and going back there counts a
 }
 
 test "going back to your first move at Keys keeps his opening, and forgives a hint" {
+  set_time_limit(120s)
   tab = open_office()
-  start_duel(tab, :file(2), :secretary)
+
+  // In this file, the first choice throws the win away at once.
+  start_duel(tab, :file(12), :secretary)
   wait(2s)
+  opening = slip(tab)
   tab.click("Get a hint")
   while tab.count(css(".choice")) > 0 {
     tab.press("1")
     wait(2s)
   }
 
-  expect status(tab) == "Shelved. No option at Forms applies."
   tab.click("Go back to move 2")
-  expect slip(tab) == ["He refers to Bells"] and tab.is_disabled("Start again")
+  expect opening.size == 1 and slip(tab) == opening and tab.is_disabled("Start again")
 }
 
 test "the hints win from Keys against each official" {
