@@ -79,5 +79,12 @@ pub fn Terms.awaits_page(self, game: Game) -> Bool {
 }
 
 pub fn Terms.last_human_move(self, game: Game) -> Move? {
+  claim (result is none) == (game.moves.size < @first_move())
+  claim if result is some(move) {
+    game.moves.get(move.number() - 1) == some(move)
+      and @is_human(move.before.turn)
+      and game.moves.size - move.number() <= if @opponent == :friend { 0 } else { 1 }
+  }
+
   game.moves.last_where(move => @is_human(move.side()))
 }
