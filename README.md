@@ -94,7 +94,7 @@ They don't cover what's drawn, the browser's storage, or other tabs, and most sa
 
 What's in the browser's storage is trusted, so an award or a record can be forged by hand. The career is saved under one key, and the duel and the record under another. One that isn't JSON, or whose awards or record aren't a list, starts afresh, and leaves the other alone. If two tabs save within a few milliseconds, one change may be lost, even a new award. Tabs all show the same game.
 
-That a file opens within a second was measured by hand. The slowest of the 200 took 139 ms in the built page.
+That a file opens within a second was measured by hand. The slowest of the 200 took under 150 ms in the built page.
 
 A test plays a game with the sound on, but nobody has listened to it.
 
