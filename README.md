@@ -9,6 +9,10 @@ It's written in Stet, whose pages are experimental. It has only been tried in Ch
     stet test           # runs the tests, some of which need Chromium
     stet release        # writes the site to site/dist
 
+## An open question
+
+Should *Ink it in* play a move that you penciled for an official, if he wouldn't make it? The ticket says to play the sketched line, but an official always chooses his own moves (rule 11). Otherwise you could pencil a blunder for him, and collect a distinction or a place on the record. So inking stops just before such a move, even one that's as good as his own. None of the ticket's cases has one.
+
 ## Playing
 
 Pick an option at the ministry where the petition is, on the board, in the list beside it, or with the keys 1 to 3. Pointing at one previews it.
@@ -20,6 +24,8 @@ Pick an option at the ministry where the petition is, on the board, in the list 
 An option can be used once, and only if one of its dots matches the top seal. White is for no seal.
 
 *Think ahead in pencil* lets you try moves for both sides, and is free. There, *Take back* and *Start again* only undo the sketch. With the pencil down, you can take a move back, get a hint, or read the Secretary's whole plan. A win in one run from the first move, with none of those three, earns a distinction. Starting again, or taking back every move, begins a new run. After a loss, the page names the move that threw the win away. Your awards and the case in hand are saved in the browser, and opening another case drops the moves of that one. Games are dropped without asking. A hint says when no win can be forced any more.
+
+*Ink it in*, or the key I, puts the pencil down and plays the sketch in the real game, with no pauses. It's there only in pencil, once a move has been sketched. Inked moves are ordinary moves, and only the last is heard. Inking isn't help, and forgives none. If you penciled a move for an official that isn't the one he chooses, the moves before it are inked, the rest are rubbed out, and the page says so. Whenever inking leaves him to move, he answers after his usual pause. Between friends, the whole sketch is inked.
 
 ## Duels
 
@@ -41,12 +47,14 @@ One duel is saved beside the case in hand, and a new one replaces it. The tabs a
 2. Every move spends one printed option, so the game always ends.
 3. No opponent, at either desk, treats a desk as a win while a referral remains.
 4. A game's recorded moves lead, each from the one before, to its petition.
-5. In pencil, nothing counts. Only opening another case or starting a new duel touches a real game.
+5. Nothing that's penciled touches the real game, or what's saved, until it's inked in. Short of that, only opening another case or starting a new duel touches a real game in pencil.
 6. An award needs a real win, and is never lowered or lost. A distinction needs a run with no help.
 7. The move that's blamed for a loss is the player's own, and the last before which a win could be forced.
 8. Nothing done in a duel changes the case in hand, its help or any award.
 9. Every file can be won from the player's desk, whatever the opponent does, in no fewer than 7 moves of perfect play.
 10. The record never falls. It only gains a file that has just been won against an official, in a run with no help.
+11. An official's moves are of his own choosing. Nobody else moves for him.
+12. Inking never loses or changes a move that was already made.
 
 The first three are the brief's. It leaves two things open, which the owner has settled like this. A desk's owner wins whoever delivers the petition. If no option can be used, the petition is *shelved*, and nobody wins.
 
