@@ -78,6 +78,13 @@ pub fn Terms.awaits_page(self, game: Game) -> Bool {
   game.ending() is none and not @is_human(game.petition.turn)
 }
 
+// Whether this could really be the next move. A person may use any open option, but an official
+// only makes the move that he chooses.
+pub fn Terms.allows(self, book: Rulebook, petition: Petition, line: Line) -> Bool {
+  petition.can_use(book, line)
+    and (@is_human(petition.turn) or @opponent.reply(book, petition) == line)
+}
+
 pub fn Terms.last_human_move(self, game: Game) -> Move? {
   claim (result is none) == (game.moves.size < @first_move())
   claim if result is some(move) {

@@ -16,6 +16,7 @@ pub type Step =
   | choose(Line)
   | take_back
   | toggle_pencil
+  | ink_in
   | ask_for(Help)
   | reseal_plan
   | start_again
@@ -145,6 +146,7 @@ pub fn Desk.after(self, step: Step) -> Desk {
     (some(lines), :take_back) => Desk { ..bare, sketch: lines[..max(lines.size - 1, 0)] }
     (some(_), :start_again) => Desk { ..bare, sketch: [] }
     (some(_), :toggle_pencil) => bare
+    (some(lines), :ink_in) => if lines.is_empty() { self } else { with_inked(bare, lines) }
     (some(_), :ask_for(_) | :reseal_plan | :rewind_to(_)) => self
     (none, _) | (_, :answer | :open(_) | :start_duel(_) | :switch_to(_)) =>
       in_ink(bare, step) else self
@@ -167,6 +169,7 @@ fn in_ink(take desk: Desk, step: Step) -> Desk? {
     :start_again if desk.tray() == :case => desk.career.open(desk.career.case)
     :start_again => desk.duels.start(terms)
     :toggle_pencil => desk.sketch = []
+    :ink_in => return none
     :ask_for(_) if terms.opponent == :friend => return none
     :ask_for(help) => {
       if desk.tray() == :case { desk.career.accept_help() } else { desk.duels.accept_help() }
@@ -185,6 +188,18 @@ fn in_ink(take desk: Desk, step: Step) -> Desk? {
     :start_duel(chosen) => desk.duels.start(chosen)
     :switch_to(tray) if tray == desk.tray() => return none
     :switch_to(tray) => desk.duels.show(tray == :duel)
+  }
+
+  desk
+}
+
+// Plays a sketch for real, as far as the first move that an official wouldn't make. Otherwise the
+// player could pencil a blunder for him, and be rewarded for the win.
+fn with_inked(take desk: Desk, sketch: [Line]) -> Desk {
+  for line in sketch {
+    game = desk.bout().game()
+    if not desk.bout().terms.allows(game.book, game.petition, line) { break }
+    desk.play(game.petition.turn, line)
   }
 
   desk
