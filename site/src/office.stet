@@ -53,6 +53,7 @@ pub live can_take_back = if @is_sketching {
   @terms.last_human_move(@inked) is not none
 }
 
+pub live can_ink_in = @is_sketching and @can_take_back
 pub live can_start_again = @can_take_back or (@bout.had_help and not @is_sketching)
 pub live can_get_help = @awaits_human and not @is_sketching
 
@@ -89,7 +90,9 @@ pub fn act(step: Step) {
   if @career != next.career or @duels != next.duels { return }
   @sketch = next.sketch
   @help = next.help
-  if step is :choose(_) | :answer and not @is_sketching { sounds.play_last_move(@terms, @inked) }
+  if step is :choose(_) | :answer | :ink_in and not @is_sketching {
+    sounds.play_last_move(@terms, @inked)
+  }
 }
 
 // If another tab has got there first, this change was meant for a game that's gone, and is dropped.

@@ -5,18 +5,24 @@ import ./memo { Memo }
 
 pub view Tools() {
   <footer>
-    <button
-      class="pencil"
-      class.primary={office.is_sketching}
-      disabled={not office.awaits_human}
-      on.click={office.act(:toggle_pencil)}
-    >
+    <div class="pencil">
+      <button
+        class.primary={office.is_sketching}
+        disabled={not office.awaits_human}
+        on.click={office.act(:toggle_pencil)}
+      >
+        if office.is_sketching {
+          <Icon name={icons.eraser}/>"Rub out the pencil"
+        } else {
+          <Icon name={icons.pencil}/>"Think ahead in pencil"
+        }
+      </button>
       if office.is_sketching {
-        <Icon name={icons.eraser}/>"Rub out the pencil"
-      } else {
-        <Icon name={icons.pencil}/>"Think ahead in pencil"
+        <button disabled={not office.can_ink_in} on.click={office.act(:ink_in)}>
+          <Icon name={icons.pen_tool}/>"Ink it in"
+        </button>
       }
-    </button>
+    </div>
     <Tool icon={icons.undo} disabled={not office.can_take_back} on.click={office.act(:take_back)}>
       "Take back"
     </Tool>
