@@ -44,6 +44,9 @@ pub live is_sketching = @sketch is not none
 // The game as the page shows it.
 pub live game = @inked.continued(@sketch else [])
 
+// Whether inking has stopped short of the sketch's end. The page says so until the player goes on.
+pub var is_ink_cut_short = false
+
 // The moves that the player may make now.
 pub live choices = if @is_sketching or @awaits_human { @game.choices() } else { [] }
 
@@ -77,6 +80,7 @@ fn clear_desk() {
   @help = none
   @considered = none
   @sketch = none
+  @is_ink_cut_short = false
 }
 
 pub fn act(step: Step) {
@@ -84,12 +88,19 @@ pub fn act(step: Step) {
   next = seen.after(step)
   if next == seen { return }
 
+  is_cut_short = match step {
+    :ink_in => next.bout().game().moves.size < @game.moves.size
+    :answer => @is_ink_cut_short
+    else => false
+  }
+
   clear_desk()
   if next.career != seen.career { save(seen.career, next.career) }
   if next.duels != seen.duels { save_duels(seen.duels, next.duels) }
   if @career != next.career or @duels != next.duels { return }
   @sketch = next.sketch
   @help = next.help
+  @is_ink_cut_short = is_cut_short
   if step is :choose(_) | :answer | :ink_in and not @is_sketching {
     sounds.play_last_move(@terms, @inked)
   }

@@ -34,6 +34,10 @@ pub view Guide(on.close) {
       <b>"In a case, he never makes a mistake, "</b>
       "but you move first, and every case can be won. Thinking ahead in pencil is free."
     </p>
+    <p>
+      <b>"Ink it in "</b>
+      "plays the moves that you’ve penciled in the real game, all at once, and doesn’t count as help. An official still chooses his own moves, so it stops where you penciled one that he wouldn’t make."
+    </p>
     <AboutDuels/>
     <shortcuts.Sheet commands={keys.commands} class="keys wide-only"/>
     <footer><button class="primary" on.click={on.close()}>"Understood"</button></footer>

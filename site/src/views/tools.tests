@@ -14,6 +14,7 @@ fn is_all_in_ink(tab: BrowserTab) -> Bool {
 }
 
 const goose_win: List<Str> = ["Forward to Tea", "Forward to Rain", "Forward to Ink"]
+const cut_short = "The inking stopped where you penciled a move that he wouldn’t make."
 
 test "a penciled win counts for nothing until it's inked in, and then at once" {
   tab = open_office()
@@ -67,8 +68,36 @@ test "if inking leaves him to move, he answers after his usual pause" {
   tab.click("Ink it in")
   wait(1300ms)
   expect slip(tab) == ["You forward to Tea"] and status(tab) == "The Secretary’s move, at Tea"
+  expect not tab.is_visible(cut_short)
   wait(200ms)
   expect slip(tab) == ["You forward to Tea", "He forwards to Rain"]
+}
+
+test "inking stops at a move that he wouldn't make, and says so until the player goes on" {
+  tab = open_office()
+  pencil(tab, ["Forward to Tea", "Forward to Ink"])
+
+  // Nothing gives his choice away beforehand.
+  expect not tab.is_disabled("Ink it in") and not tab.is_visible(cut_short)
+  tab.click("Ink it in")
+  expect slip(tab) == ["You forward to Tea"] and is_all_in_ink(tab) and tab.is_visible(cut_short)
+  wait(2s)
+  expect slip(tab) == ["You forward to Tea", "He forwards to Rain"] and tab.is_visible(cut_short)
+  expect tab.is_visible("0 of 16 won")
+  match each("move", "take back", "second tab") {
+    "move" => choose(tab, "Forward to Ink")
+    "take back" => tab.click("Take back")
+    else => open_case(open_office(), "The Window")
+  }
+
+  expect not tab.is_visible(cut_short)
+}
+
+test "How to play explains the button, and lists its key" {
+  tab = open_office()
+  tab.click("How to play")
+  expect tab.has_text(css("dialog"), "Ink it in plays the moves that you’ve penciled")
+  expect tab.has_text(css("dialog .keys"), "Ink it in")
 }
 
 test "a file that's won by inking goes on the record, and leaves the case in hand alone" {

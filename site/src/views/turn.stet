@@ -32,6 +32,11 @@ pub view Turn() {
         }
       </p>
     }
+    if office.is_ink_cut_short {
+      <p class="note" role="status">
+        "The inking stopped where you penciled a move that he wouldn’t make."
+      </p>
+    }
     if office.is_hint_hopeless {
       <p class="note" role="status">"The porter sighs. No win can be forced from here."</p>
     }
