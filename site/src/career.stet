@@ -64,6 +64,16 @@ spec fn remembers_help(was: Career, now: Career) -> Bool {
   not was_helped or now.had_help or now.lines.is_empty()
 }
 
+// Fair changes add up to a fair one, so long as they only carry on a game that hasn't been won.
+pub proof fn stays_fair(first: Career, next: Career, last: Career) {
+  require is_fair(first, next) and is_fair(next, last)
+  require not first.is_won() and not next.is_won() and last.game().extends(first.game())
+  require first.case == next.case
+    and first.had_help == next.had_help
+    and next.had_help == last.had_help
+  claim is_fair(first, last)
+}
+
 pub spec fn Career.is_won(self) -> Bool {
   @game().petition.at == Side.ink.desk and @game().petition.seals.is_empty()
 }

@@ -1,8 +1,9 @@
 // What each of the page's controls does. It's all plain values, so that it can be proved.
 import ./bout { Bout, Terms }
-import ./career { Career, is_fair }
+import ./career { Career, is_fair, stays_fair }
 import ./cases { Case }
-import ./duels { Duels, is_fair_duel }
+import ./duels { Duels, is_fair_duel, stays_fair_duel }
+import ./game { Game }
 import ./ministries { Side }
 import ./rulebook { Line }
 
@@ -73,8 +74,9 @@ pub fn Desk.after(self, step: Step) -> Desk {
     result.sketch is none and result.help is none
   }
 
-  // In pencil, nothing that the player does is saved, short of picking another game.
-  claim if @sketch is not none and not step.picks_game() and step != :answer {
+  // In pencil, nothing that the player does is saved, short of inking it in or picking another
+  // game.
+  claim if @sketch is not none and not step.picks_game() and step is not :answer | :ink_in {
     identical(result.career, @career) and identical(result.duels, @duels)
   }
 
@@ -131,11 +133,33 @@ pub fn Desk.after(self, step: Step) -> Desk {
       and terms.opponent.would_play(was.book, was.petition, now.moves[was.moves.size].line)
   }
 
-  claim if now.moves.size > was.moves.size and result.tray() == @tray() {
+  claim if now.moves.size > was.moves.size and result.tray() == @tray() and step != :ink_in {
     if terms.is_human(was.petition.turn) {
       @sketch is none and step == Step.choose(now.moves[was.moves.size].line)
     } else {
       step == :answer
+    }
+  }
+
+  // Inking puts the pencil down and plays the sketch, and neither counts as help nor forgives any.
+  claim if step == :ink_in {
+    if @sketch is some(lines) and not lines.is_empty() {
+      result.sketch is none
+        and result.bout().had_help == @bout().had_help
+        and is_inked(terms, was, lines, now)
+        and (now.moves.size == was.moves.size + lines.size
+          or is_out_of_the_question(terms, now, lines[now.moves.size - was.moves.size]))
+    } else {
+      identical(result, self)
+    }
+  }
+
+  // Whatever is penciled, inking never makes an official play worse than he does.
+  claim if step == :ink_in {
+    every i in was.moves.size..now.moves.size {
+      move = now.moves[i]
+      terms.is_human(move.before.turn)
+        or terms.opponent.would_play(was.book, move.before, move.line)
     }
   }
 
@@ -151,6 +175,25 @@ pub fn Desk.after(self, step: Step) -> Desk {
     (none, _) | (_, :answer | :open(_) | :start_duel(_) | :switch_to(_)) =>
       in_ink(bare, step) else self
   }
+}
+
+// Every move that was made is kept, and those that follow are the first of the sketch, in order.
+// Any of an official's is the very move that he would have answered with.
+spec fn is_inked(terms: Terms, was: Game, sketch: [Line], now: Game) -> Bool {
+  now.extends(was)
+    and now.moves.size <= was.moves.size + sketch.size
+    and every i in was.moves.size..now.moves.size {
+      move = now.moves[i]
+      move.line == sketch[i - was.moves.size]
+        and (terms.is_human(move.before.turn)
+          or terms.opponent.reply(was.book, move.before) == move.line)
+    }
+}
+
+// The only reasons to stop inking: the rules forbid this move, or an official would make another.
+spec fn is_out_of_the_question(terms: Terms, game: Game, line: Line) -> Bool {
+  not game.petition.can_use(game.book, line)
+    or (terms.awaits_page(game) and terms.opponent.reply(game.book, game.petition) != line)
 }
 
 // This is given a desk without its sketch, so it can't mistake that for the real game. It returns
@@ -195,28 +238,86 @@ fn in_ink(take desk: Desk, step: Step) -> Desk? {
 
 // Plays a sketch for real, as far as the first move that an official wouldn't make. Otherwise the
 // player could pencil a blunder for him, and be rewarded for the win.
-fn with_inked(take desk: Desk, sketch: [Line]) -> Desk {
-  for line in sketch {
+fn with_inked(start: Desk, sketch: [Line]) -> Desk {
+  spec terms = start.bout().terms
+  spec was = start.bout().game()
+  spec now = result.bout().game()
+  claim is_same_run(start, result) and is_inked(terms, was, sketch, now)
+  claim is_fair(start.career, result.career) and is_fair_duel(start.duels, result.duels)
+  claim now.moves.size == was.moves.size + sketch.size
+    or is_out_of_the_question(terms, now, sketch[now.moves.size - was.moves.size])
+
+  var desk = copy start
+  for done, line in sketch {
+    invariant is_same_run(start, desk)
+    invariant if done == 0 { identical(desk, start) } else { was.ending() is none }
+    invariant is_fair(start.career, desk.career) and is_fair_duel(start.duels, desk.duels)
+    invariant desk.bout().game().moves.size == was.moves.size + done
+    invariant is_inked(terms, was, sketch, desk.bout().game())
+
     game = desk.bout().game()
     if not desk.bout().terms.allows(game.book, game.petition, line) { break }
+    spec previous = desk
     desk.play(game.petition.turn, line)
+    if desk.tray() == :case {
+      proof stays_fair(start.career, previous.career, desk.career)
+    } else {
+      proof stays_fair_duel(start.duels, previous.duels, desk.duels)
+    }
   }
 
   desk
 }
 
+// Nothing differs but the moves of the game that's showing, and what they've earned.
+spec fn is_same_run(was: Desk, now: Desk) -> Bool {
+  now.tray() == was.tray()
+    and now.bout().terms == was.bout().terms
+    and now.bout().had_help == was.bout().had_help
+    and now.sketch == was.sketch
+    and now.help == was.help
+    and if was.tray() == :case {
+      identical(now.duels, was.duels)
+    } else {
+      identical(now.career, was.career)
+    }
+}
+
 fn Desk.play(edit self, side: Side, line: Line) {
+  spec was = old @bout().game()
+  claim is_same_run(old self, self)
+  claim is_fair(old @career, @career) and is_fair_duel(old @duels, @duels)
+  claim if was.petition.turn == side and was.petition.can_use(was.book, line) {
+    now = @bout().game()
+    now.extends(was)
+      and now.moves.size == was.moves.size + 1
+      and now.moves[was.moves.size].line == line
+      and now.moves[was.moves.size].before == was.petition
+      and @bout().lines == was.lines() + [line]
+  } else {
+    identical(self, old self)
+  }
+
   if @tray() == :case { @career.play(side, line) } else { @duels.play(side, line) }
 }
 
 fn Desk.rewind_to(edit self, number: Int) {
+  spec was = old @bout().game()
+  claim if 1 <= number <= was.moves.size {
+    @bout().game().moves == was.moves[..number - 1]
+      and @bout().game().petition == was.moves[number - 1].before
+      and @bout().had_help == (number > @bout().terms.first_move())
+  } else {
+    identical(self, old self)
+  }
+
   if @tray() == :case { @career.rewind_to(number) } else { @duels.rewind_to(number) }
 }
 
-// Whichever control is used next, what has been penciled makes no difference to anything but the
-// sketch. So two desks that differ only in their sketches stay that way, through any steps at all.
+// Until it's inked in, what has been penciled makes no difference to anything but the sketch. So
+// two desks that differ only in their sketches stay that way, through any other steps at all.
 pub proof fn penciled_moves_decide_nothing(a: Desk, b: Desk, step: Step) {
-  require differ_only_in_sketch(a, b)
+  require differ_only_in_sketch(a, b) and (step != :ink_in or a.sketch is none)
   claim differ_only_in_sketch(a.after(step), b.after(step))
 }
 

@@ -66,6 +66,21 @@ spec fn remembers_help(was: Duels, now: Duels) -> Bool {
   is_clean or after.had_help or after.lines.size < after.terms.first_move()
 }
 
+// Fair changes add up to a fair one, so long as they only carry on a duel that hasn't ended.
+pub proof fn stays_fair_duel(first: Duels, next: Duels, last: Duels) {
+  require is_fair_duel(first, next) and is_fair_duel(next, last)
+  require first.in_hand is some(a)
+    and next.in_hand is some(b)
+    and last.in_hand is some(c)
+    and a.game().ending() is none
+    and b.game().ending() is none
+    and c.game().extends(a.game())
+    and a.terms == b.terms == c.terms
+    and a.had_help == b.had_help
+    and b.had_help == c.had_help
+  claim is_fair_duel(first, last)
+}
+
 // The player has beaten an official.
 spec fn is_won(duel: Bout) -> Bool {
   player = duel.terms.player() else return false
