@@ -75,10 +75,11 @@ The claims about a game hold for any set of printed options, and not just the ca
 
 Those about what's saved hold for any career, any duel and record, and any *step*, which is one use of a control or one answer by an official.
 
-- With the pencil down, a legal choice on a person's turn is made. On an official's turn, his answer is one move, chosen as above. No other step adds a move, so the page never moves for a friend. Going back to a move restores the game as it was just before it. Taking back drops your last move and any answer, or one move between friends, and never his opening (desk.stet).
+- With the pencil down, a legal choice on a person's turn is made. On an official's turn, his answer is one move, chosen as above. No other step but inking adds a move, so the page never moves for a friend. Going back to a move restores the game as it was just before it. Taking back drops your last move and any answer, or one move between friends, and never his opening (desk.stet).
 - Opening a case, starting a duel and switching each show the game that was picked, and nothing else changes which is showing. No sketch or help follows from a case to a duel, or back (desk.stet).
 - Nothing done in a duel changes the case in hand, its help or any award. Nothing done in a case changes the duel or the record, and switching changes neither (desk.stet).
-- What has been penciled makes no difference to the real game, to what's saved or to the help that's given, whichever steps follow. In pencil, no step of the player's changes what's saved, short of picking another game (desk.stet).
+- Until it's inked in, what has been penciled makes no difference to the real game, to what's saved or to the help that's given, whichever steps follow. In pencil, no step of the player's changes what's saved, short of inking or picking another game (desk.stet).
+- Inking keeps every move that was made, adds the sketch's moves in order, and puts the pencil down. It stops early only at a move that the rules forbid, or that an official wouldn't make. Each move that it makes for him is the one that he would have chosen. It isn't help, and forgives none. With the pencil down or an empty sketch, it does nothing (desk.stet).
 - A real move is only lost by taking back, going back or starting again with the pencil down, by starting a new duel, or by opening another case, or the same one once it's over (desk.stet).
 - A step that wins a case earns its award, which is a distinction if there was no help. No other step gives or raises an award, and none lowers or removes one (career.stet, desk.stet).
 - A step that wins a file against an official, with no help, puts it on his record. No other step adds to the record, and none takes from it. The next file is the first after this one that isn't on his record, going round (duels.stet, desk.stet).
@@ -93,6 +94,7 @@ They don't cover what's drawn, the browser's storage, or other tabs, and most sa
 - That each of the 200 files can be won from the player's desk, in no fewer than 7 moves, and that at most a third of a 4-move player's games against the Junior end shelved. The tests try every game of every file, with a search of their own. They also check that the files differ from each other, and haven't changed.
 - That a file number which doesn't exist is refused, and that the form starts the duel that was picked.
 - That each button and key sends the right step, just once if the key is held, and that an official is asked to answer.
+- That *Ink it in* is shown and enabled when it should be, and that the page says when inking stopped short.
 - That *Go back* names the move that's blamed, how a sketch grows and shrinks, which case is offered next, and when a file is.
 - What's drawn and said, including the hint, the number in his boast, the record's counts, what each side is called and the move that's blamed, and the fit on a phone, in a short window and under a tall stack of seals.
 - That his face and words come from the real game, and so give away nothing about a sketch.
@@ -102,9 +104,9 @@ They don't cover what's drawn, the browser's storage, or other tabs, and most sa
 
 What's in the browser's storage is trusted, so an award or a record can be forged by hand. The career is saved under one key, and the duel and the record under another. One that isn't JSON, or whose awards or record aren't a list, starts afresh, and leaves the other alone. If two tabs save within a few milliseconds, one change may be lost, even a new award. Tabs all show the same game.
 
-That a file opens within a second was measured by hand. The slowest of the 200 took under 150 ms in the built page.
+That a file opens within a second was measured by hand. The slowest of the 200 took under 150 ms in the built page. Inking the 21 moves of The Abolition took about 110 ms there.
 
-A test plays a game with the sound on, but nobody has listened to it.
+Tests play and ink games with the sound on, but nobody has listened to it. That only the last inked move is heard was checked by hand, by counting the built page's tones.
 
 ## The code
 

@@ -158,6 +158,18 @@ test "the button and its key work only in pencil, once a move is sketched" {
   expect tab.is_disabled("Ink it in")
 }
 
+test "the hardest case can be penciled from end to end and inked in, with the sound on" {
+  set_time_limit(120s)
+  tab = open_office()
+  tab.click("Unmute")
+  open_case(tab, "The Abolition")
+  pencil(tab, [])
+  for key in "231122111212213131211".chars { tab.press("{key}") }
+  tab.press("i")
+  expect slip(tab).size == 21 and is_all_in_ink(tab)
+  expect tab.is_visible("You won with no help, which earns a distinction.")
+}
+
 test "a sketch isn't inked over a move that a second tab has just made" {
   tab = open_office()
   pencil(tab, goose_win)
