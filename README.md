@@ -60,31 +60,34 @@ The first three are the brief's. It leaves two things open, which the owner has 
 
 ## What's proved
 
-The claims about a game hold for any set of printed options, and not just the cases and files.
+These hold for any set of printed options, and not just the cases and files.
 
 - A move changes only the top of the stack. However many errands are nested in a referral, the move that takes its seal off returns the petition to its issuer, with the older seals as they were (petition.stet, guarantees.stet).
 - An option can be used exactly when it's unspent, it matches the top seal, nobody has won, and, for Settle, there's a seal to take off. A move spends that option and no other, so no game has more than 36 moves (the same files).
 - The options that are listed for a ministry are the ones that the rules use there (rulebook.stet).
 - A side has won exactly when the petition is at its desk with no seals (petition.stet).
-- The Secretary's search finds a legal move whenever there is one, and that move is as good as any that trying every possible game would find. A desk scores nothing there while a referral remains (search.stet).
-- The Junior and the Deputy find a legal move whenever there is one, at either desk. Each takes the quickest win within his sight, or else avoids a loss within it, or delays that longest, and among equals takes the lowest option (opponents.stet). They score a desk as the Secretary does.
+- Every official finds a legal move whenever there is one, at either desk. None counts a desk as a win while a referral remains (search.stet, opponents.stet).
+- The Secretary's move is perfect: trying every possible game would find none better (search.stet).
+- The Junior and the Deputy each take the quickest win within sight, or else avoid a loss within sight, or delay it longest. Among equals they take the option that's printed nearest the bottom (opponents.stet). How far each one sees is only tested.
 - The moves of the plan are all perfect, and lead from where the game stands to the ending that it names. If that's a win, they end on the winner's desk with no seals (outlook.stet).
-- An official expects to win only if he can force that within his sight, with no referral outstanding (outlook.stet). He then wins within that many moves, at either desk, whatever the player tries (guarantees.stet).
-- A game's moves are legal, are numbered from 1, and lead from a new petition to the present one. A replay makes the moves that it's given, up to the first illegal one. So the list that's saved brings back the same game, and a shorter list brings back the game as it was then (game.stet).
+- An official expects to win only if he can force that within his sight, with no referral outstanding (outlook.stet). He then wins in no more moves than he expected, whatever the player tries (guarantees.stet).
+- A game's moves are legal, are numbered from 1, and lead from a new petition to the present one. Replaying the saved moves brings back the same game, and replaying fewer brings it back as it was then. A replay stops at the first illegal move (game.stet).
 - The move that's blamed is the player's, at either desk. A win could be forced just before it, and never after it. In a finished game that could have been won, a move is blamed exactly when the player didn't win (outlook.stet).
 
-Those about what's saved hold for any career, any duel and record, and any *step*, which is one use of a control or one answer by an official.
+The rest are about the controls, and hold whatever has been saved. A *step* is one use of a control, or one answer by an official. The *career* is the case in hand and the awards. A *run* is one attempt at a game, from the player's first move.
 
-- With the pencil down, a legal choice on a person's turn is made. On an official's turn, his answer is one move, chosen as above. No other step but inking adds a move, so the page never moves for a friend. Going back to a move restores the game as it was just before it. Taking back drops your last move and any answer, or one move between friends, and never his opening (desk.stet).
+- With the pencil down, a legal choice on a person's turn is made. On an official's turn, his answer is one move, chosen as above. No other step but inking adds a move, so the page never moves for a friend (desk.stet).
+- Going back to a move restores the game as it was just before it. Taking back drops your last move and any answer, or one move between friends. It never drops an official's opening move (desk.stet).
 - Opening a case, starting a duel and switching each show the game that was picked, and nothing else changes which is showing. No sketch or help follows from a case to a duel, or back (desk.stet).
 - Nothing done in a duel changes the case in hand, its help or any award. Nothing done in a case changes the duel or the record, and switching changes neither (desk.stet).
-- Until it's inked in, what has been penciled makes no difference to the real game, to what's saved or to the help that's given, whichever steps follow. In pencil, no step of the player's changes what's saved, short of inking or picking another game (desk.stet).
+- Until it's inked in, what has been penciled makes no difference to the real game, to what's saved or to the help that's given. In pencil, the player can change what's saved only by inking or by picking another game (desk.stet).
 - Inking keeps every move that was made, adds the sketch's moves in order, and puts the pencil down. It stops early only at a move that the rules forbid, or that an official wouldn't make. Each move that it makes for him is the one that he would have chosen. It isn't help, and forgives none. With the pencil down or an empty sketch, it does nothing (desk.stet).
 - A real move is only lost by taking back, going back or starting again with the pencil down, by starting a new duel, or by opening another case, or the same one once it's over (desk.stet).
 - A step that wins a case earns its award, which is a distinction if there was no help. No other step gives or raises an award, and none lowers or removes one (career.stet, desk.stet).
-- A step that wins a file against an official, with no help, puts it on his record. No other step adds to the record, and none takes from it. The next file is the first after this one that isn't on his record, going round (duels.stet, desk.stet).
-- No run earns a distinction or a place on the record if a hint or the plan was shown in it, or a move was taken back (guarantees.stet). Nothing else counts as help, and friends are shown none (desk.stet).
-- Apart from the mute button, the page saves through just two functions, which are only ever given a career or the duels, and what a step made of them (app.stet). This assumes that a page runs as Stet's experimental model says.
+- A step that wins a file against an official, with no help, puts it on his record. No other step adds to the record, and none takes from it. The next file is the first after this one that isn't on his record, going round from 200 to 1 (duels.stet, desk.stet).
+- No run earns a distinction or a place on the record if a hint or the plan was shown in it, or a move was taken back (guarantees.stet). This doesn't stop a player from using what they saw in an earlier run, or in a duel on the same case.
+- A step counts as help only if it shows a hint or the plan, or drops a move. Friends are shown no hint or plan (desk.stet). That *Start again* clears the moves and forgives help isn't proved.
+- Apart from the mute setting, the page saves only through two functions, one for the career and one for the duels. They're only ever asked to save the result of a step (app.stet). This assumes that a page runs as Stet's experimental model says.
 
 ## Where the proofs stop
 
@@ -92,6 +95,8 @@ They don't cover what's drawn, the browser's storage, or other tabs, and most sa
 
 - That each case can be won in the number of moves that it shows, and that its ministries offer different options under each seal.
 - That each of the 200 files can be won from the player's desk, in no fewer than 7 moves, and that at most a third of a 4-move player's games against the Junior end shelved. The tests try every game of every file, with a search of their own. They also check that the files differ from each other, and haven't changed.
+- That the Junior looks 2 moves ahead, and the Deputy 6.
+- That *Start again* clears the moves and forgives help. In a case, forgiving is tested only before the first move.
 - That a file number which doesn't exist is refused, and that the form starts the duel that was picked.
 - That each button and key sends the right step, just once if the key is held, and that an official is asked to answer.
 - That *Ink it in* is shown and enabled when it should be, and that the page says when inking stopped short.
