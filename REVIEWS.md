@@ -27,3 +27,27 @@ Two slips, made in a scratch copy, left the claims true. README.md is corrected 
 
 - *Start again* could count as help in a case, once a move has been made. The tests that press it in a case pass with that slip too. The page does the right thing today.
 - The Junior could look 3 moves ahead, since the claims take each official's sight from the code. A test does pin 2 and 6.
+
+## 2027-01-08, at 328210d
+
+**One bug found.** This review looked where the one above didn't. All of it was tried on the built page, in Chromium, with touch and display settings emulated.
+
+- A whole career: all 16 cases, and all 200 files against each official, going on by *Next case* and *Next duel*. Each was won by hints, started again, penciled and inked. The awards, the record and the last messages were right, and outlasted a restart of the browser. The heap stayed under 6 MB.
+- On those 4,813 penciled moves, the preview and the words on the choice agreed with what then happened. The Secretary's plan was always the game that the hints led to.
+- Saves made by three earlier builds (6294e39, 11af559 and e7256c0), an old tab left open beside a new one, and a rollback. Nothing was lost.
+- Coming back by the Back button, waking a frozen tab, and clearing the storage from another tab.
+- Enter and Space held on seven of the buttons, Caps Lock, other keyboard layouts, and repeated taps.
+- Widths from 320 to 3840 px, large text, dark mode and high contrast.
+
+### The bug
+
+**Pressing Space to scroll *Case files* throws away the case in hand.**
+
+- **Input:** Use a laptop's window, such as 1366 by 650, where the list of cases doesn't fit. Open The Window, play Forward to Haste, and let him answer. Click *Case files* with the mouse, and press Space to see the rest of the list.
+- **Right answer:** The list scrolls, as *How to play* does, or nothing happens. The game is kept, since the player hasn't picked a case. README.md says that a real move is only lost by taking back, going back, starting again, or opening a case or a duel.
+- **What it did:** It opened The Goose, and saved that over the game. Nothing on the screen had marked The Goose as selected, and the highlighted folder was the case in hand. Opening The Window again gives an empty slip. The same happens at 1280 by 720, and from a duel, where the game that's lost isn't even showing. Awards are kept.
+
+### For the owner to decide
+
+1. **On a phone, *Start again* can slide under the finger.** At 390 by 844, open The Abolition, play Forward to Tea, and let him answer. Tap the lower right of Refer to Forms, and then the same spot again. The second tap lands on *Start again*, and the game is gone. A double tap was ignored at 0.34 seconds apart, but not from 0.49 to 0.94. *Take back* moves too: after penciling a win, a second tap on its spot pencils a move, in all five cases tried.
+2. **In high contrast, a small board doesn't tell Forward from Refer.** With forced colors, in a window 800 px wide, The Goose shows Fog's Forward to Forms and Refer to Forms as the same arrow and word. At any width the dots all lose their colors, so only their columns tell them apart. The list of choices is still clear, but it covers only the present ministry.
