@@ -1,5 +1,6 @@
 .cabinet { width: min(46rem, 100vw - 1.5rem); max-width: none }
 .drawer { display: grid; grid-template-columns: repeat(4, 1fr); gap: .8rem .6rem }
+h2 { outline: none }
 h3 { grid-column: 1 / -1 }
 
 .folder {

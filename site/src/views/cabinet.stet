@@ -6,7 +6,8 @@ import ../cases { Case, Drawer, plea }
 
 pub view Cabinet(career: Career, on.pick: Case, on.close) {
   <dialog.Dialog class="paper cabinet" aria-label="Case files" on.close={on.close()}>
-    <h2>"Case files"</h2>
+    // The focus would otherwise start on the first folder, which Space or Enter would open.
+    <h2 tabindex="-1" autofocus>"Case files"</h2>
     <p>
       "Every case can be won. For a distinction, win it in one run from the start, with no hint, no taking back and no look at his plan."
     </p>
