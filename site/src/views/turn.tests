@@ -1,6 +1,9 @@
 // These check that the buttons under the choices stay where they are.
-import test_tabs { BrowserTab, css, open_blank_tab, wait }
-import ../playing { choose, open_case, play, slip, status }
+import random
+import test_tabs { BoundingBox, BrowserTab, css, open_blank_tab, wait }
+import ../files
+import ../opponents
+import ../playing { choose, open_case, play, slip, start_duel, status }
 
 with test_tabs
 
@@ -66,4 +69,71 @@ test "Take back can be pressed three times on one spot, from the end of a pencil
   }
 
   expect tab.count(css(".penciled")) == 4 and status(tab) == "Your move, at Bells"
+}
+
+// There's one at each end of each layout.
+const windows: List<(Int, Int)> = [
+  (320, 640),
+  (390, 844),
+  (699, 900),
+  (800, 700),
+  (1088, 650),
+  (1280, 800),
+  (1366, 650),
+  (1920, 1080),
+]
+
+fn places(tab: BrowserTab) -> List<BoundingBox> { tab.bounding_boxes(css(".turn footer button")) }
+
+// Presses a key, and gives an official time to answer. No button may move meanwhile, short of the
+// real game's end, and every choice has to be in full view above them.
+fn expect_steady(tab: BrowserTab, key: Str) {
+  before = places(tab)
+  tab.press(key)
+  for pause in [400ms, 1200ms] {
+    wait(pause)
+    if tab.count(css(".verdict")) > 0 { return }
+    expect places(tab) == before
+  }
+
+  if tab.count(css(".choice")) == 0 { return }
+  expect tab.bounding_boxes(css(".choice")).all(choice => choice.y + choice.height < before[0].y)
+}
+
+test "whatever is played, hinted or taken back, in any window, the buttons keep their places" {
+  set_time_limit(120s)
+  (width, height) = each(windows)
+  tab = open_window(width, height)
+  var dice = random.new(u64(width))
+  for opponent in [opponents.Opponent.secretary, :junior, :friend] {
+    if opponent == :secretary {
+      open_case(tab, if width % 2 == 0 { "The Abolition" } else { "The Goose" })
+    } else {
+      start_duel(tab, :file(files.FileNumber(dice.below(200) + 1)), opponent)
+    }
+
+    for _ in 0..2 {
+      wait(2s)
+      for _ in 0..8 {
+        expect_steady(tab, ["1", "1", "2", "2", "3", "z", "h"][dice.below(7)])
+        if tab.count(css(".verdict")) > 0 { tab.press("z") }
+      }
+
+      tab.press("p")
+    }
+  }
+}
+
+// The seals, the slip and the briefing change the page's length, and so how far it can scroll.
+test "the buttons keep their places as the page grows and shrinks, wherever it's scrolled to" {
+  set_time_limit(120s)
+  (width, height) = each(windows)
+  tab = open_window(width, height)
+  open_case(tab, "The Abolition")
+  tab.press("p")
+  for keys in ["23112211", "zzzzzzzz"] {
+    tab.scroll_by(css(".turn footer"), 0.0, 2000.0)
+    wait(1s)
+    for key in keys.chars { expect_steady(tab, "{key}") }
+  }
 }
