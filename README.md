@@ -25,6 +25,8 @@ An option can be used once, and only if one of its dots matches the top seal. Wh
 
 *Think ahead in pencil* lets you try moves for both sides, and is free. There, *Take back* and *Start again* only undo the sketch. With the pencil down, you can take a move back, get a hint, or read the Secretary's whole plan. A win in one run from the first move, with none of those three, earns a distinction. Starting again, or taking back every move, begins a new run. After a loss, the page names the move that threw the win away. Your awards and the case in hand are saved in the browser, and opening another case drops the moves of that one. Games are dropped without asking. A hint says when no win can be forced any more.
 
+Until the real game ends, the buttons under the choices keep their places, in ink and in pencil, wherever the page is scrolled to. So the choices have a fixed space, which scrolls if a wide font needs more, and the page doesn't get shorter than you've scrolled.
+
 Every dialog opens with the focus on its heading, so Space scrolls it, and no key changes a game until you've moved to a control. In *Case files*, Tab moves a ring from case to case, and Enter or Space opens the one that has it.
 
 *Ink it in*, or the key I, puts the pencil down and plays the sketch in the real game, with no pauses. It's there only in pencil, once a move has been sketched. Inked moves are ordinary moves, and only the last is heard. Inking isn't help, and forgives none. If you penciled a move for an official that isn't the one he chooses, the moves before it are inked, the rest are rubbed out, and the page says so. Whenever inking leaves him to move, he answers after his usual pause. Between friends, the whole sketch is inked.

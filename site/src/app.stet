@@ -1,3 +1,4 @@
+import browser
 import widgets/tabs
 import ./career { is_fair }
 import ./desk { Desk }
@@ -35,9 +36,25 @@ claim never uses Storage.set except [office.save, office.save_duels, sounds.togg
 claim never uses office.save except [office.act]
 claim never uses office.save_duels except [office.act]
 
+// How far down the page the window reaches. The page is kept that long, since if it got shorter
+// the browser would scroll it back, and the buttons would move.
+var scrolled_to = 0.0
+
+task follow_scrolling {
+  loop {
+    // Waiting for "scroll" would move every page test to Chromium.
+    await Window.wait_for(["scrollend", "resize"])
+
+    // A phone lets the page be pulled past its end, which mustn't lengthen it.
+    end = F64(document.document_element.scroll_height)
+    @scrolled_to = min(window.scroll_y + F64(window.inner_height), end)
+  }
+}
+
 view Page() {
   <div
     class="office light"
+    style.min-height="{@scrolled_to}px"
     class.at-keys={office.terms.player() == :keys}
     on.keydown={keys.press(event)}
   >

@@ -486,7 +486,7 @@ test "a winner isn't told that the win slipped away, even if a saved game has hi
   tab = open_office()
   tab.store(:local, "career", `{"case": "goose", "lines": [1, 1, 2, 3]}`)
   play(tab, ["Forward to Ink"])
-  expect tab.texts(css(".turn > p")) == ["You won with no help, which earns a distinction."]
+  expect tab.texts(css(".business > p")) == ["You won with no help, which earns a distinction."]
 }
 
 test "starting again in pencil starts the sketch again, and leaves the real game alone" {

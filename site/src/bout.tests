@@ -24,7 +24,7 @@ test "the Junior hands back a win in The Goose, which earns no award" {
   ]
 
   expect status(tab) == "Granted! The seal is yours."
-  expect tab.texts(css(".turn > p")) == ["You won with no help."]
+  expect tab.texts(css(".business > p")) == ["You won with no help."]
   expect tab.is_visible("0 of 16 won") and tab.stored(:local, "career") is none
 }
 
@@ -37,7 +37,7 @@ test "blame goes to the last move before which a win could be forced" {
   tab.click("Go back to move 3")
   play(tab, ["Forward to Haste", "Settle, back to Haste", "Forward to Ink"])
   expect slip(tab)[3] == "He refers to Birds" and slip(tab)[5] == "He forwards to Tea"
-  expect tab.texts(css(".turn > p")) == ["You won, with a little help."]
+  expect tab.texts(css(".business > p")) == ["You won, with a little help."]
 }
 
 test "friends are called Ink and Keys, and the page never moves for them" {

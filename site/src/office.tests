@@ -24,7 +24,7 @@ test "however a sketch ends, each control does the same to what's saved" {
   }
 
   // There's no verdict, no move to go back to, no next case and no help.
-  expect tab.count(css(".verdict, .great, .turn > .primary")) == 0
+  expect tab.count(css(".verdict, .great, .business > .primary")) == 0
   expect tab.is_disabled("Get a hint") and tab.is_disabled("Read his plan")
 
   control = each("keys", "reload", "The Goose", "The Window", "Rub out the pencil", "Start again")

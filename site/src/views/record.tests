@@ -38,7 +38,7 @@ test "a duel that's won on a case isn't recorded, and offers nothing next" {
   tab = open_office()
   start_duel(tab, :case(:goose), :junior)
   play(tab, ["Forward to Tea", "Forward to Ink"])
-  expect tab.is_visible("You won with no help.") and tab.count(css(".turn > .primary")) == 0
+  expect tab.is_visible("You won with no help.") and tab.count(css(".business > .primary")) == 0
   expect record(tab) == ["0", "0", "0"]
 }
 

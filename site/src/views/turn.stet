@@ -20,6 +20,15 @@ pub view Turn() {
     aria-label="This turn"
     tabindex="-1"
   >
+    <Business/>
+    <Tools/>
+  </section>
+}
+
+// All that changes from move to move. It has a fixed height until the real game is over, so that
+// the buttons under it keep their places.
+view Business() {
+  <div class="business" class.over={office.inked.ending() is not none}>
     <h2 aria-live="polite">
       {wording.status_text(office.terms, office.game, is_sketch: office.is_sketching)}
     </h2>
@@ -50,8 +59,7 @@ pub view Turn() {
     if office.inked.ending() is not none and office.terms.player() is some(player) {
       <Aftermath player={player}/>
     }
-    <Tools/>
-  </section>
+  </div>
 }
 
 // A preview waits for the pointer to move, since a new choice often appears right under it.

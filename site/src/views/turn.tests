@@ -30,6 +30,10 @@ test "on a phone, a second tap on a choice doesn't land on Start again" {
   tab = open_window(390, 844)
   open_case(tab, "The Abolition")
   play(tab, ["Forward to Tea"])
+
+  // The third choice starts off at the very foot of the window.
+  tab.scroll_by(css(".board"), 0.0, 200.0)
+  wait(1s)
   place = tab.bounding_box("Start again")
   choice = tab.bounding_box(css(".choice", showing: "Refer to Forms"))
   for _ in 0..2 {
