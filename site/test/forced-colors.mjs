@@ -6,28 +6,30 @@ import { withTab } from "./chromium.mjs";
 const side = 24;
 
 // The brightness of each point of a square that's centered on the first match, and is as wide as
-// that element, or for a dot, as the text around it is high.
-async function picture(tab, selector, isDot = false) {
-  const clip = await tab.run((selector, isDot) => {
+// that element, or else as its text is high.
+async function picture(tab, selector, isTextSized = false) {
+  const square = await tab.run((selector, isTextSized) => {
     const element = document.querySelector(selector);
     element.scrollIntoView({ block: "center" });
 
     // The browser draws each edge on a whole pixel.
     const box = element.getBoundingClientRect();
     const [left, right, top, bottom] = [box.left, box.right, box.top, box.bottom].map(Math.round);
-    const width = isDot ? parseFloat(getComputedStyle(element).fontSize) : right - left;
-    return { x: (left + right - width) / 2, y: (top + bottom - width) / 2, width };
-  }, selector, isDot);
+    const width = isTextSized ? parseFloat(getComputedStyle(element).fontSize) : right - left;
+    return { x: scrollX + (left + right - width) / 2, y: scrollY + (top + bottom - width) / 2, width };
+  }, selector, isTextSized);
 
-  const { data } = await tab.send("Page.captureScreenshot", { optimizeForSpeed: true });
-  return tab.run(async (data, clip, side) => {
+  const size = Math.ceil(square.width) + 1;
+  const clip = { x: Math.floor(square.x), y: Math.floor(square.y), width: size, height: size, scale: 1 };
+  const { data } = await tab.send("Page.captureScreenshot", { clip });
+  return tab.run(async (data, square, side) => {
     const bitmap = await createImageBitmap(new Blob([Uint8Array.from(atob(data), c => c.charCodeAt(0))]));
     const pen = new OffscreenCanvas(side, side).getContext("2d");
-    const [x, y, width] = [clip.x, clip.y, clip.width].map(length => length * devicePixelRatio);
+    const [x, y, width] = [square.x % 1, square.y % 1, square.width].map(length => length * devicePixelRatio);
     pen.filter = "grayscale(1)";
     pen.drawImage(bitmap, x, y, width, width, 0, 0, side, side);
     return [...pen.getImageData(0, 0, side, side).data].filter((_, i) => i % 4 === 0);
-  }, data, clip, side);
+  }, data, square, side);
 }
 
 // The share of the points whose brightness differs by a quarter of the way from black to white.
@@ -96,8 +98,26 @@ async function check(tab, scheme, width) {
   await tab.waitFor(".penciled");
   expectDistinct(`${where}, on the board`, { ...await dots(tab, "#fog", ["bare"]), ...onBoard });
   await expectMarked(tab, `${where}, under gold`, 3);
+
+  await click(tab, "How to play");
+  await tab.waitFor(".guide");
+  expectDistinct(`${where}, in How to play`, await dots(tab, ".guide", ["bare", ...waxes]));
+  expectDistinct(`${where}, in How to play`, {
+    Forward: await picture(tab, ".guide li:nth-child(1) .mark"),
+    Refer: await picture(tab, ".guide li:nth-child(2) .mark"),
+  });
+
+  await click(tab, "Understood");
+  await click(tab, "Case files");
+  await tab.waitFor(".cabinet");
+  for (const folder of [".folder[aria-current]", ".folder:not([aria-current])"]) {
+    const grays = await picture(tab, `${folder} strong`, true);
+    if (Math.max(...grays) - Math.min(...grays) < 128) fail(`${where}: the title of ${folder} is faint`);
+  }
 }
 
 await withTab(async tab => {
-  for (const scheme of ["light", "dark"]) await check(tab, scheme, 800);
+  for (const scheme of ["light", "dark"]) {
+    for (const width of [320, 800, 1280, 1920]) await check(tab, scheme, width);
+  }
 });
