@@ -21,7 +21,9 @@ Pick an option at the ministry where the petition is, on the board, in the list 
 - **Refer** sends it on with this ministry's seal on top of the stack.
 - **Settle** takes off the top seal, and returns the petition to the ministry that added it.
 
-An option can be used once, and only if one of its dots matches the top seal. White is for no seal.
+An option can be used once, and only if one of its dots matches the top seal. White is for no seal. The top seal's column is shaded.
+
+With forced colors, as in high contrast, a referral's arrow is on a solid disk, and each dot has a shape: a ring for no seal, a square for red, a diamond for gold and a triangle for blue.
 
 *Think ahead in pencil* lets you try moves for both sides, and is free. There, *Take back* and *Start again* only undo the sketch. With the pencil down, you can take a move back, get a hint, or read the Secretary's whole plan. A win in one run from the first move, with none of those three, earns a distinction. Starting again, or taking back every move, begins a new run. After a loss, the page names the move that threw the win away. Your awards and the case in hand are saved in the browser, and opening another case drops the moves of that one. Games are dropped without asking. A hint says when no win can be forced any more.
 

@@ -62,3 +62,8 @@ h2 small { font-size: .76em; font-style: italic; font-weight: 400; letter-spacin
   .option { height: 1.7em }
   .desk { letter-spacing: 0 }
 }
+
+@media (forced-colors: active) {
+  .conditions > span { opacity: 1 }
+  .conditions > .top { forced-color-adjust: none; background: color-mix(in srgb, CanvasText 30%, Canvas); box-shadow: inset 1px 0 CanvasText, inset -1px 0 CanvasText }
+}

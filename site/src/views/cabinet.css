@@ -45,3 +45,6 @@ small { font-size: .8rem; color: #5c503b }
 .star { width: .7rem; height: .7rem; fill: currentColor }
 
 @media (width < 40rem) { .drawer { grid-template-columns: 1fr 1fr } }
+
+/* Stet's look lets the current folder keep its manila, so it needs its ink too. */
+@media (forced-colors: active) { .folder[aria-current] { color: var(--ink) } }
