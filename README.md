@@ -47,6 +47,12 @@ Help works as it does in a case, and counts only against that duel. The hint and
 
 One duel is saved beside the case in hand, and a new one replaces it. The tabs at the top switch between them. That rubs out any sketch, and so does opening a case from a duel. Nobody moves in the game that isn't showing.
 
+## Damaged saves
+
+If the awards or the record start afresh because their save can't be read, a notice in the opponent's place says which. That includes a save whose list of them is missing, or has entries of which none can be read. The notice stays until you dismiss it or make a real move, by hand or by inking, so a penciled move or his answer leaves it there.
+
+The page doesn't try to repair a save. The damaged one stays until a case, or for the record a duel, is next saved, and until then each visit brings the notice back. There's no notice if only the game in hand can't be read, or only some of the wins.
+
 ## The rules that it keeps
 
 1. Referrals are settled strictly from the top, and each returns to the ministry that issued it.

@@ -10,6 +10,7 @@ import ./sounds
 import ./views/board { Board }
 import ./views/guide { Briefing }
 import ./views/masthead { Masthead }
+import ./views/notice { Notice }
 import ./views/opponent { Adversary }
 import ./views/route { RoutingSlip }
 import ./views/sheet { PetitionSheet }
@@ -86,11 +87,16 @@ view Table() {
       />
     </div>
     <div class="right">
-      <Adversary
-        opponent={office.terms.opponent}
-        prospect={office.prospect}
-        remark={remark(office.terms, office.inked, office.prospect)}
-      />
+      // The notice has his place, so that it covers no control, and moves none when it goes.
+      if office.are_awards_lost or office.is_record_lost {
+        <Notice/>
+      } else {
+        <Adversary
+          opponent={office.terms.opponent}
+          prospect={office.prospect}
+          remark={remark(office.terms, office.inked, office.prospect)}
+        />
+      }
       <Turn/>
     </div>
   </main>

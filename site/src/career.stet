@@ -104,6 +104,16 @@ pub fn read_saved(text: Str) -> Career? {
 type SavedAwards { awards: List<RawJson> = [], set_aside: List<RawJson> = [] }
 SavedAwards is Json
 
+// Whether this save gives no awards because it can't be read, and not because it says that there
+// are none. Damage can leave good JSON, whose awards are missing or all make no sense.
+pub fn loses_awards(text: Str) -> Bool {
+  career = read_saved(text) else return true
+  career.awards.is_empty() and json.try_decode<ListedAwards>(text)?.awards.is_empty() != true
+}
+
+type ListedAwards { awards: List<RawJson> }
+ListedAwards is Json
+
 // A case is always played against the Secretary.
 pub fn Career.bout(self) -> Bout {
   Bout {

@@ -113,6 +113,15 @@ pub fn read_saved_duels(text: Str) -> Duels? {
 type SavedRecord { record: List<RawJson> = [], set_aside: List<RawJson> = [] }
 SavedRecord is Json
 
+// Whether this save gives no record because it can't be read, and not because that's empty.
+pub fn loses_record(text: Str) -> Bool {
+  duels = read_saved_duels(text) else return true
+  duels.record.is_empty() and json.try_decode<ListedRecord>(text)?.record.is_empty() != true
+}
+
+type ListedRecord { record: List<RawJson> }
+ListedRecord is Json
+
 // The duel, unless it's the case in hand that's showing.
 pub fn Duels.showing(self) -> Bout? {
   if @is_showing { @in_hand } else { none }

@@ -1,8 +1,8 @@
 // The page's state, and everything that changes it.
 import storage
-import ./career { Career, read_saved }
+import ./career { Career, loses_awards, read_saved }
 import ./desk { Desk, Help, Step }
-import ./duels { Duels, read_saved_duels }
+import ./duels { Duels, loses_record, read_saved_duels }
 import ./outlook { Prospect, foresee }
 import ./rulebook { Line }
 import ./sounds
@@ -11,13 +11,42 @@ import ./sounds
 const deliberation = 1400ms
 
 live saved =
-  storage.slot("career", Career(), from_text: read_saved, on.outside_change: clear_desk())
+  storage.slot("career", Career(), from_text: read_saved, on.outside_change: receive_career())
 
 live saved_duels =
-  storage.slot("duels", Duels(), from_text: read_saved_duels, on.outside_change: clear_desk())
+  storage.slot("duels", Duels(), from_text: read_saved_duels, on.outside_change: receive_duels())
 
 pub live career = @saved.value
 pub live duels = @saved_duels.value
+
+// What has started afresh from a damaged save. The page says so until that's dismissed or the
+// player moves, even if the save has been replaced by then.
+pub var are_awards_lost = false
+pub var is_record_lost = false
+
+pub fn dismiss_notice() {
+  @are_awards_lost = false
+  @is_record_lost = false
+}
+
+// These run whenever the page takes a save that it didn't write. A slot that already has a value
+// keeps it in place of text that it can't read, and then nothing is lost.
+fn receive_career() {
+  clear_desk()
+  text = Storage.get(:local, "career") else return
+  if @career.awards.is_empty() and loses_awards(text) { @are_awards_lost = true }
+}
+
+fn receive_duels() {
+  clear_desk()
+  text = Storage.get(:local, "duels") else return
+  if @duels.record.is_empty() and loses_record(text) { @is_record_lost = true }
+}
+
+task receive_first_saves {
+  receive_career()
+  receive_duels()
+}
 
 live bare_desk = Desk { career: @career, duels: @duels }
 pub live tray = @bare_desk.tray()
@@ -94,6 +123,8 @@ pub fn act(step: Step) {
     else => false
   }
 
+  // This comes before saving, which may find fresh damage.
+  if step is :choose(_) | :ink_in and next.sketch is none { dismiss_notice() }
   clear_desk()
   if next.career != seen.career { save(seen.career, next.career) }
   if next.duels != seen.duels { save_duels(seen.duels, next.duels) }

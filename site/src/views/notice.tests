@@ -1,6 +1,6 @@
 import test_tabs { BrowserTab, css, role, wait }
-import ../career { read_saved }
-import ../duels { read_saved_duels }
+import ../career { loses_awards, read_saved }
+import ../duels { loses_record, read_saved_duels }
 import ../playing { open_case, open_challenge, open_office, play, start_duel }
 
 with test_tabs
@@ -53,23 +53,8 @@ table Save | text: Str | notice: Str {
   duels    | `{"in_hand":null,"is_showing":false,"record":[["junior",2]],"set_aside":[]}` | record_lost
 }
 
-fn keeps_a_win(save: Save, text: Str) -> Bool {
-  match save {
-    :career => read_saved(text)?.awards.is_empty() == false
-    :duels => read_saved_duels(text)?.record.is_empty() == false
-  }
-}
-
-fn open_with_wins() -> BrowserTab {
-  tab = open_office()
-  for save in Save.all { tab.store(:local, save.name, save.text) }
-  tab
-}
-
-test "wherever a save is damaged, the page says so exactly if its wins are gone" {
-  set_time_limit(120s)
+test "wherever a save is damaged, that's noticed exactly if its wins are gone" {
   (save, damage) = (each(Save.all), each("cut", "dropped", "changed"))
-  tab = open_with_wins()
   for at in 0..save.text.size {
     (head, tail) = (save.text[..at], save.text[at + 1..])
     text = match damage {
@@ -78,16 +63,19 @@ test "wherever a save is damaged, the page says so exactly if its wins are gone"
       else => "{head}x{tail}"
     }
 
-    tab.store(:local, save.name, text, is_heard: false)
-    tab.reload()
-    expect notices(tab) == if keeps_a_win(save, text) { [] } else { [save.notice] }
+    if save == :career {
+      expect loses_awards(text) == ((read_saved(text)?.awards.size else 0) == 0)
+    } else {
+      expect loses_record(text) == ((read_saved_duels(text)?.record.size else 0) == 0)
+    }
   }
 }
 
 test "however the page comes upon the damage, it says so exactly if the wins are gone" {
   set_time_limit(120s)
   save = each(Save.all)
-  tab = open_with_wins()
+  tab = open_office()
+  for sound in Save.all { tab.store(:local, sound.name, sound.text) }
   if save == :duels { start_duel(tab, :case(:window), :junior) }
   way = each("reload", "told", "move", "answer", "hint", "another game")
   if way == "answer" { tab.press("1") }
@@ -113,4 +101,68 @@ test "however the page comes upon the damage, it says so exactly if the wins are
     // A page that's open keeps what it has, in place of text that it can't read at all.
     expect wins(tab) == ("1 of 16 won", "1") and notices(tab).is_empty()
   }
+}
+
+const both_lost = "Your awards and your record couldn’t be read, and have started afresh."
+
+fn open_damaged() -> BrowserTab {
+  tab = open_office()
+  for save in Save.all {
+    tab.store(:local, save.name, cut_short(save.text), is_heard: false)
+  }
+
+  tab.reload()
+  tab
+}
+
+test "the notice outlasts everything but Dismiss and a real move of the player's" {
+  set_time_limit(120s)
+  tab = open_damaged()
+  expect notices(tab) == [both_lost]
+
+  // These save over both of the damaged saves, and he opens file 2.
+  tab.click("Get a hint")
+  open_case(tab, "The Window")
+  start_duel(tab, :file(2), :junior)
+  wait(1m)
+  for key in ["p", "1"] { tab.press(key) }
+  expect notices(tab) == [both_lost] and tab.count(css(".slip .entry")) == 2
+
+  match each("dismiss", "ink", "move") {
+    "dismiss" => tab.click("Dismiss")
+    "ink" => tab.click("Ink it in")
+    else => for key in ["p", "1"] { tab.press(key) }
+  }
+
+  for _ in 0..2 {
+    wait(2s)
+    expect notices(tab).is_empty() and tab.is_visible(role(:region, "The Junior"))
+    tab.reload()
+  }
+}
+
+test "a sound save with no wins, or only one that was set aside, gets no notice" {
+  tab = open_office()
+  start_duel(tab, :file(1), :junior)
+  tab.store(:local, "career", `{"awards":[],"set_aside":[["seventeenth","pass"]]}`)
+  tab.reload()
+  expect notices(tab).is_empty() and wins(tab) == ("0 of 16 won", "0")
+}
+
+test "the notice is in view, covers no button, and moves none when it goes" {
+  set_time_limit(120s)
+  (width, height) = each((320, 640), (800, 700), (1366, 650))
+  tab = open_damaged()
+  tab.set_reduced_motion(true)
+  tab.resize(width, height)
+  (notice, words) = (tab.bounding_box(role(:alert)), tab.bounding_box(css("[role=alert] p")))
+  expect 0.0 <= notice.y <= words.y and words.y + words.height <= notice.y + notice.height
+  expect tab.bounding_boxes(css("button")).count(button => button.overlaps(notice)) == 1
+
+  tab.scroll_by(css(".board"), 0.0, 200.0)
+  wait(1s)
+  expect tab.bounding_box(role(:alert)).y >= 0.0
+  buttons = tab.bounding_boxes(css(".turn footer button"))
+  tab.press("1")
+  expect notices(tab).is_empty() and tab.bounding_boxes(css(".turn footer button")) == buttons
 }

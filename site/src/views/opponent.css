@@ -1,5 +1,4 @@
-/* His height is fixed, so that a long remark doesn't push the buttons down. */
-.opponent { display: grid; grid-template: 100% / 5.5rem 1fr; align-items: center; gap: .8rem; height: 8.2rem }
+.opponent { display: grid; grid-template: 100% / 5.5rem 1fr; align-items: center; gap: .8rem; height: var(--above-turn) }
 .opponent > div { display: grid; align-content: safe center; height: 100%; overflow-y: auto }
 svg { width: 100%; height: auto; filter: drop-shadow(0 4px 8px #0007) }
 .line { fill: none; stroke-width: 1.6; stroke-linecap: round; transition: d .4s }
@@ -11,6 +10,6 @@ q { display: block; font-style: italic; line-height: 1.28 }
 @keyframes trickle { from { translate: 0 -7px; opacity: 0 } }
 
 @media (width < 46rem) {
-  .opponent { grid-template-columns: 3rem 1fr; gap: .6rem; height: 3.7rem; font-size: .92rem }
+  .opponent { grid-template-columns: 3rem 1fr; gap: .6rem; font-size: .92rem }
   h2.typed { display: none }
 }

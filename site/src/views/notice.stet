@@ -1,0 +1,15 @@
+// Tells the player what has started afresh from a damaged save.
+import ../office
+
+table notice_text(are_awards_lost: Bool, is_record_lost: Bool) -> Str {
+  true  | true  => "Your awards and your record couldn’t be read, and have started afresh."
+  true  | false => "Your awards couldn’t be read, and have started afresh."
+  false | _     => "Your record of duels couldn’t be read, and has started afresh."
+}
+
+pub view Notice() {
+  <div class="notice paper" role="alert">
+    <p>{notice_text(office.are_awards_lost, office.is_record_lost)}</p>
+    <button class="small" on.click={office.dismiss_notice()}>"Dismiss"</button>
+  </div>
+}
