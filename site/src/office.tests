@@ -3,6 +3,7 @@ import json
 import test_tabs { BrowserTab, css, role, wait }
 import ./playing { choose, open_case, open_office, play, slip, start_duel, status }
 import ./bout { Terms }
+import ./files
 import ./ministries
 
 with test_tabs
@@ -197,4 +198,68 @@ test "he still answers if another tab has added to the record while he was think
   wait(5s)
   expect slip(tab).size == 1
   expect (tab.stored(:local, "duels") else "").contains(`["deputy",7]`)
+}
+
+// Makes one move, with this help before or after it.
+fn move_with_help(tab: BrowserTab, help: Str, move: Str) {
+  match help {
+    "hint" => tab.click("Get a hint")
+    "plan" => {
+      tab.click("Read his plan")
+      tab.click("Reseal it")
+    }
+    else => {}
+  }
+
+  play(tab, [move])
+  if help == "take back" {
+    choose(tab, "Forward to Bells")
+    tab.click("Take back")
+  }
+}
+
+test "after a move in a case, with or without help, Start again begins a run that earns a distinction" {
+  tab = open_office()
+  move_with_help(tab, each("none", "hint", "plan", "take back"), "Forward to Tea")
+  expect slip(tab) == ["You forward to Tea", "He forwards to Rain"]
+  tab.click("Start again")
+  if each(false, true) { tab.reload() }
+  expect slip(tab).is_empty()
+  play(tab, ["Forward to Tea", "Forward to Ink"])
+  expect tab.is_visible("You won with no help, which earns a distinction.")
+  expect saved_career(tab).awards.get(:goose) == :distinction
+}
+
+test "after a move in a duel, with or without help, Start again begins a run that goes on the record" {
+  set_time_limit(120s)
+  tab = open_office()
+  start_duel(tab, :file(2), :junior)
+  wait(2s)
+  move_with_help(tab, each("none", "hint", "plan", "take back"), "Settle, back to Forms")
+  expect slip(tab).size == 3
+  tab.click("Start again")
+  expect slip(tab).is_empty()
+  wait(2s)
+  expect slip(tab) == ["He refers to Bells"]
+  play(tab, [
+    "Settle, back to Forms",
+    "Forward to Bells",
+    "Settle, back to Bells",
+    "Forward to Keys",
+  ])
+  expect tab.is_visible("You won with no help.") and tab.texts(css(".turn dd")) == ["1", "0", "0"]
+}
+
+test "Start again can be pressed whenever there's help to forgive, even before a move" {
+  tab = open_office()
+  if each(none, some(1), some(2)) is some(number) {
+    start_duel(tab, :file(files.FileNumber(number)), :junior)
+    wait(2s)
+  }
+
+  expect tab.is_disabled("Start again")
+  tab.click("Get a hint")
+  tab.click("Start again")
+  wait(2s)
+  expect tab.is_disabled("Start again") and tab.count(css(".hinted")) == 0
 }
