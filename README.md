@@ -98,7 +98,8 @@ The rest are about the controls, and hold whatever has been saved. A *step* is o
 - A step that wins a case earns its award, which is a distinction if there was no help. No other step gives or raises an award, and none lowers or removes one (career.stet, desk.stet).
 - A step that wins a file against an official, with no help, puts it on his record. No other step adds to the record, and none takes from it. The next file is the first after this one that isn't on his record, going round from 200 to 1 (duels.stet, desk.stet).
 - No run earns a distinction or a place on the record if a hint or the plan was shown in it, or a move was taken back (guarantees.stet). This doesn't stop a player from using what they saw in an earlier run, or in a duel on the same case.
-- A step counts as help only if it shows a hint or the plan, or drops a move. Friends are shown no hint or plan (desk.stet). That *Start again* clears the moves and forgives help isn't proved.
+- A step counts as help only if it shows a hint or the plan, or drops a move. Friends are shown no hint or plan (desk.stet).
+- With the pencil down, starting again clears the moves of the game that's showing, forgives its help, and puts away any hint or plan, in a case and in a duel (desk.stet).
 - Apart from the mute setting, the page saves only through two functions, one for the career and one for the duels. They're only ever asked to save the result of a step (app.stet). This assumes that a page runs as Stet's experimental model says.
 
 ## Where the proofs stop
@@ -108,7 +109,7 @@ They don't cover what's drawn, the browser's storage, or other tabs, and most sa
 - That each case can be won in the number of moves that it shows, and that its ministries offer different options under each seal.
 - That each of the 200 files can be won from the player's desk, in no fewer than 7 moves, and that at most a third of a 4-move player's games against the Junior end shelved. The tests try every game of every file, with a search of their own. They also check that the files differ from each other, and haven't changed.
 - That the Junior looks 2 moves ahead, and the Deputy 6.
-- That *Start again* clears the moves and forgives help. In a case, forgiving is tested only before the first move.
+- That *Start again* can be pressed when there's a move of yours to clear, or help to forgive.
 - That a file number which doesn't exist is refused, and that the form starts the duel that was picked.
 - That each button and key sends the right step, just once if the key is held, and that an official is asked to answer.
 - That *Ink it in* is shown and enabled when it should be, and that the page says when inking stopped short.

@@ -106,6 +106,14 @@ pub fn Desk.after(self, step: Step) -> Desk {
     }
   }
 
+  // With the pencil down, starting again always begins a run with no moves and no help.
+  claim if step == :start_again and @sketch is none {
+    result.bout().lines.is_empty()
+      and not result.bout().had_help
+      and result.help is none
+      and result.sketch is none
+  }
+
   // Help that's on show is always on the record, and friends get none.
   claim if @help is none or @bout().had_help { result.help is none or result.bout().had_help }
   claim if @help is none and terms.opponent == :friend { result.help is none }
