@@ -9,9 +9,7 @@ It's written in Stet, whose pages are experimental. It has only been tried in Ch
     stet test           # runs the tests, some of which need Chromium
     stet release        # writes the site to site/dist
 
-## An open question
-
-Should *Ink it in* play a move that you penciled for an official, if he wouldn't make it? The ticket says to play the sketched line, but an official always chooses his own moves (rule 11). Otherwise you could pencil a blunder for him, and collect a distinction or a place on the record. So inking stops just before such a move, even one that's as good as his own. None of the ticket's cases has one.
+`stet test --scripts` also tries the built page in forced colors, with node and Chromium.
 
 ## Playing
 
@@ -31,7 +29,7 @@ Until the real game ends, the buttons under the choices keep their places, in in
 
 Every dialog opens with the focus on its heading, so Space scrolls it, and no key changes a game until you've moved to a control. In *Case files*, Tab moves a ring from case to case, and Enter or Space opens the one that has it.
 
-*Ink it in*, or the key I, puts the pencil down and plays the sketch in the real game, with no pauses. It's there only in pencil, once a move has been sketched. Inked moves are ordinary moves, and only the last is heard. Inking isn't help, and forgives none. If you penciled a move for an official that isn't the one he chooses, the moves before it are inked, the rest are rubbed out, and the page says so. Whenever inking leaves him to move, he answers after his usual pause. Between friends, the whole sketch is inked.
+*Ink it in*, or the key I, puts the pencil down and plays the sketch in the real game, with no pauses. It's there only in pencil, once a move has been sketched. Inked moves are ordinary moves, and only the last is heard. Inking isn't help, and forgives none. If you penciled a move for an official that isn't the one he chooses, the moves before it are inked, the rest are rubbed out, and the page says so until you go on, or another window changes what's saved. Whenever inking leaves him to move, he answers after his usual pause. Between friends, the whole sketch is inked.
 
 ## Duels
 
@@ -67,6 +65,10 @@ The page doesn't try to repair a save. The damaged one stays until a case, or fo
 10. The record never falls. It only gains a file that has just been won against an official, in a run with no help.
 11. An official's moves are of his own choosing. Nobody else moves for him.
 12. Inking never loses or changes a move that was already made.
+13. Inking stops before any move that the official wouldn't choose, even an equally good one.
+14. A game or a sketch is lost only by using a control that the player chose.
+15. The awards and the record never start afresh from a damaged save without the player being told.
+16. *Start again*, with the pencil down, always begins a run with no help.
 
 The first three are the brief's. It leaves two things open, which the owner has settled like this. A desk's owner wins whoever delivers the petition. If no option can be used, the petition is *shelved*, and nobody wins.
 
@@ -112,15 +114,18 @@ They don't cover what's drawn, the browser's storage, or other tabs, and most sa
 - That *Start again* can be pressed when there's a move of yours to clear, or help to forgive.
 - That a file number which doesn't exist is refused, and that the form starts the duel that was picked.
 - That each button and key sends the right step, just once if the key is held, and that an official is asked to answer.
+- That no key changes a game in a dialog that has just opened, and that the buttons keep their places. That's tried in eight windows, from 320 to 1920 px wide, with the test machine's fonts.
+- That with forced colors, light or dark, the marks, the dots and the top seal's column look different even in gray (site/test/forced-colors.mjs).
 - That *Ink it in* is shown and enabled when it should be, and that the page says when inking stopped short.
 - That *Go back* names the move that's blamed, how a sketch grows and shrinks, which case is offered next, and when a file is.
 - What's drawn and said, including the hint, the number in his boast, the record's counts, what each side is called and the move that's blamed, and the fit on a phone, in a short window and under a tall stack of seals.
 - That his face and words come from the real game, and so give away nothing about a sketch.
 - That a save is read back as it was written, and keeps its awards when another part can't be read. An award for a case that this version hasn't got is set aside for one that has, and a game that can't be read gives way to the first case. In the same way, a duel that can't be read is dropped, and the record is kept.
+- That the notice of a damaged save is shown when the wins are gone, and when it goes.
 - That the functions which save really do so, and drop a change if another tab got there first.
 - That another tab's change puts away the pencil, the hint and his plan. office.stet also has two `tested claim`s about that, which are tried after every event in the page tests.
 
-What's in the browser's storage is trusted, so an award or a record can be forged by hand. The career is saved under one key, and the duel and the record under another. One that isn't JSON, or whose awards or record aren't a list, starts afresh, and leaves the other alone. If two tabs save within a few milliseconds, one change may be lost, even a new award. Tabs all show the same game.
+What's in the browser's storage is trusted, so an award or a record can be forged by hand. The career is saved under one key, and the duel and the record under another. One that isn't JSON, or whose awards or record aren't a list, starts afresh with a notice, isn't repaired, and leaves the other alone. A page that's already open keeps what it has instead, and saves that at the next change. If two tabs save within a few milliseconds, one change may be lost, even a new award. Tabs all show the same game.
 
 That a file opens within a second was measured by hand. The slowest of the 200 took under 150 ms in the built page. Inking the 21 moves of The Abolition took about 110 ms there.
 
@@ -150,4 +155,4 @@ Saves name a file only by its number, so its seed and dealing.stet have to stay 
 
     stet eval site/src/sifting.stet 'next_seed(73049, :ink)'
 
-The page uses Stet's look, icons, dialog, tabs and shortcuts. It leaves out extra/data_table, since the record is three numbers, and combobox, since a plain select holds the sixteen cases. It leaves out extra/undo, since a game is saved as its list of moves and taking back just shortens that. It leaves out tooltips and toasts, since what a move does is printed on its button, where a phone shows it too, and a result should stay on the screen.
+The page uses Stet's look, icons, dialog, tabs and shortcuts. It leaves out extra/data_table, since the record is three numbers, and combobox, since a plain select holds the sixteen cases. It leaves out extra/undo, since a game is saved as its list of moves and taking back just shortens that. It leaves out tooltips, since what a move does is printed on its button, where a phone shows it too. It leaves out toasts, since a result should stay on the screen, and on a phone a toast about a damaged save would cover the choices or the buttons for as long as it stayed.
