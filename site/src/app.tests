@@ -1,4 +1,6 @@
+import json
 import test_tabs { BrowserTab, css, open_tab, role, wait }
+import ./cases { Case }
 import ./playing { open_office, choose, open_cabinet, open_case, play, status }
 
 with test_tabs
@@ -589,4 +591,24 @@ test "the stamp covers neither desk's label, on a phone or a laptop" {
     stamp = tab.bounding_box(css(".verdict", text: "Refused"))
     expect not tab.bounding_boxes(css(".desk")).any(label => label.overlaps(stamp))
   }
+}
+
+test "a plan that ends on the shelf says so" {
+  tab = open_office()
+  open_case(tab, "The Bench")
+  play(tab, ["Refer to Keys"])
+  expect tab.texts(css(".slip .entry")) == ["You refer to Keys", "He forwards to Forms"]
+  tab.click("Read his plan")
+  expect tab.texts(css(".conclusion"))
+    == ["It ends on a shelf, and nobody gets the seal. He can live with that."]
+}
+
+test "winning the last case that's open closes them all, and no next case is offered" {
+  tab = open_office()
+  others = Case.all.filter(case => case != :goose).map(case => (case.name, "pass"))
+  tab.store(:local, "career", json.fill(`{"awards": ?}`, others))
+  expect tab.is_visible("15 of 16 won")
+  play(tab, ["Forward to Tea", "Forward to Ink"])
+  expect tab.is_visible("16 of 16 won") and tab.count(css(".business > button")) == 0
+  expect tab.is_visible("Every case is closed. The ministries have nothing left to refer.")
 }

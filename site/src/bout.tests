@@ -192,3 +192,44 @@ test "after any jumble of clicks in a duel, the board agrees with the slip" {
     expect tab.count(css(".spent")) == slip(tab).size
   }
 }
+
+test "friends can shelve a petition, in pencil and then in ink, and nobody is blamed" {
+  tab = open_office()
+  start_duel(tab, :case(:goose), :friend)
+  tab.click("Think ahead in pencil")
+  play(tab, [
+    "Forward to Bells",
+    "Refer to Birds",
+    "Forward to Tea",
+    "Forward to Rain",
+    "Forward to Bells",
+    "Forward to Birds",
+    "Settle, back to Bells",
+  ])
+  expect status(tab) == "That way, it would be shelved."
+  tab.click("Ink it in")
+  expect status(tab) == "Shelved. No option at Bells applies."
+  expect tab.texts(css("q")) == ["Nobody wins. At least we’re still friends."]
+  expect tab.count(css(".business > p, .business > button")) == 0
+}
+
+test "a file that's won between friends isn't recorded, and offers nothing next" {
+  tab = open_office()
+  start_duel(tab, :file(2), :friend)
+  expect tab.is_visible("Perfect play wins it for Keys in 8 moves.")
+  expect status(tab) == "Ink to move, at Forms"
+  play(tab, [
+    "Refer to Bells",
+    "Settle, back to Forms",
+    "Forward to Rain",
+    "Forward to Bells",
+    "Refer to Forms",
+    "Settle, back to Bells",
+    "Forward to Birds",
+    "Forward to Keys",
+  ])
+  expect status(tab) == "Granted! Keys has won." and tab.count(css(".business > button")) == 0
+  expect (tab.stored(:local, "duels") else "").contains(`"record":[]`)
+  open_challenge(tab)
+  expect tab.texts(css("dialog dd")) == ["0", "0", "0"]
+}

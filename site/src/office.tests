@@ -263,3 +263,16 @@ test "Start again can be pressed whenever there's help to forgive, even before a
   wait(2s)
   expect tab.is_disabled("Start again") and tab.count(css(".hinted")) == 0
 }
+
+test "the career and the duels are saved in just the form that earlier versions read" {
+  tab = open_office()
+  play(tab, ["Forward to Tea", "Forward to Ink"])
+  tab.click("Take back")
+  start_duel(tab, :file(2), :junior)
+  wait(2s)
+  tab.click("Get a hint")
+  expect tab.stored(:local, "career")
+    == `{"case":"goose","lines":[1,1],"had_help":true,"awards":[["goose","distinction"]],"set_aside":[]}`
+  expect tab.stored(:local, "duels")
+    == `{"in_hand":{"terms":{"papers":{"file":2},"opponent":"junior"},"lines":[2],"had_help":true},"is_showing":true,"record":[],"set_aside":[]}`
+}

@@ -166,3 +166,30 @@ test "the notice is in view, covers no button, and moves none when it goes" {
   tab.press("1")
   expect notices(tab).is_empty() and tab.bounding_boxes(css(".turn footer button")) == buttons
 }
+
+test "a notice that's dismissed comes back at each visit, until the damaged save is replaced" {
+  tab = open_office()
+  tab.store(:local, "career", `{`, is_heard: false)
+  tab.reload()
+  expect notices(tab) == [awards_lost]
+  tab.click("Dismiss")
+  expect notices(tab).is_empty()
+  tab.reload()
+  expect notices(tab) == [awards_lost]
+  tab.click("Get a hint")
+  expect notices(tab) == [awards_lost]
+  tab.reload()
+  expect notices(tab).is_empty()
+}
+
+test "there's no notice if only the games in hand, and some of the wins, can't be read" {
+  tab = open_office()
+  tab.store(:local, "career", `{"case":"window","lines":"x","awards":[["goose","pass"],7]}`)
+  tab.store(:local, "duels", `{"in_hand":7,"is_showing":true,"record":[["deputy",7],7]}`)
+  tab.reload()
+  expect notices(tab).is_empty() and tab.count(role(:tab)) == 0
+  expect tab.texts(css(".petition h2")) == ["The Goose"] and tab.count(css(".slip .entry")) == 0
+  expect tab.is_visible("1 of 16 won")
+  open_challenge(tab)
+  expect tab.texts(css("dialog dd")) == ["0", "1", "0"]
+}
