@@ -6,6 +6,7 @@ import ./cases { Case }
 import ./game { Game, replay_restores }
 import ./ministries { Side }
 import ./rulebook { Line }
+import ./salvage { Salvage, salvage }
 
 // A distinction is for a win from the first move with no help.
 pub type Award = pass | distinction
@@ -84,35 +85,19 @@ pub fn Career.new() -> Career {
   Career {}
 }
 
-// A save may come from a version with more cases, in another tab or before a rollback. So the game
-// in hand and each award are read separately, and one that can't be read doesn't cost the rest.
-pub fn read_saved(text: Str) -> Career? {
-  saved = try json.try_decode<SavedAwards>(text)
-  in_hand = json.merged(text, `{"awards": [], "set_aside": []}`) catch _ { return none }
-  var career = json.try_decode<Career>(in_hand) else Career()
-  for entry in saved.awards + saved.set_aside {
-    if json.try_decode<(Case, Award)>(entry.text()) is some((case, award)) {
-      if career.awards.get(case) != :distinction { career.awards[case] = award }
-    } else {
-      career.set_aside.push(entry)
-    }
+fn salvage_career(text: Str) -> Salvage<Career, (Case, Award)>? { salvage(text, "awards") }
+
+pub fn read_career(text: Str) -> Career? {
+  found = try salvage_career(text)
+  var career = Career { ..(found.rest else Career()), set_aside: found.set_aside }
+  for (case, award) in found.wins {
+    if career.awards.get(case) != :distinction { career.awards[case] = award }
   }
 
   career
 }
 
-type SavedAwards { awards: List<RawJson> = [], set_aside: List<RawJson> = [] }
-SavedAwards is Json
-
-// Whether this save gives no awards because it can't be read, and not because it says that there
-// are none. Damage can leave good JSON, whose awards are missing or all make no sense.
-pub fn loses_awards(text: Str) -> Bool {
-  career = read_saved(text) else return true
-  career.awards.is_empty() and json.try_decode<ListedAwards>(text)?.awards.is_empty() != true
-}
-
-type ListedAwards { awards: List<RawJson> }
-ListedAwards is Json
+pub fn loses_awards(text: Str) -> Bool { salvage_career(text)?.loses_wins else true }
 
 // A case is always played against the Secretary.
 pub fn Career.bout(self) -> Bout {

@@ -52,7 +52,7 @@ test "a career is read just as it was saved" (
   awards: Map<Case, Award>,
 ) {
   career = Career { case, lines, had_help, awards }
-  expect read_saved(json.encode(career)) == career
+  expect read_career(json.encode(career)) == career
 }
 
 test "whatever else in a save can't be read, every award is kept, and is saved again" (
@@ -66,7 +66,7 @@ test "whatever else in a save can't be read, every award is kept, and is saved a
 
   var text = "\{{run},\"awards\":[{entries.join(",")}]}"
   for _ in 0..2 {
-    var career = read_saved(text) else panic("every award was lost")
+    var career = read_career(text) else panic("every award was lost")
     expect career.awards == awards
     career.open(:window)
     text = json.encode(career)
@@ -79,7 +79,7 @@ test "whatever else in a save can't be read, every award is kept, and is saved a
 test "an award that an older version set aside comes back, and never lowers another" {
   awards = `"awards": [["goose", "distinction"], ["window", "pass"]]`
   set_aside = `"set_aside": [["goose", "pass"], ["window", "distinction"], ["echo", "pass"]]`
-  career = read_saved("\{{awards}, {set_aside}}") else panic("it couldn't be read")
+  career = read_career("\{{awards}, {set_aside}}") else panic("it couldn't be read")
   expect career.awards.map((case, award) => (case, award))
     == [(:goose, :distinction), (:window, :distinction), (:echo, :pass)]
   expect career.set_aside.is_empty()

@@ -7,6 +7,7 @@ import ./game { replay_restores }
 import ./ministries { Side }
 import ./opponents { Opponent }
 import ./rulebook { Line }
+import ./salvage { Salvage, salvage }
 
 pub type Duels {
   pub readonly in_hand: Bout? = none,
@@ -93,34 +94,14 @@ pub fn Duels.new() -> Duels {
   Duels {}
 }
 
-// As with a career, the duel and each win are read separately, so that one that can't be read
-// doesn't cost the rest.
-pub fn read_saved_duels(text: Str) -> Duels? {
-  saved = try json.try_decode<SavedRecord>(text)
-  in_hand = json.merged(text, `{"record": [], "set_aside": []}`) catch _ { return none }
-  var duels = json.try_decode<Duels>(in_hand) else Duels()
-  for entry in saved.record + saved.set_aside {
-    if json.try_decode<(Opponent, FileNumber)>(entry.text()) is some(win) {
-      duels.record.add(win)
-    } else {
-      duels.set_aside.push(entry)
-    }
-  }
+fn salvage_duels(text: Str) -> Salvage<Duels, (Opponent, FileNumber)>? { salvage(text, "record") }
 
-  duels
+pub fn read_duels(text: Str) -> Duels? {
+  found = try salvage_duels(text)
+  Duels { ..(found.rest else Duels()), record: Set.of(found.wins), set_aside: found.set_aside }
 }
 
-type SavedRecord { record: List<RawJson> = [], set_aside: List<RawJson> = [] }
-SavedRecord is Json
-
-// Whether this save gives no record because it can't be read, and not because that's empty.
-pub fn loses_record(text: Str) -> Bool {
-  duels = read_saved_duels(text) else return true
-  duels.record.is_empty() and json.try_decode<ListedRecord>(text)?.record.is_empty() != true
-}
-
-type ListedRecord { record: List<RawJson> }
-ListedRecord is Json
+pub fn loses_record(text: Str) -> Bool { salvage_duels(text)?.loses_wins else true }
 
 // The duel, unless it's the case in hand that's showing.
 pub fn Duels.showing(self) -> Bout? {

@@ -63,7 +63,7 @@ test "duels are read just as they were saved" (
   record: Set<(Opponent, FileNumber)>,
 ) {
   duels = Duels { in_hand, is_showing, record }
-  expect read_saved_duels(json.encode(duels)) == duels
+  expect read_duels(json.encode(duels)) == duels
 }
 
 test "a duel or a win that can't be read costs nothing else, and the win is saved again" {
@@ -77,7 +77,7 @@ test "a duel or a win that can't be read costs nothing else, and the win is save
 
   stranger = each(`["junior",201]`, `["minister",1]`, "null")
   text = "\{\"in_hand\":{duel},\"is_showing\":true,\"record\":[{stranger},[\"deputy\",7]]}"
-  duels = read_saved_duels(text) else panic("the record was lost")
+  duels = read_duels(text) else panic("the record was lost")
   expect duels.showing() is none and duels.record == Set.of([(Opponent.deputy, FileNumber(7))])
   expect json.encode(duels).contains(stranger)
 }
@@ -85,6 +85,6 @@ test "a duel or a win that can't be read costs nothing else, and the win is save
 test "a duel is read from the form in which it was first saved" {
   text =
     `{"in_hand":{"terms":{"papers":{"file":2},"opponent":"junior"},"lines":[1]},"is_showing":true}`
-  expect read_saved_duels(text)?.showing()
+  expect read_duels(text)?.showing()
     == Bout { terms: Terms { papers: :file(2), opponent: :junior }, lines: [1] }
 }

@@ -1,8 +1,8 @@
 // The page's state, and everything that changes it.
 import storage
-import ./career { Career, loses_awards, read_saved }
+import ./career { Career, loses_awards, read_career }
 import ./desk { Desk, Help, Step }
-import ./duels { Duels, loses_record, read_saved_duels }
+import ./duels { Duels, loses_record, read_duels }
 import ./outlook { Prospect, foresee }
 import ./rulebook { Line }
 import ./sounds
@@ -11,10 +11,10 @@ import ./sounds
 const deliberation = 1400ms
 
 live saved =
-  storage.slot("career", Career(), from_text: read_saved, on.outside_change: receive_career())
+  storage.slot("career", Career(), from_text: read_career, on.outside_change: receive_career())
 
 live saved_duels =
-  storage.slot("duels", Duels(), from_text: read_saved_duels, on.outside_change: receive_duels())
+  storage.slot("duels", Duels(), from_text: read_duels, on.outside_change: receive_duels())
 
 pub live career = @saved.value
 pub live duels = @saved_duels.value

@@ -1,6 +1,6 @@
 import test_tabs { BrowserTab, css, role, wait }
-import ../career { loses_awards, read_saved }
-import ../duels { loses_record, read_saved_duels }
+import ../career { loses_awards, read_career }
+import ../duels { loses_record, read_duels }
 import ../playing { open_case, open_challenge, open_office, play, start_duel }
 
 with test_tabs
@@ -64,9 +64,9 @@ test "wherever a save is damaged, that's noticed exactly if its wins are gone" {
     }
 
     if save == :career {
-      expect loses_awards(text) == ((read_saved(text)?.awards.size else 0) == 0)
+      expect loses_awards(text) == ((read_career(text)?.awards.size else 0) == 0)
     } else {
-      expect loses_record(text) == ((read_saved_duels(text)?.record.size else 0) == 0)
+      expect loses_record(text) == ((read_duels(text)?.record.size else 0) == 0)
     }
   }
 }
