@@ -1,8 +1,8 @@
 import browser
 import widgets/tabs
-import ./career { is_fair }
+import ./career { is_fair_career }
 import ./desk { Desk }
-import ./duels { is_fair_duel }
+import ./duels { is_fair_duels }
 import ./keys
 import ./office
 import ./remarks { remark }
@@ -18,10 +18,10 @@ import ./views/turn { Turn }
 
 // No handler or task can save a career or a duel but one that a step has made, so the claims in
 // desk.stet cover any control that's added later.
-claim before office.save(was, now) { is_fair(was, now) }
-claim before office.save_duels(was, now) { is_fair_duel(was, now) }
+claim before office.save_career(was, now) { is_fair_career(was, now) }
+claim before office.save_duels(was, now) { is_fair_duels(was, now) }
 
-claim before office.save(was, now) {
+claim before office.save_career(was, now) {
   any Desk.after(seen, _) returned next {
     identical(was, seen.career) and identical(now, next.career)
   }
@@ -33,8 +33,8 @@ claim before office.save_duels(was, now) {
   }
 }
 
-claim never uses Storage.set except [office.save, office.save_duels, sounds.toggle]
-claim never uses office.save except [office.act]
+claim never uses Storage.set except [office.save_career, office.save_duels, sounds.toggle]
+claim never uses office.save_career except [office.act]
 claim never uses office.save_duels except [office.act]
 
 // How far down the page the window reaches. The page is kept that long, since if it got shorter

@@ -2,7 +2,7 @@
 import json { Json }
 import ./cases { Case }
 import ./files { FileNumber }
-import ./game { Game, Move }
+import ./game { Game, Move, replay_restores }
 import ./ministries { Side }
 import ./opponents { Opponent }
 import ./petition { Petition }
@@ -65,11 +65,6 @@ pub fn Terms.first_move(self) -> Int {
   if @is_human(:ink) { 1 } else { 2 }
 }
 
-pub data Bout { terms: Terms, lines: List<Line> = [], had_help: Bool = false }
-pub Bout is Json
-
-pub fn Bout.game(self) -> Game { Game(@terms.papers.rulebook()).continued(@lines) }
-
 pub fn Terms.awaits_human(self, game: Game) -> Bool {
   game.ending() is none and @is_human(game.petition.turn)
 }
@@ -94,4 +89,96 @@ pub fn Terms.last_human_move(self, game: Game) -> Move? {
   }
 
   game.moves.last_where(move => @is_human(move.side()))
+}
+
+// Only the moves are kept. The petition is worked out from them, so it always obeys the rules.
+pub data Bout { terms: Terms, lines: List<Line> = [], had_help: Bool = false }
+pub Bout is Json
+
+pub fn Bout.game(self) -> Game { Game(@terms.papers.rulebook()).continued(@lines) }
+
+// The bout with one more move. It's as it was unless it's this side's turn and the option can be
+// used.
+pub fn Bout.after_move(self, side: Side, line: Line) -> Bout {
+  spec was = @game()
+  spec now = result.game()
+  claim result.terms == @terms and result.had_help == @had_help
+  claim if was.petition.turn == side and was.petition.can_use(was.book, line) {
+    result.lines == was.lines() + [line]
+      and now.extends(was)
+      and now.moves.size == was.moves.size + 1
+      and now.moves[was.moves.size].line == line
+      and now.moves[was.moves.size].before == was.petition
+      and now.petition == was.petition.after(was.book, line)
+  } else {
+    identical(result, self)
+  }
+
+  var game = @game()
+  if not game.awaits(side) or not game.play(line) { return self }
+  lines = game.lines()
+  proof replay_restores(game, lines)
+  Bout { ..self, lines }
+}
+
+// The bout as it was just before the move with this number, counting from 1.
+pub fn Bout.rewound_to(self, number: Int) -> Bout {
+  spec was = @game()
+  claim if 1 <= number <= was.moves.size {
+    result.terms == @terms
+      and result.lines.size == number - 1
+      and result.game().moves == was.moves[..number - 1]
+      and result.game().petition == was.moves[number - 1].before
+      and result.had_help == (number > @terms.first_move())
+  } else {
+    identical(result, self)
+  }
+
+  if not (1 <= number <= @game().moves.size) { return self }
+  lines = @lines[..number - 1]
+  proof replay_restores(was, lines)
+
+  // Going back to the player's first move is the same as starting again.
+  Bout { ..self, lines, had_help: number > @terms.first_move() }
+}
+
+pub fn Bout.with_help(self) -> Bout {
+  claim result.terms == @terms and result.lines == @lines and result.had_help
+
+  Bout { ..self, had_help: true }
+}
+
+// Whether the player has beaten an official here, and hadn't in the earlier bout.
+pub fn Bout.has_won_since(self, earlier: Bout) -> Bool {
+  claim result == (is_won(self) and not is_won(earlier))
+
+  @is_granted() and not earlier.is_granted()
+}
+
+fn Bout.is_granted(self) -> Bool {
+  @terms.player() is some(player) and @game().ending() == :granted(player)
+}
+
+// The petition is on the player's desk, with no referral outstanding.
+pub spec fn is_won(bout: Bout) -> Bool {
+  player = bout.terms.player() else return false
+  bout.game().petition.at == player.desk and bout.game().petition.seals.is_empty()
+}
+
+// What the career and the duels ask of a bout that's to take the place of the one in hand. It's the
+// same game, it hides no help, and it doesn't both win and change whether there was any.
+pub spec fn carries_on(was: Bout, now: Bout) -> Bool {
+  now.terms == was.terms
+    and remembers_help(was, now)
+    and (is_won(was) or not is_won(now) or now.had_help == was.had_help)
+}
+
+// Taking a move back counts as help, and help is only forgiven when every move of the player's is
+// given up too.
+pub spec fn remembers_help(was: Bout?, now: Bout) -> Bool {
+  is_clean = was is some(before)
+    and before.terms == now.terms
+    and not before.had_help
+    and now.game().extends(before.game())
+  is_clean or now.had_help or now.lines.size < now.terms.first_move()
 }

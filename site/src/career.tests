@@ -1,27 +1,38 @@
+import ./ministries { Side }
+
+fn play(edit career: Career, side: Side, line: Line) {
+  career.keep(career.in_hand.after_move(side, line))
+}
+
+fn goose(lines: [Line], had_help: Bool = false) -> Bout {
+  Bout { terms: terms_of(:goose), lines, had_help }
+}
+
 test "nobody can move out of turn" {
-  var career = Career {}
-  career.play(:keys, 1)
-  expect career.lines.is_empty()
-  career.play(:ink, 1)
-  career.play(:ink, 1)
-  expect career.lines == [1]
+  var career = Career()
+  play(edit career, :keys, 1)
+  expect career.in_hand.lines.is_empty()
+  play(edit career, :ink, 1)
+  play(edit career, :ink, 1)
+  expect career.in_hand.lines == [1]
 }
 
 test "a later win can raise an award, but never lowers it" {
-  var career = Career {}
+  var career = Career()
   for (had_help, award) in [
     (true, Award.pass),
     (false, Award.distinction),
     (true, Award.distinction),
   ] {
-    career = Career { ..career, lines: [1, 1], had_help }
-    career.play(:ink, 0)
+    career = Career { ..career, in_hand: goose([1, 1], had_help: had_help) }
+    play(edit career, :ink, 0)
     expect career.awards.get(:goose) == award
   }
 }
 
 test "the next case is one that hasn't been won" {
-  var career = Career { case: :pencil, awards: Map.of(Case.all, case => (case, Award.pass)) }
+  var career = Career { ..Career(), awards: Map.of(Case.all, case => (case, Award.pass)) }
+  career.open(:pencil)
   expect career.next_case() is none
   career.awards.retain((case, _) => case != :window)
   expect career.next_case() == :window
@@ -30,19 +41,16 @@ test "the next case is one that hasn't been won" {
 }
 
 test "a win counts when the Secretary delivers the petition" {
-  var career = Career { lines: [1] }
-  career.play(:keys, 0)
+  var career = Career { in_hand: goose([1]) }
+  play(edit career, :keys, 0)
   expect career.awards.get(:goose) == :distinction
 }
 
 test "only a move that was really made can be gone back to" {
   // The third of these lines breaks the rules.
-  saved = Career { lines: [1, 1, 3, 0] }
-  var career = copy saved
-  career.rewind_to(each(-1, 0, 3, 5))
-  expect career == saved
-  career.rewind_to(2)
-  expect career == Career { lines: [1], had_help: true }
+  saved = goose([1, 1, 3, 0])
+  expect saved.rewound_to(each(-1, 0, 3, 5)) == saved
+  expect saved.rewound_to(2) == goose([1], had_help: true)
 }
 
 test "a career is read just as it was saved" (
@@ -51,7 +59,7 @@ test "a career is read just as it was saved" (
   had_help: Bool,
   awards: Map<Case, Award>,
 ) {
-  career = Career { case, lines, had_help, awards }
+  career = Career { in_hand: Bout { terms: terms_of(case), lines, had_help }, awards }
   expect read_career(json.encode(career)) == career
 }
 

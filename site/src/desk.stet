@@ -1,10 +1,9 @@
 // What each of the page's controls does. It's all plain values, so that it can be proved.
-import ./bout { Bout, Terms }
-import ./career { Career, is_fair, stays_fair }
+import ./bout { Bout, Terms, carries_on }
+import ./career { Career, is_fair_career }
 import ./cases { Case }
-import ./duels { Duels, is_fair_duel, stays_fair_duel }
+import ./duels { Duels, is_fair_duels }
 import ./game { Game }
-import ./ministries { Side }
 import ./rulebook { Line }
 
 pub type Help = hint | plan
@@ -45,13 +44,13 @@ pub fn Desk.tray(self) -> Tray {
 }
 
 // The game that's showing, as it really stands.
-pub fn Desk.bout(self) -> Bout { @duels.showing() else @career.bout() }
+pub fn Desk.bout(self) -> Bout { @duels.showing() else @career.in_hand }
 
 pub fn Desk.after(self, step: Step) -> Desk {
   spec terms = @bout().terms
   spec was = @bout().game()
   spec now = result.bout().game()
-  claim is_fair(@career, result.career) and is_fair_duel(@duels, result.duels)
+  claim is_fair_career(@career, result.career) and is_fair_duels(@duels, result.duels)
 
   // Nothing done in a duel changes the case in hand, its help or any award.
   claim if result.tray() == :duel or step is :switch_to(_) { identical(result.career, @career) }
@@ -63,7 +62,7 @@ pub fn Desk.after(self, step: Step) -> Desk {
 
   // Each way of picking a game shows that one, and nothing else changes which is showing.
   claim match step {
-    :open(case) => result.tray() == :case and result.career.case == case
+    :open(case) => result.tray() == :case and result.career.case() == case
     :start_duel(chosen) => result.duels.showing() == Bout { terms: chosen }
     :switch_to(tray) => result.tray() == if @duels.in_hand is none { :case } else { tray }
     else => result.tray() == @tray() and result.bout().terms == terms
@@ -83,9 +82,9 @@ pub fn Desk.after(self, step: Step) -> Desk {
   // A real move is only lost when the player asks for that, with the pencil down or in a dialog.
   claim match step {
     :take_back | :rewind_to(_) | :start_again => @sketch is none or now.extends(was)
-    :open(case) if case == @career.case and @career.game().ending() is none =>
+    :open(case) if case == @career.case() and @career.in_hand.game().ending() is none =>
       identical(result.career, @career)
-    :open(_) => result.career.lines.is_empty() and not result.career.had_help
+    :open(_) => result.career.in_hand.lines.is_empty() and not result.career.in_hand.had_help
     :start_duel(_) | :switch_to(_) => true
     else => now.extends(was)
   }
@@ -178,8 +177,12 @@ pub fn Desk.after(self, step: Step) -> Desk {
     (some(lines), :take_back) => Desk { ..bare, sketch: lines[..max(lines.size - 1, 0)] }
     (some(_), :start_again) => Desk { ..bare, sketch: [] }
     (some(_), :toggle_pencil) => bare
-    (some(lines), :ink_in) => if lines.is_empty() { self } else { with_inked(bare, lines) }
-    (some(_), :ask_for(_) | :reseal_plan | :rewind_to(_)) => self
+    (some(lines), :ink_in) if not lines.is_empty() => {
+      var inked = copy bare
+      inked.keep(with_inked(@bout(), lines))
+      inked
+    }
+    (some(_), :ink_in | :ask_for(_) | :reseal_plan | :rewind_to(_)) => self
     (none, _) | (_, :answer | :open(_) | :start_duel(_) | :switch_to(_)) =>
       in_ink(bare, step) else self
   }
@@ -207,28 +210,28 @@ spec fn is_out_of_the_question(terms: Terms, game: Game, line: Line) -> Bool {
 // This is given a desk without its sketch, so it can't mistake that for the real game. It returns
 // none if the step doesn't apply.
 fn in_ink(take desk: Desk, step: Step) -> Desk? {
-  terms = desk.bout().terms
-  game = desk.bout().game()
+  bout = desk.bout()
+  (terms, game) = (bout.terms, bout.game())
+  turn = game.petition.turn
   match step {
     :choose(_) | :toggle_pencil | :ask_for(_) if not terms.awaits_human(game) => return none
-    :choose(line) => desk.play(game.petition.turn, line)
+    :choose(line) => desk.keep(bout.after_move(turn, line))
     :answer if not terms.awaits_page(game) => return none
-    :answer => desk.play(game.petition.turn, try terms.opponent.reply(game.book, game.petition))
+    :answer => desk.keep(bout.after_move(turn, try terms.opponent.reply(game.book, game.petition)))
     // Any answer to the player's last move goes with it.
-    :take_back => desk.rewind_to((try terms.last_human_move(game)).number())
-    :rewind_to(number) => desk.rewind_to(number)
-    :start_again if desk.tray() == :case => desk.career.open(desk.career.case)
-    :start_again => desk.duels.start(terms)
+    :take_back => desk.keep(bout.rewound_to((try terms.last_human_move(game)).number()))
+    :rewind_to(number) => desk.keep(bout.rewound_to(number))
+    :start_again => desk.keep(Bout { terms })
     :toggle_pencil => desk.sketch = []
     :ink_in => return none
     :ask_for(_) if terms.opponent == :friend => return none
     :ask_for(help) => {
-      if desk.tray() == :case { desk.career.accept_help() } else { desk.duels.accept_help() }
+      desk.keep(bout.with_help())
       desk.help = help
     }
     :reseal_plan => {}
     // The case in hand carries on from where it was, unless it's over.
-    :open(case) if case == desk.career.case and desk.career.game().ending() is none => {
+    :open(case) if case == desk.career.case() and desk.career.in_hand.game().ending() is none => {
       if desk.tray() == :case { return none }
       desk.duels.show(false)
     }
@@ -246,80 +249,42 @@ fn in_ink(take desk: Desk, step: Step) -> Desk? {
 
 // Plays a sketch for real, as far as the first move that an official wouldn't make. Otherwise the
 // player could pencil a blunder for him, and be rewarded for the win.
-fn with_inked(start: Desk, sketch: [Line]) -> Desk {
-  spec terms = start.bout().terms
-  spec was = start.bout().game()
-  spec now = result.bout().game()
-  claim is_same_run(start, result) and is_inked(terms, was, sketch, now)
-  claim is_fair(start.career, result.career) and is_fair_duel(start.duels, result.duels)
+fn with_inked(start: Bout, sketch: [Line]) -> Bout {
+  spec was = start.game()
+  spec now = result.game()
+  claim result.terms == start.terms and result.had_help == start.had_help
+  claim is_inked(start.terms, was, sketch, now)
   claim now.moves.size == was.moves.size + sketch.size
-    or is_out_of_the_question(terms, now, sketch[now.moves.size - was.moves.size])
+    or is_out_of_the_question(start.terms, now, sketch[now.moves.size - was.moves.size])
 
-  var desk = copy start
+  var bout = copy start
   for done, line in sketch {
-    invariant is_same_run(start, desk)
-    invariant if done == 0 { identical(desk, start) } else { was.ending() is none }
-    invariant is_fair(start.career, desk.career) and is_fair_duel(start.duels, desk.duels)
-    invariant desk.bout().game().moves.size == was.moves.size + done
-    invariant is_inked(terms, was, sketch, desk.bout().game())
+    invariant bout.terms == start.terms and bout.had_help == start.had_help
+    invariant bout.game().moves.size == was.moves.size + done
+    invariant is_inked(start.terms, was, sketch, bout.game())
 
-    game = desk.bout().game()
-    if not desk.bout().terms.allows(game.book, game.petition, line) { break }
-    spec previous = desk
-    desk.play(game.petition.turn, line)
-    if desk.tray() == :case {
-      proof stays_fair(start.career, previous.career, desk.career)
-    } else {
-      proof stays_fair_duel(start.duels, previous.duels, desk.duels)
-    }
+    game = bout.game()
+    if not bout.terms.allows(game.book, game.petition, line) { break }
+    bout = bout.after_move(game.petition.turn, line)
   }
 
-  desk
+  bout
 }
 
-// Nothing differs but the moves of the game that's showing, and what they've earned.
-spec fn is_same_run(was: Desk, now: Desk) -> Bool {
-  now.tray() == was.tray()
-    and now.bout().terms == was.bout().terms
-    and now.bout().had_help == was.bout().had_help
-    and now.sketch == was.sketch
-    and now.help == was.help
-    and if was.tray() == :case {
-      identical(now.duels, was.duels)
-    } else {
-      identical(now.career, was.career)
-    }
-}
-
-fn Desk.play(edit self, side: Side, line: Line) {
-  spec was = old @bout().game()
-  claim is_same_run(old self, self)
-  claim is_fair(old @career, @career) and is_fair_duel(old @duels, @duels)
-  claim if was.petition.turn == side and was.petition.can_use(was.book, line) {
-    now = @bout().game()
-    now.extends(was)
-      and now.moves.size == was.moves.size + 1
-      and now.moves[was.moves.size].line == line
-      and now.moves[was.moves.size].before == was.petition
-      and @bout().lines == was.lines() + [line]
+// Puts the game that's showing back in its tray, which rewards a win.
+fn Desk.keep(edit self, bout: Bout) {
+  proved require carries_on(@bout(), bout)
+  claim @bout() == bout and @tray() == old @tray() and @sketch == old @sketch and @help == old @help
+  claim is_fair_career(old @career, @career) and is_fair_duels(old @duels, @duels)
+  claim if @tray() == :case {
+    identical(@duels, old @duels)
   } else {
-    identical(self, old self)
+    identical(@career, old @career)
   }
 
-  if @tray() == :case { @career.play(side, line) } else { @duels.play(side, line) }
-}
+  claim if bout == old @bout() { identical(self, old self) }
 
-fn Desk.rewind_to(edit self, number: Int) {
-  spec was = old @bout().game()
-  claim if 1 <= number <= was.moves.size {
-    @bout().game().moves == was.moves[..number - 1]
-      and @bout().game().petition == was.moves[number - 1].before
-      and @bout().had_help == (number > @bout().terms.first_move())
-  } else {
-    identical(self, old self)
-  }
-
-  if @tray() == :case { @career.rewind_to(number) } else { @duels.rewind_to(number) }
+  if @tray() == :case { @career.keep(bout) } else { @duels.keep(bout) }
 }
 
 // Until it's inked in, what has been penciled makes no difference to anything but the sketch. So

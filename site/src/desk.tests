@@ -125,13 +125,13 @@ test "every case's whole winning line is inked, but no other move of his, howeve
   start = Desk { career: Career(), duels: Duels() }.after(:open(case))
   sketch = sketch_from(start.bout().game(), case.moves, [])
   won = penciled(start, sketch).after(:ink_in)
-  expect won.career.lines == sketch and won.career.awards.get(case) == :distinction
+  expect won.career.in_hand.lines == sketch and won.career.awards.get(case) == :distinction
 
   for his in 1..sketch.size by 2 {
     for other in start.bout().game().continued(sketch[..his]).choices() {
       if other.line == sketch[his] { continue }
       inked = penciled(start, sketch[..his] + [other.line]).after(:ink_in)
-      expect inked.career.lines == sketch[..his] and inked.career.awards.is_empty()
+      expect inked.career.in_hand.lines == sketch[..his] and inked.career.awards.is_empty()
     }
   }
 }

@@ -2,11 +2,13 @@ import ./bout { Papers }
 import ./opponents { officials }
 import ./search
 
+fn in_hand(duels: Duels) -> Bout { duels.in_hand else panic("there's no duel") }
+
 // Both sides play perfectly from here to the end.
 fn play_out(edit duels: Duels) {
-  game = (duels.in_hand else panic("there's no duel")).game()
+  game = in_hand(duels).game()
   for move in game.continued(search.plan(game.book, game.petition).lines).moves[game.moves.size..] {
-    duels.play(move.side(), move.line)
+    duels.keep(in_hand(duels).after_move(move.side(), move.line))
   }
 }
 
@@ -28,7 +30,7 @@ test "the record counts different files for each official, and no cases or frien
 test "help counts against its own duel, and not the next" {
   var duels = Duels()
   duels.start(Terms { papers: :file(1), opponent: :junior })
-  duels.accept_help()
+  duels.keep(in_hand(duels).with_help())
   play_out(edit duels)
   expect duels.record.is_empty()
   win(edit duels, :file(1), :junior)
@@ -39,7 +41,7 @@ test "going back counts as help, unless it's to the player's own first move" {
   (file, number, had_help) = each((1, 1, false), (1, 3, true), (2, 2, false), (2, 4, true))
   var duels = Duels()
   win(edit duels, :file(FileNumber(file)), :deputy)
-  duels.rewind_to(number)
+  duels.keep(in_hand(duels).rewound_to(number))
   expect duels.in_hand?.had_help == had_help and duels.in_hand?.lines.size == number - 1
   expect duels.files_won(:deputy) == 1
 }

@@ -118,17 +118,17 @@ spec fn is_on_schedule(side: Side, book: Rulebook, start: Petition, now: Petitio
 pub fn every_distinction_is_earned(career: Career, duels: Duels, steps: [Step]) -> Bool {
   claim result
 
-  var desk = Desk { career, duels }, saw_help = career.had_help
+  var desk = Desk { career, duels }, saw_help = career.in_hand.had_help
   for step in steps {
-    invariant if saw_help { desk.career.had_help }
+    invariant if saw_help { desk.career.in_hand.had_help }
     invariant if desk.help is not none { desk.bout().had_help }
 
     next = desk.after(step)
     if saw_help and gains_distinction(desk.career, next.career) { return false }
 
     // A new run starts when the player gives up every move.
-    moves = next.career.game().moves.size
-    if moves < desk.career.game().moves.size { saw_help = moves > 0 }
+    moves = next.career.in_hand.game().moves.size
+    if moves < desk.career.in_hand.game().moves.size { saw_help = moves > 0 }
     if starts_case(desk, step) { saw_help = false }
     if next.help is not none and next.tray() == :case { saw_help = true }
     desk = next
@@ -143,7 +143,7 @@ fn gains_distinction(was: Career, now: Career) -> Bool {
 
 fn starts_case(desk: Desk, step: Step) -> Bool {
   if step is :open(case) {
-    return case != desk.career.case or desk.career.game().ending() is not none
+    return case != desk.career.case() or desk.career.in_hand.game().ending() is not none
   }
 
   step == :start_again and desk.sketch is none and desk.tray() == :case

@@ -126,7 +126,7 @@ pub fn act(step: Step) {
   // This comes before saving, which may find fresh damage.
   if step is :choose(_) | :ink_in and next.sketch is none { dismiss_notice() }
   clear_desk()
-  if next.career != seen.career { save(seen.career, next.career) }
+  if next.career != seen.career { save_career(seen.career, next.career) }
   if next.duels != seen.duels { save_duels(seen.duels, next.duels) }
   if @career != next.career or @duels != next.duels { return }
   @sketch = next.sketch
@@ -138,7 +138,7 @@ pub fn act(step: Step) {
 }
 
 // If another tab has got there first, this change was meant for a game that's gone, and is dropped.
-fn save(was: Career, now: Career) {
+fn save_career(was: Career, now: Career) {
   @saved.change(it => if it == was { it = copy now })
 }
 

@@ -4,7 +4,6 @@ import test_tabs { BrowserTab, css, role, wait }
 import ./playing { choose, open_case, open_office, play, slip, start_duel, status }
 import ./bout { Terms }
 import ./files
-import ./ministries
 
 with test_tabs
 
@@ -38,9 +37,9 @@ test "however a sketch ends, each control does the same to what's saved" {
 
   wait(2s)
   kept = saved_career(tab)
-  expect kept.case == if control == "The Window" { :window } else { :goose }
-  expect kept.lines == if control == "The Window" { [] } else { [1, 1] }
-  expect not kept.had_help and kept.awards.is_empty()
+  expect kept.case() == if control == "The Window" { :window } else { :goose }
+  expect kept.in_hand.lines == if control == "The Window" { [] } else { [1, 1] }
+  expect not kept.in_hand.had_help and kept.awards.is_empty()
 }
 
 test "in the middle of a game, neither his face nor his words say how a sketch would end" {
@@ -68,16 +67,10 @@ test "a second tab's move rubs out the pencil, and none of the sketch is inked" 
 test "a tab that hasn't yet heard of an award doesn't save over it" {
   tab = open_office()
   play(tab, ["Forward to Tea"])
-  var elsewhere = Career()
-  for (side, line) in [(ministries.Side.ink, 1), (:keys, 1), (:ink, 0)] {
-    elsewhere.play(side, line)
-  }
 
-  // The other tab is back at the same position, so only the award differs.
-  elsewhere.open(:goose)
-  elsewhere.play(:ink, 1)
-  elsewhere.play(:keys, 1)
-  tab.store(:local, "career", json.encode(elsewhere), is_heard: false)
+  // The other tab has won, and is back at the same position, so only the award differs.
+  elsewhere = json.merged(json.encode(saved_career(tab)), `{"awards": [["goose", "distinction"]]}`)
+  tab.store(:local, "career", elsewhere, is_heard: false)
   tab.click(each("Start again", "Take back", "Get a hint"))
   expect saved_career(tab).awards.get(:goose) == :distinction
 }
@@ -143,7 +136,7 @@ test "nobody moves in the game that isn't showing, and switching rubs out a sket
   start_duel(tab, :case(:goose), :junior)
   tab.click("Think ahead in pencil")
   play(tab, ["Refer to Haste"])
-  expect saved_career(tab).lines == [1]
+  expect saved_career(tab).in_hand.lines == [1]
 
   if each(true, false) { tab.click("Case: The Goose") } else { open_case(tab, "The Goose") }
   wait(2s)

@@ -26,7 +26,7 @@ pub view Cabinet(career: Career, on.pick: Case, on.close) {
 view Folder(case: Case, career: Career, on.pick) {
   <button
     class="folder plain"
-    aria-current={if career.case == case { "true" }}
+    aria-current={if career.case() == case { "true" }}
     on.click={on.pick()}
   >
     <small>"No. {case.number()} · {case.moves} moves"</small>

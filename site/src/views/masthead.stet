@@ -70,7 +70,7 @@ view Trays(duel: Bout) {
   >
     view label(tray) {
       if tray == :case {
-        <i>"Case: "</i>{office.career.case.title}
+        <i>"Case: "</i>{office.career.case().title}
       } else {
         <i>"Duel: "</i>{duel.terms.papers.title()}
       }
