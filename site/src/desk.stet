@@ -1,9 +1,10 @@
-// What each of the page's controls does. It's all plain values, so that it can be proved.
+// What each of the page's controls does. It's all plain values, so that it can be proved. What
+// the claims say is spelled out in promises.stet.
 import ./bout { Bout, Terms, carries_on }
 import ./career { Career, is_fair_career }
 import ./cases { Case }
 import ./duels { Duels, is_fair_duels }
-import ./game { Game }
+import ./promises
 import ./rulebook { Line }
 
 pub type Help = hint | plan
@@ -26,9 +27,6 @@ pub type Step =
   | start_duel(Terms)
   | switch_to(Tray)
 
-// Whether this step picks a game to show. The others act on the one that's showing.
-pub spec fn Step.picks_game(self) -> Bool { self is :open(_) | :start_duel(_) | :switch_to(_) }
-
 // What the player has in front of them. Only the career and the duels are saved.
 pub data Desk {
   career: Career,
@@ -47,169 +45,50 @@ pub fn Desk.tray(self) -> Tray {
 pub fn Desk.bout(self) -> Bout { @duels.showing() else @career.in_hand }
 
 pub fn Desk.after(self, step: Step) -> Desk {
-  spec terms = @bout().terms
-  spec was = @bout().game()
-  spec now = result.bout().game()
+  // The awards and the record
   claim is_fair_career(@career, result.career) and is_fair_duels(@duels, result.duels)
 
-  // Nothing done in a duel changes the case in hand, its help or any award.
-  claim if result.tray() == :duel or step is :switch_to(_) { identical(result.career, @career) }
+  // The two games
+  claim promises.keeps_games_apart(self, step, result)
+  claim promises.shows_picked_game(self, step, result)
 
-  // Nor does a case, or switching, change the duel or the record.
-  claim if result.tray() == :case or step is :switch_to(_) {
-    result.duels.in_hand == @duels.in_hand and identical(result.duels.record, @duels.record)
-  }
+  // Making and losing moves
+  claim promises.makes_chosen_move(self, step, result)
+  claim promises.makes_no_other_move(self, step, result)
+  claim promises.loses_moves_only_on_request(self, step, result)
+  claim promises.goes_back_as_asked(self, step, result)
 
-  // Each way of picking a game shows that one, and nothing else changes which is showing.
-  claim match step {
-    :open(case) => result.tray() == :case and result.career.case() == case
-    :start_duel(chosen) => result.duels.showing() == Bout { terms: chosen }
-    :switch_to(tray) => result.tray() == if @duels.in_hand is none { :case } else { tray }
-    else => result.tray() == @tray() and result.bout().terms == terms
-  }
+  // Help
+  claim promises.counts_help_shown(self, result)
+  claim promises.counts_no_other_help(self, result)
+  claim promises.forgives_help_only_in_new_run(self, step, result)
+  claim promises.starts_again_unhelped(self, step, result)
 
-  // Neither a sketch nor the help that's on show follows the player to another game.
-  claim if result.tray() != @tray() or step is :start_duel(_) {
-    result.sketch is none and result.help is none
-  }
+  // The pencil
+  claim promises.saves_nothing_in_pencil(self, step, result)
+  claim promises.inks_the_sketch(self, step, result)
 
-  // In pencil, nothing that the player does is saved, short of inking it in or picking another
-  // game.
-  claim if @sketch is not none and not step.picks_game() and step is not :answer | :ink_in {
-    identical(result.career, @career) and identical(result.duels, @duels)
-  }
-
-  // A real move is only lost when the player asks for that, with the pencil down or in a dialog.
-  claim match step {
-    :take_back | :rewind_to(_) | :start_again => @sketch is none or now.extends(was)
-    :open(case) if case == @career.case() and @career.in_hand.game().ending() is none =>
-      identical(result.career, @career)
-    :open(_) => result.career.in_hand.lines.is_empty() and not result.career.in_hand.had_help
-    :start_duel(_) | :switch_to(_) => true
-    else => now.extends(was)
-  }
-
-  // Going back keeps just the moves before the one that's named.
-  claim if step is :rewind_to(number) and @sketch is none and 1 <= number <= was.moves.size {
-    now.moves == was.moves[..number - 1]
-  }
-
-  // Taking back drops one move of the player's, and any answer to it. It never undoes his opening.
-  claim if step == :take_back and @sketch is none {
-    if was.moves.size < terms.first_move() {
-      now == was
-    } else {
-      was.extends(now)
-        and terms.is_human(now.petition.turn)
-        and 1 <= was.moves.size - now.moves.size <= if terms.opponent == :friend { 1 } else { 2 }
-    }
-  }
-
-  // With the pencil down, starting again always begins a run with no moves and no help.
-  claim if step == :start_again and @sketch is none {
-    result.bout().lines.is_empty()
-      and not result.bout().had_help
-      and result.help is none
-      and result.sketch is none
-  }
-
-  // Help that's on show is always on the record, and friends get none.
-  claim if @help is none or @bout().had_help { result.help is none or result.bout().had_help }
-  claim if @help is none and terms.opponent == :friend { result.help is none }
-
-  // Nothing else counts as help, so the pencil is free.
-  claim if result.bout().had_help and not @bout().had_help and result.tray() == @tray() {
-    result.help is not none or now.moves.size < was.moves.size
-  }
-
-  // Help is only forgiven by starting again, or by taking back every move of the player's.
-  claim if @bout().had_help and not result.bout().had_help and not step.picks_game() {
-    @sketch is none
-      and (step == :start_again or now.moves.size < min(was.moves.size, terms.first_move()))
-  }
-
-  // With the pencil down, a choice that the rules allow is really made.
-  claim if step is :choose(line) and @sketch is none and terms.awaits_human(was) {
-    if was.petition.can_use(was.book, line) { result.bout().lines == was.lines() + [line] }
-  }
-
-  // An official answers with one move of his own choosing, and nobody else moves for him. Nor does
-  // the page ever move for a person.
-  claim if step == :answer and terms.awaits_page(was) {
-    now.moves.size == was.moves.size + 1
-      and terms.opponent.would_play(was.book, was.petition, now.moves[was.moves.size].line)
-  }
-
-  claim if now.moves.size > was.moves.size and result.tray() == @tray() and step != :ink_in {
-    if terms.is_human(was.petition.turn) {
-      @sketch is none and step == Step.choose(now.moves[was.moves.size].line)
-    } else {
-      step == :answer
-    }
-  }
-
-  // Inking puts the pencil down and plays the sketch, and neither counts as help nor forgives any.
-  claim if step == :ink_in {
-    if @sketch is some(lines) and not lines.is_empty() {
-      result.sketch is none
-        and result.bout().had_help == @bout().had_help
-        and is_inked(terms, was, lines, now)
-        and (now.moves.size == was.moves.size + lines.size
-          or is_out_of_the_question(terms, now, lines[now.moves.size - was.moves.size]))
-    } else {
-      identical(result, self)
-    }
-  }
-
-  // Whatever is penciled, inking never makes an official play worse than he does.
-  claim if step == :ink_in {
-    every i in was.moves.size..now.moves.size {
-      move = now.moves[i]
-      terms.is_human(move.before.turn)
-        or terms.opponent.would_play(was.book, move.before, move.line)
-    }
-  }
-
-  // In pencil, every move is the player's.
-  bare = Desk { career: @career, duels: @duels }
+  // A step that applies puts away the sketch and the help that's on show, unless it sets them
+  // again. So each starts from a desk that has only what's saved.
+  var cleared = Desk { career: @career, duels: @duels }
   match (@sketch, step) {
-    (some(lines), :choose(line)) => Desk { ..bare, sketch: lines + [line] }
-    (some(lines), :take_back) => Desk { ..bare, sketch: lines[..max(lines.size - 1, 0)] }
-    (some(_), :start_again) => Desk { ..bare, sketch: [] }
-    (some(_), :toggle_pencil) => bare
-    (some(lines), :ink_in) if not lines.is_empty() => {
-      var inked = copy bare
-      inked.keep(with_inked(@bout(), lines))
-      inked
-    }
-    (some(_), :ink_in | :ask_for(_) | :reseal_plan | :rewind_to(_)) => self
+    // In pencil the player moves for both sides, and only the sketch changes.
+    (some(lines), :choose(line)) => cleared.sketch = lines + [line]
+    (some(lines), :take_back) => cleared.sketch = lines[..max(lines.size - 1, 0)]
+    (some(_), :start_again) => cleared.sketch = []
+    (some(_), :toggle_pencil) => {}
+    (some(lines), :ink_in) if not lines.is_empty() => cleared.keep(with_inked(@bout(), lines))
+    (some(_), :ink_in | :ask_for(_) | :reseal_plan | :rewind_to(_)) => return self
     (none, _) | (_, :answer | :open(_) | :start_duel(_) | :switch_to(_)) =>
-      in_ink(bare, step) else self
+      return with_pencil_down(cleared, step) else self
   }
+
+  cleared
 }
 
-// Every move that was made is kept, and those that follow are the first of the sketch, in order.
-// Any of an official's is the very move that he would have answered with.
-spec fn is_inked(terms: Terms, was: Game, sketch: [Line], now: Game) -> Bool {
-  now.extends(was)
-    and now.moves.size <= was.moves.size + sketch.size
-    and every i in was.moves.size..now.moves.size {
-      move = now.moves[i]
-      move.line == sketch[i - was.moves.size]
-        and (terms.is_human(move.before.turn)
-          or terms.opponent.reply(was.book, move.before) == move.line)
-    }
-}
-
-// The only reasons to stop inking: the rules forbid this move, or an official would make another.
-spec fn is_out_of_the_question(terms: Terms, game: Game, line: Line) -> Bool {
-  not game.petition.can_use(game.book, line)
-    or (terms.awaits_page(game) and terms.opponent.reply(game.book, game.petition) != line)
-}
-
-// This is given a desk without its sketch, so it can't mistake that for the real game. It returns
-// none if the step doesn't apply.
-fn in_ink(take desk: Desk, step: Step) -> Desk? {
+// What a step does with the pencil down, or none if it doesn't apply. This is given a desk without
+// its sketch, so it can't mistake that for the real game.
+fn with_pencil_down(take desk: Desk, step: Step) -> Desk? {
   bout = desk.bout()
   (terms, game) = (bout.terms, bout.game())
   turn = game.petition.turn
@@ -253,15 +132,14 @@ fn with_inked(start: Bout, sketch: [Line]) -> Bout {
   spec was = start.game()
   spec now = result.game()
   claim result.terms == start.terms and result.had_help == start.had_help
-  claim is_inked(start.terms, was, sketch, now)
-  claim now.moves.size == was.moves.size + sketch.size
-    or is_out_of_the_question(start.terms, now, sketch[now.moves.size - was.moves.size])
+  claim promises.is_inked(start.terms, was, sketch, now)
+  claim promises.stops_for_good_reason(start.terms, was, sketch, now)
 
   var bout = copy start
   for done, line in sketch {
     invariant bout.terms == start.terms and bout.had_help == start.had_help
     invariant bout.game().moves.size == was.moves.size + done
-    invariant is_inked(start.terms, was, sketch, bout.game())
+    invariant promises.is_inked(start.terms, was, sketch, bout.game())
 
     game = bout.game()
     if not bout.terms.allows(game.book, game.petition, line) { break }
