@@ -1,11 +1,13 @@
 import browser
 import widgets/tabs
 import ./career { is_fair_career }
+import ./damage
 import ./desk { Desk }
 import ./duels { is_fair_duels }
 import ./keys
 import ./office
 import ./remarks { remark }
+import ./saves
 import ./sounds
 import ./views/board { Board }
 import ./views/guide { Briefing }
@@ -18,24 +20,24 @@ import ./views/turn { Turn }
 
 // No handler or task can save a career or a duel but one that a step has made, so the claims in
 // desk.stet cover any control that's added later.
-claim before office.save_career(was, now) { is_fair_career(was, now) }
-claim before office.save_duels(was, now) { is_fair_duels(was, now) }
+claim before saves.save_career(was, now) { is_fair_career(was, now) }
+claim before saves.save_duels(was, now) { is_fair_duels(was, now) }
 
-claim before office.save_career(was, now) {
+claim before saves.save_career(was, now) {
   any Desk.after(seen, _) returned next {
     identical(was, seen.career) and identical(now, next.career)
   }
 }
 
-claim before office.save_duels(was, now) {
+claim before saves.save_duels(was, now) {
   any Desk.after(seen, _) returned next {
     identical(was, seen.duels) and identical(now, next.duels)
   }
 }
 
-claim never uses Storage.set except [office.save_career, office.save_duels, sounds.toggle]
-claim never uses office.save_career except [office.act]
-claim never uses office.save_duels except [office.act]
+claim never uses Storage.set except [saves.save_career, saves.save_duels, sounds.toggle]
+claim never uses saves.save_career except [office.act]
+claim never uses saves.save_duels except [office.act]
 
 // How far down the page the window reaches. The page is kept that long, since if it got shorter
 // the browser would scroll it back, and the buttons would move.
@@ -60,7 +62,7 @@ view Page() {
     on.keydown={keys.press(event)}
   >
     <Masthead/>
-    if office.duels.in_hand is none {
+    if saves.duels.in_hand is none {
       <Table/>
     } else {
       <tabs.Panel id="trays"><Table/></tabs.Panel>
@@ -88,7 +90,7 @@ view Table() {
     </div>
     <div class="right">
       // The notice has his place, so that it covers no control, and moves none when it goes.
-      if office.are_awards_lost or office.is_record_lost {
+      if not damage.lost.is_empty() {
         <Notice/>
       } else {
         <Adversary

@@ -1,56 +1,19 @@
-// The page's state, and everything that changes it.
-import storage
-import ./career { Career, loses_awards, read_career }
+// The state of the table: the game that's showing, the pencil and the help. Every control goes
+// through `act`.
+import ./cues { cues_for }
+import ./damage
 import ./desk { Desk, Help, Step }
-import ./duels { Duels, loses_record, read_duels }
 import ./outlook { Prospect, foresee }
 import ./rulebook { Line }
+import ./saves
 import ./sounds
 
 // The opponent needs no time to think, but the player needs time to see what happened.
 const deliberation = 1400ms
 
-live saved =
-  storage.slot("career", Career(), from_text: read_career, on.outside_change: receive_career())
-
-live saved_duels =
-  storage.slot("duels", Duels(), from_text: read_duels, on.outside_change: receive_duels())
-
-pub live career = @saved.value
-pub live duels = @saved_duels.value
-
-// What has started afresh from a damaged save. The page says so until that's dismissed or the
-// player moves, even if the save has been replaced by then.
-pub var are_awards_lost = false
-pub var is_record_lost = false
-
-pub fn dismiss_notice() {
-  @are_awards_lost = false
-  @is_record_lost = false
-}
-
-// These run whenever the page takes a save that it didn't write. A slot that already has a value
-// keeps it in place of text that it can't read, and then nothing is lost.
-fn receive_career() {
-  clear_desk()
-  text = Storage.get(:local, "career") else return
-  if @career.awards.is_empty() and loses_awards(text) { @are_awards_lost = true }
-}
-
-fn receive_duels() {
-  clear_desk()
-  text = Storage.get(:local, "duels") else return
-  if @duels.record.is_empty() and loses_record(text) { @is_record_lost = true }
-}
-
-task receive_first_saves {
-  receive_career()
-  receive_duels()
-}
-
-live bare_desk = Desk { career: @career, duels: @duels }
-pub live tray = @bare_desk.tray()
-pub live bout = @bare_desk.bout()
+live saved_desk = Desk { career: saves.career, duels: saves.duels }
+pub live tray = @saved_desk.tray()
+pub live bout = @saved_desk.bout()
 pub live terms = @bout.terms
 
 // The game as it really stands, which is all that the opponent sees.
@@ -74,7 +37,7 @@ pub live is_sketching = @sketch is not none
 pub live game = @inked.continued(@sketch else [])
 
 // Whether inking has stopped short of the sketch's end. The page says so until the player goes on.
-pub var is_ink_cut_short = false
+pub var shows_inking_note = false
 
 // The moves that the player may make now.
 pub live choices = if @is_sketching or @awaits_human { @game.choices() } else { [] }
@@ -105,50 +68,37 @@ pub live preview = @choices.first_where(move => move.line == @considered)
 pub fn consider(line: Line?) { @considered = line }
 
 // Clears what belonged to the position that has just been left.
-fn clear_desk() {
+pub fn clear_desk() {
   @help = none
   @considered = none
   @sketch = none
-  @is_ink_cut_short = false
+  @shows_inking_note = false
 }
 
 pub fn act(step: Step) {
-  seen = Desk { career: @career, duels: @duels, sketch: @sketch, help: @help }
+  seen = Desk { career: saves.career, duels: saves.duels, sketch: @sketch, help: @help }
   next = seen.after(step)
   if next == seen { return }
 
-  is_cut_short = match step {
-    :ink_in => next.bout().game().moves.size < @game.moves.size
-    :answer => @is_ink_cut_short
-    else => false
-  }
+  cues = cues_for(seen, step, next, @shows_inking_note)
 
-  // This comes before saving, which may find fresh damage.
-  if step is :choose(_) | :ink_in and next.sketch is none { dismiss_notice() }
+  // What's out of date goes before saving, since that may find fresh damage to tell of.
+  if cues.dismisses_notice { damage.dismiss_notice() }
   clear_desk()
-  if next.career != seen.career { save_career(seen.career, next.career) }
-  if next.duels != seen.duels { save_duels(seen.duels, next.duels) }
-  if @career != next.career or @duels != next.duels { return }
+
+  // If another tab got there first, the page now shows that tab's game, and the step's sketch, help
+  // and cues don't belong to it.
+  if not saves.save_changes(seen, next) { return }
+
   @sketch = next.sketch
   @help = next.help
-  @is_ink_cut_short = is_cut_short
-  if step is :choose(_) | :answer | :ink_in and not @is_sketching {
-    sounds.play_last_move(@terms, @inked)
-  }
-}
-
-// If another tab has got there first, this change was meant for a game that's gone, and is dropped.
-fn save_career(was: Career, now: Career) {
-  @saved.change(it => if it == was { it = copy now })
-}
-
-fn save_duels(was: Duels, now: Duels) {
-  @saved_duels.change(it => if it == was { it = copy now })
+  @shows_inking_note = cues.shows_inking_note
+  if cues.sounds_last_move { sounds.play_last_move(@terms, @inked) }
 }
 
 task answer_as_opponent {
   run while @awaits_page
-  restart on @career, @duels
+  restart on saves.career, saves.duels
 
   await sleep(deliberation)
   act(:answer)

@@ -3,6 +3,8 @@ import json
 import test_tabs { BrowserTab, css, role, wait }
 import ./playing { choose, open_case, open_office, play, slip, start_duel, status }
 import ./bout { Terms }
+import ./career { Career }
+import ./duels { Duels }
 import ./files
 
 with test_tabs

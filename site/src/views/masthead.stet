@@ -5,6 +5,7 @@ import ../bout { Bout, Terms }
 import ../cases { Case }
 import ../desk { Tray }
 import ../office
+import ../saves
 import ../sounds
 import ./cabinet { Cabinet }
 import ./challenge { Challenge }
@@ -27,12 +28,12 @@ pub view Masthead() {
 
   <header>
     <h1>"Referred " <em>"to Another"</em> " Ministry"</h1>
-    if office.duels.in_hand is some(duel) { <Trays duel={duel}/> }
+    if saves.duels.in_hand is some(duel) { <Trays duel={duel}/> }
     <div class="buttons">
       <button on.click={@shows_cabinet = true}>
         <Icon name={icons.archive}/>
         <span>"Case files"</span>
-        <small>"{office.career.awards.size} of {Case.all.size} won"</small>
+        <small>"{saves.career.awards.size} of {Case.all.size} won"</small>
       </button>
       <button on.click={@shows_challenge = true}>
         <Icon name={icons.swords}/><span>"New duel"</span>
@@ -51,10 +52,10 @@ pub view Masthead() {
   </header>
   if @shows_guide { <Guide on.close={@shows_guide = false}/> }
   if @shows_challenge {
-    <Challenge duels={office.duels} on.start={start(value)} on.close={@shows_challenge = false}/>
+    <Challenge duels={saves.duels} on.start={start(value)} on.close={@shows_challenge = false}/>
   }
   if @shows_cabinet {
-    <Cabinet career={office.career} on.pick={pick(value)} on.close={@shows_cabinet = false}/>
+    <Cabinet career={saves.career} on.pick={pick(value)} on.close={@shows_cabinet = false}/>
   }
 }
 
@@ -70,7 +71,7 @@ view Trays(duel: Bout) {
   >
     view label(tray) {
       if tray == :case {
-        <i>"Case: "</i>{office.career.case().title}
+        <i>"Case: "</i>{saves.career.case().title}
       } else {
         <i>"Duel: "</i>{duel.terms.papers.title()}
       }

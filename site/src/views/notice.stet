@@ -1,5 +1,5 @@
 // Tells the player what has started afresh from a damaged save.
-import ../office
+import ../damage
 
 table notice_text(are_awards_lost: Bool, is_record_lost: Bool) -> Str {
   true  | true  => "Your awards and your record couldn’t be read, and have started afresh."
@@ -9,7 +9,7 @@ table notice_text(are_awards_lost: Bool, is_record_lost: Bool) -> Str {
 
 pub view Notice() {
   <div class="notice paper" role="alert">
-    <p>{notice_text(office.are_awards_lost, office.is_record_lost)}</p>
-    <button class="small" on.click={office.dismiss_notice()}>"Dismiss"</button>
+    <p>{notice_text(damage.lost.has(:career), damage.lost.has(:duels))}</p>
+    <button class="small" on.click={damage.dismiss_notice()}>"Dismiss"</button>
   </div>
 }

@@ -6,6 +6,7 @@ import ../ministries { Side }
 import ../office
 import ../opponents { Opponent }
 import ../outlook { fatal_slip }
+import ../saves
 import ../wording
 import ./marks { ActionMark }
 import ./record { Record }
@@ -41,7 +42,7 @@ view Business() {
         }
       </p>
     }
-    if office.is_ink_cut_short {
+    if office.shows_inking_note {
       <p class="note" role="status">
         "The inking stopped where you penciled a move that he wouldn’t make."
       </p>
@@ -117,7 +118,7 @@ view Congratulations() {
   </p>
   if office.tray == :case { <NextCase/> }
   if office.terms.papers is :file(number) {
-    <Record duels={office.duels}/>
+    <Record duels={saves.duels}/>
     if not office.bout.had_help {
       <NextFile opponent={office.terms.opponent} after={number}/>
     }
@@ -125,7 +126,7 @@ view Congratulations() {
 }
 
 view NextFile(opponent: Opponent, after: FileNumber) {
-  if office.duels.next_file(opponent, after) is some(next) {
+  if saves.duels.next_file(opponent, after) is some(next) {
     <button
       class="primary"
       on.click={office.act(:start_duel(Terms { papers: :file(next), opponent }))}
@@ -138,7 +139,7 @@ view NextFile(opponent: Opponent, after: FileNumber) {
 }
 
 view NextCase() {
-  if office.career.next_case() is some(next) {
+  if saves.career.next_case() is some(next) {
     <button class="primary" on.click={office.act(:open(next))}>"Next case: {next.title}"</button>
   } else {
     <p>"Every case is closed. The ministries have nothing left to refer."</p>
