@@ -1,7 +1,9 @@
 import json
 import test_tabs { BrowserTab, css, open_tab, role, wait }
 import ./cases { Case }
-import ./playing { open_office, choose, open_cabinet, open_case, play, status }
+import ./playing {
+  Aid, choose, move_with_help, open_cabinet, open_case, open_office, play, slip, status,
+}
 
 with test_tabs
 
@@ -92,7 +94,7 @@ test "the petition shows its seal, and the slip brackets each errand" {
   play(tab, ["Settle, back to Forms"])
   choose(tab, "Refer to Birds")
   expect tab.texts(css(".seals strong")) == ["Returns to Bells"]
-  expect tab.texts(css(".slip .entry")) == [
+  expect slip(tab) == [
     "You refer to Haste",
     "He forwards to Forms",
     "You settle, back to Forms",
@@ -127,11 +129,11 @@ test "taking back undoes your move and his answer, whether or not he has given i
   tab = open_office()
   play(tab, ["Refer to Haste", "Settle, back to Forms"])
   tab.click("Take back")
-  expect tab.texts(css(".slip .entry")) == ["You refer to Haste", "He forwards to Forms"]
+  expect slip(tab) == ["You refer to Haste", "He forwards to Forms"]
   choose(tab, "Settle, back to Forms")
   tab.click("Take back")
   wait(5s)
-  expect tab.count(css(".slip .entry")) == 2 and tab.count(css(".spent")) == 2
+  expect slip(tab).size == 2 and tab.count(css(".spent")) == 2
   expect tab.texts(css(".seals strong")) == ["Returns to Forms"]
 }
 
@@ -203,27 +205,14 @@ test "an errand inside an errand unwinds from the top, and his desk doesn't coun
 test "a win is filed in the cabinet, with a distinction only if there was no help" {
   set_time_limit(120s)
   tab = open_office()
-  help = each("none", "hint", "plan", "take back")
-  play(tab, ["Forward to Tea"])
-  match help {
-    "hint" => tab.click("Get a hint")
-    "plan" => {
-      tab.click("Read his plan")
-      tab.click("Reseal it")
-    }
-    "take back" => {
-      play(tab, ["Refer to Fog"])
-      tab.click("Take back")
-    }
-    else => {}
-  }
-
+  aid = each(Aid.all)
+  move_with_help(tab, "Forward to Tea", aid)
   play(tab, ["Forward to Ink"])
   tab.click("Next case: The Window")
   tab.reload()
   expect tab.is_visible("Petition No. 2") and tab.is_visible("1 of 16 won")
   open_cabinet(tab)
-  expect tab.texts(css(".award")) == [if help == "none" { "Distinction" } else { "Granted" }]
+  expect tab.texts(css(".award")) == [if aid == :nothing { "Distinction" } else { "Granted" }]
 }
 
 test "a game survives a reload in his turn, and being picked from the cabinet again" {
@@ -240,7 +229,7 @@ test "with two tabs open, the Secretary still answers just once" {
   second.click("Get a hint")
   play(first, ["Forward to Tea"])
   for tab in [first, second] {
-    expect tab.texts(css(".slip .entry")) == ["You forward to Tea", "He forwards to Rain"]
+    expect slip(tab) == ["You forward to Tea", "He forwards to Rain"]
     expect tab.count(css(".hinted")) == 0
   }
 }
@@ -397,7 +386,7 @@ test "a double click makes one move" {
   tab = open_office()
   tab.double_click(css("#forms .words", text: "Forward to Tea"))
   wait(2s)
-  expect tab.texts(css(".slip .entry")) == ["You forward to Tea", "He forwards to Rain"]
+  expect slip(tab) == ["You forward to Tea", "He forwards to Rain"]
 }
 
 test "after any jumble of clicks, one option is worn out for each move on the slip" {
@@ -406,7 +395,7 @@ test "after any jumble of clicks, one option is worn out for each move on the sl
   for _ in 0..8 {
     tab.run_random_steps(10)
     tab.press("escape")
-    expect tab.count(css(".spent")) == tab.count(css(".slip .entry"))
+    expect tab.count(css(".spent")) == slip(tab).size
   }
 }
 
@@ -499,7 +488,7 @@ test "starting again in pencil starts the sketch again, and leaves the real game
   play(tab, ["Refer to Fog", "Forward to Forms"])
   tab.click("Start again")
   expect tab.stored(:local, "career") == saved
-  expect tab.texts(css(".slip .entry")) == ["You forward to Tea", "He forwards to Rain"]
+  expect slip(tab) == ["You forward to Tea", "He forwards to Rain"]
   expect tab.is_visible("Rub out the pencil") and tab.is_disabled("Start again")
 }
 
@@ -522,7 +511,7 @@ test "a key that's still down when he has answered doesn't make your next move" 
   wait(2s)
   tab.key_repeat("2")
   tab.key_up("2")
-  expect tab.texts(css(".slip .entry")) == ["You forward to Tea", "He forwards to Rain"]
+  expect slip(tab) == ["You forward to Tea", "He forwards to Rain"]
 }
 
 test "a plan that's longer than the window opens at its first move" {
@@ -597,7 +586,7 @@ test "a plan that ends on the shelf says so" {
   tab = open_office()
   open_case(tab, "The Bench")
   play(tab, ["Refer to Keys"])
-  expect tab.texts(css(".slip .entry")) == ["You refer to Keys", "He forwards to Forms"]
+  expect slip(tab) == ["You refer to Keys", "He forwards to Forms"]
   tab.click("Read his plan")
   expect tab.texts(css(".conclusion"))
     == ["It ends on a shelf, and nobody gets the seal. He can live with that."]

@@ -1,7 +1,8 @@
 // These play duels on the page.
 import test_tabs { css, role, wait }
 import ./playing {
-  choose, follow_hints, open_case, open_challenge, open_office, play, slip, status, start_duel,
+  choose, follow_hints, open_case, open_challenge, open_office, play, record, slip, status,
+  start_duel,
 }
 
 with test_tabs
@@ -230,6 +231,5 @@ test "a file that's won between friends isn't recorded, and offers nothing next"
   ])
   expect status(tab) == "Granted! Keys has won." and tab.count(css(".business > button")) == 0
   expect (tab.stored(:local, "duels") else "").contains(`"record":[]`)
-  open_challenge(tab)
-  expect tab.texts(css("dialog dd")) == ["0", "0", "0"]
+  expect record(tab) == ["0", "0", "0"]
 }

@@ -1,10 +1,9 @@
-import ./career { Career }
-import ./duels { Duels }
+import ./fixtures { new_desk }
 
 // The cues for the last of these steps in The Goose, as whether it dismisses the notice, is heard,
 // and leaves the note about inking on show.
 fn last_cues(steps: List<Step>, had_inking_note: Bool) -> (Bool, Bool, Bool) {
-  var desk = Desk { career: Career(), duels: Duels() }, cues = Cues {}
+  var desk = new_desk(), cues = Cues {}
   for step in steps {
     next = desk.after(step)
     cues = cues_for(desk, step, next, had_inking_note)

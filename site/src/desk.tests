@@ -1,4 +1,5 @@
 import ./bout { Papers }
+import ./fixtures { new_desk }
 import ./game { Game }
 import ./opponents { Opponent }
 import ./search
@@ -10,7 +11,7 @@ fn after_all(start: Desk, steps: [Step]) -> Desk {
 }
 
 fn new_duel(papers: Papers, opponent: Opponent) -> Desk {
-  Desk { career: Career(), duels: Duels() }.after(:start_duel(Terms { papers, opponent }))
+  new_desk().after(:start_duel(Terms { papers, opponent }))
 }
 
 fn first_open_line(desk: Desk) -> Line { desk.bout().game().choices()[0].line }
@@ -34,7 +35,7 @@ test "friends move for both sides, take back one move at a time, and get no help
 }
 
 test "a duel on the case in hand leaves it alone, even while it waits for his answer" {
-  in_case = Desk { career: Career(), duels: Duels() }.after(:choose(1))
+  in_case = new_desk().after(:choose(1))
   terms = Terms { papers: :case(:goose), opponent: :secretary }
   won = after_all(in_case, [:start_duel(terms), :ask_for(:hint), :choose(1), :answer, :choose(0)])
   expect won.bout().game().ending() == :granted(:ink) and won.career == in_case.career
@@ -54,13 +55,13 @@ fn penciled(start: Desk, lines: [Line]) -> Desk {
 }
 
 test "there's nothing to ink with the pencil down, or in an empty sketch" {
-  hinted = Desk { career: Career(), duels: Duels() }.after(:ask_for(:hint))
+  hinted = new_desk().after(:ask_for(:hint))
   desk = each(hinted, penciled(hinted, []))
   expect desk.after(:ink_in) == desk
 }
 
 test "a blunder that's penciled for an official isn't inked, and wins nothing" {
-  start = each(Desk { career: Career(), duels: Duels() }, new_duel(:case(:goose), :junior))
+  start = each(new_desk(), new_duel(:case(:goose), :junior))
 
   // At Tea, he would be forwarding it to the player's desk.
   expect penciled(start, [1, 0]).after(:ink_in) == start.after(:choose(1))
@@ -113,7 +114,7 @@ test "inking does just what entering the moves by hand would" (
     :start_duel(terms)
   }
 
-  var start = after_all(Desk { career: Career(), duels: Duels() }, [pick, :answer])
+  var start = after_all(new_desk(), [pick, :answer])
   if had_hint { start = start.after(:ask_for(:hint)) }
   sketch = sketch_from(start.bout().game(), length, strays)
   expect penciled(start, sketch).after(:ink_in) == entered_by_hand(start, sketch)
@@ -122,7 +123,7 @@ test "inking does just what entering the moves by hand would" (
 test "every case's whole winning line is inked, but no other move of his, however good" {
   set_time_limit(120s)
   case = each(Case.all)
-  start = Desk { career: Career(), duels: Duels() }.after(:open(case))
+  start = new_desk().after(:open(case))
   sketch = sketch_from(start.bout().game(), case.moves, [])
   won = penciled(start, sketch).after(:ink_in)
   expect won.career.in_hand.lines == sketch and won.career.awards.get(case) == :distinction

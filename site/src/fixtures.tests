@@ -1,7 +1,12 @@
-// Small rulebooks that are written by hand, and a plain search, for the tests to share.
+// A new player's desk, small rulebooks and a plain search, for the tests to share.
+import ./career { Career }
+import ./desk { Desk }
+import ./duels { Duels }
 import ./ministries { Ministry, Wax }
 import ./petition { Petition }
 import ./rulebook { Action, Line, Option, Rulebook, option_count, slot, tops }
+
+pub fn new_desk() -> Desk { Desk { career: Career(), duels: Duels() } }
 
 // These actions apply under any seal. The lines that are left over never apply.
 pub fn book_of(ministries: [(Ministry, List<Action>)]) -> Rulebook {

@@ -1,18 +1,14 @@
 // The proofs stop at the controls, so these check that each one is joined to the right step.
 import json
-import test_tabs { BrowserTab, css, role, wait }
-import ./playing { choose, open_case, open_office, play, slip, start_duel, status }
+import test_tabs { css, role, wait }
+import ./playing {
+  Aid, choose, move_with_help, open_case, open_office, play, saved_career, slip, start_duel, status,
+}
 import ./bout { Terms }
-import ./career { Career }
 import ./duels { Duels }
 import ./files
 
 with test_tabs
-
-fn saved_career(tab: BrowserTab) -> Career {
-  text = tab.stored(:local, "career") else panic("nothing is saved")
-  json.try_decode<Career>(text) else panic("what's saved can't be read")
-}
 
 test "however a sketch ends, each control does the same to what's saved" {
   set_time_limit(120s)
@@ -62,7 +58,7 @@ test "a second tab's move rubs out the pencil, and none of the sketch is inked" 
   second.click("Think ahead in pencil")
   play(second, ["Forward to Tea", "Forward to Ink"])
   play(first, ["Refer to Haste"])
-  expect second.texts(css(".slip .entry")) == ["You refer to Haste", "He forwards to Forms"]
+  expect slip(second) == ["You refer to Haste", "He forwards to Forms"]
   expect second.is_visible("Think ahead in pencil") and second.is_visible("0 of 16 won")
 }
 
@@ -195,27 +191,9 @@ test "he still answers if another tab has added to the record while he was think
   expect (tab.stored(:local, "duels") else "").contains(`["deputy",7]`)
 }
 
-// Makes one move, with this help before or after it.
-fn move_with_help(tab: BrowserTab, help: Str, move: Str) {
-  match help {
-    "hint" => tab.click("Get a hint")
-    "plan" => {
-      tab.click("Read his plan")
-      tab.click("Reseal it")
-    }
-    else => {}
-  }
-
-  play(tab, [move])
-  if help == "take back" {
-    choose(tab, "Forward to Bells")
-    tab.click("Take back")
-  }
-}
-
 test "after a move in a case, with or without help, Start again begins a run that earns a distinction" {
   tab = open_office()
-  move_with_help(tab, each("none", "hint", "plan", "take back"), "Forward to Tea")
+  move_with_help(tab, "Forward to Tea", each(Aid.all), is_early: true)
   expect slip(tab) == ["You forward to Tea", "He forwards to Rain"]
   tab.click("Start again")
   if each(false, true) { tab.reload() }
@@ -230,7 +208,7 @@ test "after a move in a duel, with or without help, Start again begins a run tha
   tab = open_office()
   start_duel(tab, :file(2), :junior)
   wait(2s)
-  move_with_help(tab, each("none", "hint", "plan", "take back"), "Settle, back to Forms")
+  move_with_help(tab, "Settle, back to Forms", each(Aid.all), is_early: true)
   expect slip(tab).size == 3
   tab.click("Start again")
   expect slip(tab).is_empty()

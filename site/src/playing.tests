@@ -1,11 +1,23 @@
 // Steps for the page tests to share.
+import json
 import test_tabs { BrowserTab, css, open_blank_tab, role, wait }
 import ./bout { Papers }
+import ./career { Career }
 import ./opponents { Opponent }
 
-// It's muted, since any sound would move the test to Chromium, which is slower.
-pub fn open_office() -> BrowserTab {
+pub fn open_office() -> BrowserTab { visit_muted(open_blank_tab()) }
+
+// A window that's narrower than a tablet's is a phone's, and has a touch screen.
+pub fn open_window(width: Int, height: Int) -> BrowserTab {
   tab = open_blank_tab()
+  if width < 700 { tab.add_touch_screen() }
+  tab.resize(width, height)
+  tab.set_reduced_motion(true)
+  visit_muted(tab)
+}
+
+// Any sound would move the test to Chromium, which is slower.
+fn visit_muted(take tab: BrowserTab) -> BrowserTab {
   tab.store(:local, "muted", "true")
   tab.visit("/")
   tab
@@ -13,12 +25,17 @@ pub fn open_office() -> BrowserTab {
 
 pub fn choose(tab: BrowserTab, move: Str) { tab.click(css(".choice strong", text: move)) }
 
-// Makes each move, and waits for the Secretary's answer to it.
+// Makes each move, and waits for an official's answer to it.
 pub fn play(tab: BrowserTab, moves: [Str]) {
   for move in moves {
     choose(tab, move)
     wait(2s)
   }
+}
+
+pub fn pencil(tab: BrowserTab, moves: [Str]) {
+  tab.click("Think ahead in pencil")
+  for move in moves { choose(tab, move) }
 }
 
 pub fn status(tab: BrowserTab) -> Text { tab.texts(css(".turn h2")).join("") }
@@ -44,6 +61,43 @@ pub fn start_duel(tab: BrowserTab, papers: Papers, opponent: Opponent) {
 }
 
 pub fn slip(tab: BrowserTab) -> List<Text> { tab.texts(css(".slip .entry")) }
+
+// The record as New duel shows it.
+pub fn record(tab: BrowserTab) -> List<Text> {
+  open_challenge(tab)
+  expect tab.texts(css("dialog dt")) == ["Junior", "Deputy", "Secretary"]
+  counts = tab.texts(css("dialog dd"))
+  tab.click("Cancel")
+  counts
+}
+
+pub fn saved_career(tab: BrowserTab) -> Career {
+  text = tab.stored(:local, "career") else panic("nothing is saved")
+  json.try_decode<Career>(text) else panic("what's saved can't be read")
+}
+
+pub type Aid = nothing | hint | plan | take_back
+
+// Makes one move, and has some help. If that's early, the hint or the plan comes before the move,
+// and a second move, to Bells, is taken back before he can answer it.
+pub fn move_with_help(tab: BrowserTab, move: Str, aid: Aid, is_early: Bool = false) {
+  if is_early { ask_for(tab, aid) }
+  play(tab, [move])
+  if not is_early { ask_for(tab, aid) }
+  if aid == :take_back {
+    choose(tab, "Forward to Bells")
+    if not is_early { wait(2s) }
+    tab.click("Take back")
+  }
+}
+
+fn ask_for(tab: BrowserTab, aid: Aid) {
+  if aid == :hint { tab.click("Get a hint") }
+  if aid == :plan {
+    tab.click("Read his plan")
+    tab.click("Reseal it")
+  }
+}
 
 // Follows the hints to the end of the game, and returns the moves that they named.
 pub fn follow_hints(tab: BrowserTab) -> List<Text> {

@@ -1,7 +1,7 @@
 import test_tabs { BrowserTab, css, role, wait }
 import ../career { loses_awards, read_career }
 import ../duels { loses_record, read_duels }
-import ../playing { open_case, open_challenge, open_office, play, start_duel }
+import ../playing { open_case, open_office, play, record, slip, start_duel }
 
 with test_tabs
 
@@ -12,10 +12,7 @@ fn notices(tab: BrowserTab) -> List<Text> { tab.texts(css("[role=alert] p")) }
 
 // The cases that have been won, and the files on the Junior's record.
 fn wins(tab: BrowserTab) -> (Text, Text) {
-  open_challenge(tab)
-  record = tab.texts(css("dialog dd"))[0]
-  tab.click("Cancel")
-  (tab.texts(css("header small")).join(""), record)
+  (tab.texts(css("header small")).join(""), record(tab)[0])
 }
 
 fn cut_short(text: Str) -> Text { text[..text.size - 1] }
@@ -126,7 +123,7 @@ test "the notice outlasts everything but Dismiss and a real move of the player's
   start_duel(tab, :file(2), :junior)
   wait(1m)
   for key in ["p", "1"] { tab.press(key) }
-  expect notices(tab) == [both_lost] and tab.count(css(".slip .entry")) == 2
+  expect notices(tab) == [both_lost] and slip(tab).size == 2
 
   match each("dismiss", "ink", "move") {
     "dismiss" => tab.click("Dismiss")
@@ -188,8 +185,7 @@ test "there's no notice if only the games in hand, and some of the wins, can't b
   tab.store(:local, "duels", `{"in_hand":7,"is_showing":true,"record":[["deputy",7],7]}`)
   tab.reload()
   expect notices(tab).is_empty() and tab.count(role(:tab)) == 0
-  expect tab.texts(css(".petition h2")) == ["The Goose"] and tab.count(css(".slip .entry")) == 0
+  expect tab.texts(css(".petition h2")) == ["The Goose"] and slip(tab).is_empty()
   expect tab.is_visible("1 of 16 won")
-  open_challenge(tab)
-  expect tab.texts(css("dialog dd")) == ["0", "1", "0"]
+  expect record(tab) == ["0", "1", "0"]
 }

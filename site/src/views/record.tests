@@ -1,16 +1,7 @@
-import test_tabs { BrowserTab, css, wait }
-import ../playing { follow_hints, open_challenge, open_office, play, slip, start_duel }
+import test_tabs { css, wait }
+import ../playing { follow_hints, open_office, play, record, slip, start_duel }
 
 with test_tabs
-
-// The record as New duel shows it.
-fn record(tab: BrowserTab) -> List<Text> {
-  open_challenge(tab)
-  expect tab.texts(css("dialog dt")) == ["Junior", "Deputy", "Secretary"]
-  counts = tab.texts(css("dialog dd"))
-  tab.click("Cancel")
-  counts
-}
 
 test "a file is recorded once, and only when it's won with no help" {
   set_time_limit(120s)

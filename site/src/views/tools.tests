@@ -1,13 +1,10 @@
 // These ink sketches in on the page.
 import test_tabs { BrowserTab, css, wait }
-import ../playing { choose, open_case, open_office, play, slip, start_duel, status }
+import ../playing {
+  choose, open_cabinet, open_case, open_office, pencil, play, slip, start_duel, status,
+}
 
 with test_tabs
-
-fn pencil(tab: BrowserTab, moves: [Str]) {
-  tab.click("Think ahead in pencil")
-  for move in moves { choose(tab, move) }
-}
 
 fn is_all_in_ink(tab: BrowserTab) -> Bool {
   tab.is_visible("Think ahead in pencil") and tab.count(css(".penciled")) == 0
@@ -36,7 +33,7 @@ test "inking doesn't forgive a hint" {
   pencil(tab, goose_win)
   tab.press("i")
   expect tab.is_visible("You won, with a little help.")
-  tab.click(css("header button", showing: "Case files"))
+  open_cabinet(tab)
   expect tab.texts(css(".award")) == ["Granted"]
 }
 

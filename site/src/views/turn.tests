@@ -1,22 +1,11 @@
 // These check that the buttons under the choices stay where they are.
 import random
-import test_tabs { BoundingBox, BrowserTab, css, open_blank_tab, wait }
+import test_tabs { BoundingBox, BrowserTab, css, wait }
 import ../files
 import ../opponents
-import ../playing { choose, open_case, play, slip, start_duel, status }
+import ../playing { open_case, open_window, pencil, play, slip, start_duel, status }
 
 with test_tabs
-
-// A window that's narrower than a tablet's is a phone's, and has a touch screen.
-fn open_window(width: Int, height: Int) -> BrowserTab {
-  tab = open_blank_tab()
-  if width < 700 { tab.add_touch_screen() }
-  tab.store(:local, "muted", "true")
-  tab.resize(width, height)
-  tab.set_reduced_motion(true)
-  tab.visit("/")
-  tab
-}
 
 // Touches a point of the window, whatever is there.
 fn tap_at(tab: BrowserTab, x: F64, y: F64) {
@@ -52,8 +41,7 @@ test "Take back can be pressed three times on one spot, from the end of a pencil
   (width, height) = each((1280, 800), (390, 844))
   tab = open_window(width, height)
   open_case(tab, "The Pencil")
-  tab.click("Think ahead in pencil")
-  for move in [
+  pencil(tab, [
     "Refer to Birds",
     "Refer to Keys",
     "Settle, back to Birds",
@@ -61,9 +49,7 @@ test "Take back can be pressed three times on one spot, from the end of a pencil
     "Settle, back to Forms",
     "Forward to Rain",
     "Forward to Ink",
-  ] {
-    choose(tab, move)
-  }
+  ])
 
   tab.hover("Take back")
   for _ in 0..3 {
