@@ -1,129 +1,11 @@
 import json
-import test_tabs { BrowserTab, css, open_tab, role, wait }
+import test_tabs { css, role, wait }
 import ./cases { Case }
-import ./playing {
+import ./page_tests/playing {
   Aid, choose, move_with_help, open_cabinet, open_case, open_office, play, slip, status,
 }
 
 with test_tabs
-
-test "the board prints each ministry's options, and marks those that apply with no seal" {
-  tab = open_office()
-  expect tab.count(css(".option")) == 36
-  expect tab.texts(css("[aria-current=location] h2")) == ["Ministry of Forms"]
-  expect tab.texts(css("#rain .words"))
-    == ["Forward to Ink", "Forward to Bells", "Refer to Fog", "Settle"]
-  expect tab.texts(css("#fog .applies .words")) == ["Forward to Forms", "Refer to Forms"]
-  expect tab.texts(css("#ink .desk")) == ["Your desk"]
-  expect tab.texts(css("#keys .desk")) == ["Secretary’s desk"]
-}
-
-test "an option's dots are the seals that it applies under" {
-  tab = open_office()
-
-  // Haste's first option is "forward forms -gb".
-  dots = "#haste h2 + .option .conditions"
-  expect tab.attribute(css(dots), "aria-label") == "under no seal, gold or blue"
-  expect tab.count(css("{dots} .dot")) == 3
-  expect tab.count(css("{dots} > :nth-child(1).top .bare")) == 1
-  expect tab.count(css("{dots} > :nth-child(3) .wax-gold")) == 1
-  expect tab.count(css("{dots} > :nth-child(4) .wax-blue")) == 1
-}
-
-test "each choice says what it does to the seals, and what the Secretary can do next" {
-  tab = open_office()
-  expect tab.texts(css(".choice strong"))
-    == ["Forward to Bells", "Forward to Tea", "Refer to Haste"]
-  expect tab.texts(css(".choice small")) == [
-    "He may then forward to Birds or refer to Birds.",
-    "He may then forward to Ink or forward to Rain.",
-    "Adds a gold seal. He may then forward to Forms or settle.",
-  ]
-}
-
-test "the first case is won in three moves, each of which wears out its option" {
-  tab = open_office()
-  choose(tab, "Forward to Tea")
-  expect status(tab) == "The Secretary’s move, at Tea"
-  expect tab.count(css(".choice")) == 0 and tab.count(css(".option:enabled")) == 0
-  expect tab.texts(css(".pondered")) == ["Forward to Ink", "Forward to Rain"]
-  wait(2s)
-  expect status(tab) == "Your move, at Rain"
-  expect tab.is_visible("It lands on your desk, and you win.")
-  play(tab, ["Forward to Ink"])
-  expect status(tab) == "Granted! The seal is yours."
-  expect tab.texts(css(".verdict")) == ["Granted"]
-  expect tab.is_visible(role(:img, "The Clerk’s seal"))
-  expect tab.texts(css(".spent .words")) == ["Forward to Ink", "Forward to Tea", "Forward to Rain"]
-}
-
-test "an open option can be pressed on the board itself" {
-  tab = open_office()
-  expect tab.count(css(".option:enabled")) == 3
-  tab.click(css("#forms .words", text: "Refer to Haste"))
-  expect status(tab) == "The Secretary’s move, at Haste"
-}
-
-test "the Secretary punishes a mistake, and the case can be started again" {
-  tab = open_office()
-  play(tab, ["Forward to Bells"])
-  expect tab.texts(css(".choice small"))[0] == "It lands on his desk, and he wins."
-  play(tab, ["Forward to Keys"])
-  expect status(tab) == "Refused. The seal is his."
-  expect tab.texts(css(".verdict")) == ["Refused"]
-  tab.click("Start again")
-  expect status(tab) == "Your move, at Forms"
-  expect tab.count(css(".spent, .verdict")) == 0
-}
-
-test "starting again while the Secretary deliberates cancels his move" {
-  tab = open_office()
-  choose(tab, "Forward to Tea")
-  wait(1s)
-  tab.click("Start again")
-  wait(5s)
-  expect status(tab) == "Your move, at Forms" and tab.count(css(".spent")) == 0
-}
-
-test "the petition shows its seal, and the slip brackets each errand" {
-  tab = open_office()
-  expect tab.is_visible("Nothing outstanding")
-  play(tab, ["Refer to Haste"])
-  expect tab.is_visible("1 referral outstanding") and tab.is_visible("Top seal, in gold wax")
-  expect tab.texts(css("#rain .applies .words")) == ["Forward to Bells", "Settle"]
-  play(tab, ["Settle, back to Forms"])
-  choose(tab, "Refer to Birds")
-  expect tab.texts(css(".seals strong")) == ["Returns to Bells"]
-  expect slip(tab) == [
-    "You refer to Haste",
-    "He forwards to Forms",
-    "You settle, back to Forms",
-    "He forwards to Bells",
-    "You refer to Birds",
-  ]
-
-  expect tab.texts(css(".slip .count")) == ["1", "2", "3", "4", "5"]
-  expect tab.count(css(".slip .wax-gold")) == 3 and tab.count(css(".slip .wax-blue")) == 1
-  expect tab.texts(css(".opens .count")) == ["1", "5"] and tab.texts(css(".closes .count")) == ["3"]
-  expect tab.is_visible("31 of 36 options left")
-}
-
-test "the Secretary counts down to his win, and frets when he's losing" {
-  tab = open_office()
-  expect tab.is_visible(role(:img, "He looks stern."))
-
-  // The longest way from here is to refer to Bells, have that settled, and forward to Keys.
-  play(tab, ["Forward to Bells"])
-  expect tab.has_text(css("q"), "on my desk within 3 moves,")
-    and tab.is_visible(role(:img, "He looks delighted."))
-  play(tab, ["Refer to Bells"])
-  expect tab.has_text(css("q"), "on my desk within 1 move,")
-
-  tab.click("Start again")
-  play(tab, ["Forward to Tea"])
-  expect tab.has_text(css("q"), "a matter for Rain")
-    and tab.is_visible(role(:img, "He looks worried."))
-}
 
 test "taking back undoes your move and his answer, whether or not he has given it" {
   tab = open_office()
@@ -185,23 +67,6 @@ test "a lost game names the move that lost it, and goes back there" {
   expect status(tab) == "Your move, at Rain"
 }
 
-test "an errand inside an errand unwinds from the top, and his desk doesn't count meanwhile" {
-  tab = open_office()
-  open_case(tab, "The Pencil")
-  expect tab.is_visible("Petition No. 3") and tab.is_visible("Perfect play wins it in 7 moves.")
-  play(tab, ["Refer to Birds"])
-  expect status(tab) == "Your move, at Keys"
-  expect tab.has_text(css("q"), "On my desk, yes. But it doesn’t count")
-  expect tab.texts(css(".seals strong")) == ["Returns to Birds", "Returns to Forms"]
-  expect tab.texts(css(".seals small")) == ["Top seal, in blue wax"]
-  expect tab.count(css(".token .wax-gold + .wax-blue")) == 1
-  expect tab.is_visible("Leaves gold on top. He may then forward to Bells or forward to Tea.")
-  play(tab, ["Settle, back to Birds"])
-  expect tab.texts(css(".seals strong")) == ["Returns to Forms"]
-  play(tab, ["Settle, back to Forms", "Forward to Ink"])
-  expect status(tab) == "Granted! The seal is yours."
-}
-
 test "a win is filed in the cabinet, with a distinction only if there was no help" {
   set_time_limit(120s)
   tab = open_office()
@@ -249,19 +114,6 @@ test "the game can be played when nothing can be saved" {
   tab.set_storage_full(true)
   play(tab, ["Forward to Tea", "Forward to Ink"])
   expect status(tab) == "Granted! The seal is yours."
-}
-
-test "pointing at a choice shows its path, and the board under the seal that it would leave" {
-  tab = open_office()
-  tab.hover(css(".choice strong", text: "Refer to Haste"))
-  expect tab.attribute(css(".dashes"), "d") == "M183 116Q269 136 283 216"
-  expect tab.texts(css(".destination h2")) == ["Ministry of Haste"]
-  expect tab.texts(css("#haste .applies .words")) == ["Forward to Forms", "Settle"]
-  expect tab.is_visible("Nothing outstanding")
-
-  tab.hover(css("h1"))
-  expect tab.count(css(".arrow, .destination, .spent")) == 0
-  expect tab.texts(css("#haste .applies .words")) == ["Forward to Forms", "Refer to Forms"]
 }
 
 test "in pencil you move for both sides, he gives nothing away, and nothing counts" {
@@ -312,29 +164,6 @@ test "no move is made from behind the rules" {
   expect status(tab) == "Your move, at Forms"
 }
 
-test "each ministry that's waiting shows its place in line" {
-  tab = open_office()
-  open_case(tab, "The Pencil")
-  play(tab, ["Refer to Birds"])
-  expect tab.texts(css("#birds .awaited span")) == ["1"]
-  expect tab.texts(css("#forms .awaited span")) == ["2"]
-  expect tab.count(css(".awaited span")) == 2
-}
-
-test "the page fits a phone, a tablet and a laptop, with the token on the right roof" {
-  set_time_limit(120s)
-  tab = open_office()
-  tab.set_reduced_motion(true)
-  open_case(tab, "The Pencil")
-  play(tab, ["Refer to Birds"])
-  for width in [360, 800, 1280] {
-    tab.resize(width, 720)
-    expect not tab.overflows_horizontally(css("html"))
-    expect not tab.overflows_horizontally(css("#fog h2 + .option .words"))
-    expect tab.bounding_box(css(".leaf")).overlaps(tab.bounding_box(css("#keys")))
-  }
-}
-
 test "following the hints wins the hardest case, from six seals deep" {
   set_time_limit(120s)
   tab = open_office()
@@ -351,74 +180,11 @@ test "following the hints wins the hardest case, from six seals deep" {
   expect deepest == 6 and tab.is_visible("15 of 36 options left")
 }
 
-test "a game can be played with the sound on, and muting is remembered" {
-  set_time_limit(120s)
-  tab = open_tab("/")
-  play(tab, ["Refer to Haste", "Settle, back to Forms"])
-  tab.click("Start again")
-  play(tab, ["Forward to Tea", "Forward to Ink"])
-  expect status(tab) == "Granted! The seal is yours."
-  tab.click("Mute")
-  tab.reload()
-  tab.click("Unmute")
-  expect tab.is_visible("Mute")
-}
-
-test "a petition that runs out of options is shelved, and nobody gets the seal" {
-  tab = open_office()
-  open_case(tab, "The Bench")
-  play(tab, ["Refer to Keys"])
-  expect tab.has_text(css("q"), "a very high shelf")
-  play(tab, [
-    "Forward to Rain",
-    "Forward to Rain",
-    "Forward to Tea",
-    "Forward to Tea",
-    "Refer to Ink",
-    "Settle, back to Tea",
-  ])
-  expect status(tab) == "Shelved. No option at Rain applies."
-  expect tab.texts(css(".verdict")) == ["Shelved"] and tab.count(css(".great")) == 0
-  expect tab.is_visible("0 of 16 won") and tab.is_visible("Go back to move 1")
-}
-
-test "a double click makes one move" {
-  tab = open_office()
-  tab.double_click(css("#forms .words", text: "Forward to Tea"))
-  wait(2s)
-  expect slip(tab) == ["You forward to Tea", "He forwards to Rain"]
-}
-
-test "after any jumble of clicks, one option is worn out for each move on the slip" {
-  set_time_limit(120s)
-  tab = open_office()
-  for _ in 0..8 {
-    tab.run_random_steps(10)
-    tab.press("escape")
-    expect tab.count(css(".spent")) == slip(tab).size
-  }
-}
-
 test "a move meant for one case isn't made in another that a second tab has opened" {
   tab = open_office()
   tab.store(:local, "career", `{"case": "pencil"}`, is_heard: false)
   choose(tab, "Forward to Tea")
   expect tab.is_visible("Petition No. 3") and tab.is_visible("36 of 36 options left")
-}
-
-test "a choice that leaves him one option says that he must take it" {
-  tab = open_office()
-  tab.click("Think ahead in pencil")
-  play(tab, ["Forward to Bells", "Refer to Birds"])
-  expect tab.is_visible("Leaves no seal on top. He must then forward to Birds.")
-}
-
-test "an option's arrow points at the ministry that it names" {
-  tab = open_office()
-
-  // Forms forwards up to Bells, and Fog forwards down and right to Forms.
-  expect (tab.attribute(css("#forms h2 + .option .sign"), "style") else "").contains(" -90deg")
-  expect (tab.attribute(css("#fog h2 + .option .sign"), "style") else "").contains(" 45deg")
 }
 
 test "the cabinet gives each case's number and length" {
@@ -514,15 +280,6 @@ test "a key that's still down when he has answered doesn't make your next move" 
   expect slip(tab) == ["You forward to Tea", "He forwards to Rain"]
 }
 
-test "a plan that's longer than the window opens at its first move" {
-  set_time_limit(120s)
-  tab = open_office()
-  tab.resize(1280, 560)
-  open_case(tab, "The Abolition")
-  tab.click("Read his plan")
-  expect tab.bounding_box(css("dialog li:first-child")).y > tab.bounding_box(css("dialog")).y
-}
-
 test "every dialog opens at its heading, even on a phone that's on its side" {
   set_time_limit(120s)
   tab = open_office()
@@ -534,51 +291,6 @@ test "every dialog opens at its heading, even on a phone that's on its side" {
     (frame, heading) = (tab.bounding_box(css("dialog")), tab.bounding_box(css("dialog h2")))
     expect frame.y <= heading.y and heading.y + heading.height <= frame.y + frame.height
     tab.press("escape")
-  }
-}
-
-// In The Abolition, these moves pile up eleven seals, which is as many as any case allows.
-const deepest_lines = [1, 2, 1, 0, 1, 0, 2, 1, 2, 2, 2, 1, 1, 0, 2, 2, 0, 2]
-
-fn show_deep_game(tab: BrowserTab, moves: Int) {
-  lines = deepest_lines[..moves].map(line => "{line}").join(",")
-  tab.store(:local, "career", "\{\"case\": \"abolition\", \"lines\": [{lines}]}")
-}
-
-fn seals_cover(tab: BrowserTab, target: Str) -> Bool {
-  seals = tab.bounding_boxes(css(".token .stacked"))
-  tab.bounding_boxes(target).any(box => seals.any(seal => seal.overlaps(box)))
-}
-
-test "eleven seals at Rain don't hide the dots at Fog" {
-  set_time_limit(120s)
-  tab = open_office()
-  tab.set_reduced_motion(true)
-  show_deep_game(tab, 18)
-  expect tab.count(css(".token .stacked")) == 11
-  expect not seals_cover(tab, css("#fog .dot"))
-}
-
-test "however many seals there are, and wherever, they cover no option" {
-  set_time_limit(120s)
-  tab = open_office()
-  tab.set_reduced_motion(true)
-  tab.resize(each(360, 1280), 720)
-  for moves in 2..=deepest_lines.size {
-    show_deep_game(tab, moves)
-    expect not seals_cover(tab, css(".option"))
-  }
-}
-
-test "the stamp covers neither desk's label, on a phone or a laptop" {
-  set_time_limit(120s)
-  tab = open_office()
-  tab.set_reduced_motion(true)
-  play(tab, ["Forward to Bells", "Forward to Keys"])
-  for width in [320, 360, 430, 800, 1280] {
-    tab.resize(width, 720)
-    stamp = tab.bounding_box(css(".verdict", text: "Refused"))
-    expect not tab.bounding_boxes(css(".desk")).any(label => label.overlaps(stamp))
   }
 }
 

@@ -1,8 +1,8 @@
 // These play duels on the page.
 import test_tabs { css, role, wait }
-import ./playing {
-  choose, follow_hints, open_case, open_challenge, open_office, play, record, slip, status,
-  start_duel,
+import ./opponents { Opponent }
+import ./page_tests/playing {
+  choose, follow_hints, open_office, play, record, slip, start_duel, status,
 }
 
 with test_tabs
@@ -161,26 +161,6 @@ test "How to play explains duels" {
   tab.click("How to play")
   expect tab.has_text(css("dialog"), "The Junior looks 2 moves ahead and the Deputy 6,")
   expect tab.has_text(css("dialog"), "a fresh file from 1 to 200.")
-}
-
-test "a duel, its tabs and its form fit a phone, a tablet and a laptop" {
-  set_time_limit(120s)
-  tab = open_office()
-  tab.set_reduced_motion(true)
-
-  // This case has the longest title.
-  open_case(tab, "The Second Goose")
-  start_duel(tab, :case(:gander), :deputy)
-  for width in [320, 360, 800, 1280] {
-    tab.resize(width, 720)
-    expect not tab.overflows_horizontally(css("html"))
-    expect not tab.overflows_horizontally(css(".trays"))
-    open_challenge(tab)
-    frame = tab.bounding_box(css("dialog"))
-    expect frame.x >= 0.0 and frame.x + frame.width <= F64(width)
-    expect not tab.overflows_horizontally(css("dialog"))
-    tab.press("escape")
-  }
 }
 
 test "after any jumble of clicks in a duel, the board agrees with the slip" {

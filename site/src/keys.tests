@@ -1,5 +1,5 @@
 import test_tabs { wait }
-import ./playing { open_office }
+import ./page_tests/playing { open_office }
 
 with test_tabs
 

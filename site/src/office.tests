@@ -1,12 +1,12 @@
 // The proofs stop at the controls, so these check that each one is joined to the right step.
 import json
 import test_tabs { css, role, wait }
-import ./playing {
-  Aid, choose, move_with_help, open_case, open_office, play, saved_career, slip, start_duel, status,
-}
 import ./bout { Terms }
 import ./duels { Duels }
 import ./files
+import ./page_tests/playing {
+  Aid, choose, move_with_help, open_case, open_office, play, saved_career, slip, start_duel, status,
+}
 
 with test_tabs
 

@@ -1,5 +1,5 @@
 import test_tabs { BrowserTab, css, role, wait }
-import ../playing { open_cabinet, open_case, open_office, play, slip, start_duel }
+import ../page_tests/playing { open_cabinet, open_case, open_office, play, slip, start_duel }
 
 with test_tabs
 

@@ -1,5 +1,5 @@
 import test_tabs { BrowserTab, css, role, wait }
-import ../playing { open_challenge, open_office, play, slip, start_duel }
+import ../page_tests/playing { open_challenge, open_office, play, slip, start_duel }
 
 with test_tabs
 

@@ -1,6 +1,6 @@
-import test_tabs { BrowserTab, css, wait }
+import test_tabs { BrowserTab, css }
 import ../keys
-import ../playing { choose, open_case, open_office, play, slip, start_duel }
+import ../page_tests/playing { open_case, open_office, play, slip, start_duel }
 
 with test_tabs
 

@@ -1,7 +1,7 @@
 import test_tabs { BrowserTab, css, role, wait }
 import ../career { loses_awards, read_career }
 import ../duels { loses_record, read_duels }
-import ../playing { open_case, open_office, play, record, slip, start_duel }
+import ../page_tests/playing { open_case, open_office, play, record, slip, start_duel }
 
 with test_tabs
 

@@ -1,5 +1,5 @@
 import test_tabs { css, wait }
-import ../playing { follow_hints, open_office, play, record, slip, start_duel }
+import ../page_tests/playing { follow_hints, open_office, play, record, slip, start_duel }
 
 with test_tabs
 

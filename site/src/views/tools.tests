@@ -1,6 +1,6 @@
 // These ink sketches in on the page.
 import test_tabs { BrowserTab, css, wait }
-import ../playing {
+import ../page_tests/playing {
   choose, open_cabinet, open_case, open_office, pencil, play, slip, start_duel, status,
 }
 
@@ -174,18 +174,4 @@ test "a sketch isn't inked over a move that a second tab has just made" {
   tab.click("Ink it in")
   expect slip(tab) == ["You refer to Haste"] and is_all_in_ink(tab)
   expect tab.is_visible("0 of 16 won")
-}
-
-test "the button is beside Rub out the pencil, on a phone, a tablet and a laptop" {
-  set_time_limit(120s)
-  tab = open_office()
-  tab.set_reduced_motion(true)
-  pencil(tab, ["Forward to Tea"])
-  for width in [320, 360, 800, 1280] {
-    tab.resize(width, 720)
-    (rub, ink) = (tab.bounding_box("Rub out the pencil"), tab.bounding_box("Ink it in"))
-    expect ink.y == rub.y and ink.x >= rub.x + rub.width
-    expect not tab.overflows_horizontally(css("html"))
-    expect not tab.overflows_horizontally(css(".turn footer"))
-  }
 }

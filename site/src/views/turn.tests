@@ -3,7 +3,7 @@ import random
 import test_tabs { BoundingBox, BrowserTab, css, wait }
 import ../files
 import ../opponents
-import ../playing { open_case, open_window, pencil, play, slip, start_duel, status }
+import ../page_tests/playing { open_case, open_window, pencil, play, slip, start_duel, status }
 
 with test_tabs
 

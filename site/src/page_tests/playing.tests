@@ -1,9 +1,9 @@
 // Steps for the page tests to share.
 import json
 import test_tabs { BrowserTab, css, open_blank_tab, role, wait }
-import ./bout { Papers }
-import ./career { Career }
-import ./opponents { Opponent }
+import ../bout { Papers }
+import ../career { Career }
+import ../opponents { Opponent }
 
 pub fn open_office() -> BrowserTab { visit_muted(open_blank_tab()) }
 
