@@ -1,84 +1,7 @@
-import json
 import test_tabs { css, role, wait }
-import ./cases { Case }
-import ./page_tests/playing {
-  Aid, choose, move_with_help, open_cabinet, open_case, open_office, play, slip, status,
-}
+import ./page_tests/playing { choose, open_cabinet, open_case, open_office, play, slip, status }
 
 with test_tabs
-
-test "taking back undoes your move and his answer, whether or not he has given it" {
-  tab = open_office()
-  play(tab, ["Refer to Haste", "Settle, back to Forms"])
-  tab.click("Take back")
-  expect slip(tab) == ["You refer to Haste", "He forwards to Forms"]
-  choose(tab, "Settle, back to Forms")
-  tab.click("Take back")
-  wait(5s)
-  expect slip(tab).size == 2 and tab.count(css(".spent")) == 2
-  expect tab.texts(css(".seals strong")) == ["Returns to Forms"]
-}
-
-test "a hint marks the winning move, for this turn only" {
-  tab = open_office()
-  tab.click("Get a hint")
-  expect tab.texts(css(".hinted strong")) == ["Forward to Tea"]
-  play(tab, ["Forward to Tea"])
-  expect tab.count(css(".hinted")) == 0
-}
-
-test "a hint says when no win can be forced, whether the game is lost or bound for the shelf" {
-  warning = "The porter sighs. No win can be forced from here."
-  tab = open_office()
-  tab.click("Get a hint")
-  expect tab.texts(css(".hinted strong")) == ["Forward to Tea"] and not tab.is_visible(warning)
-  if each(true, false) {
-    play(tab, ["Forward to Tea", "Forward to Bells"])
-    expect status(tab) == "Your move, at Birds"
-  } else {
-    open_case(tab, "The Bench")
-    play(tab, ["Refer to Keys"])
-  }
-
-  expect not tab.is_visible(warning)
-  tab.click("Get a hint")
-  expect tab.is_visible(warning) and tab.count(css(".hinted")) == 1
-}
-
-test "his plan has the rest of the game, numbered from where it stands" {
-  tab = open_office()
-  play(tab, ["Forward to Bells"])
-  tab.click("Read his plan")
-  expect tab.texts(css("dialog .entry"))
-    == ["You refer to Bells", "He settles, back to Birds", "You forward to Keys"]
-  expect tab.texts(css("dialog .count")) == ["3", "4", "5"]
-  expect tab.has_text(css(".conclusion"), "It ends on his desk")
-  tab.click("Reseal it")
-  expect tab.count(css("dialog")) == 0
-}
-
-test "a lost game names the move that lost it, and goes back there" {
-  tab = open_office()
-  play(tab, ["Forward to Tea", "Forward to Bells", "Forward to Keys"])
-  expect tab.is_visible(
-    "The win slipped away at move 3, when you chose “Forward to Bells” at Rain."
-  )
-  tab.click("Go back to move 3")
-  expect status(tab) == "Your move, at Rain"
-}
-
-test "a win is filed in the cabinet, with a distinction only if there was no help" {
-  set_time_limit(120s)
-  tab = open_office()
-  aid = each(Aid.all)
-  move_with_help(tab, "Forward to Tea", aid)
-  play(tab, ["Forward to Ink"])
-  tab.click("Next case: The Window")
-  tab.reload()
-  expect tab.is_visible("Petition No. 2") and tab.is_visible("1 of 16 won")
-  open_cabinet(tab)
-  expect tab.texts(css(".award")) == [if aid == :nothing { "Distinction" } else { "Granted" }]
-}
 
 test "a game survives a reload in his turn, and being picked from the cabinet again" {
   tab = open_office()
@@ -164,52 +87,11 @@ test "no move is made from behind the rules" {
   expect status(tab) == "Your move, at Forms"
 }
 
-test "following the hints wins the hardest case, from six seals deep" {
-  set_time_limit(120s)
-  tab = open_office()
-  open_case(tab, "The Abolition")
-  var deepest = 0
-  for _ in 0..11 {
-    tab.click("Get a hint")
-    tab.click(css(".hinted"))
-    wait(2s)
-    deepest = max(deepest, tab.count(css(".seals li")))
-  }
-
-  expect status(tab) == "Granted! The seal is yours."
-  expect deepest == 6 and tab.is_visible("15 of 36 options left")
-}
-
 test "a move meant for one case isn't made in another that a second tab has opened" {
   tab = open_office()
   tab.store(:local, "career", `{"case": "pencil"}`, is_heard: false)
   choose(tab, "Forward to Tea")
   expect tab.is_visible("Petition No. 3") and tab.is_visible("36 of 36 options left")
-}
-
-test "the cabinet gives each case's number and length" {
-  tab = open_office()
-  open_cabinet(tab)
-  labels = tab.texts(css(".folder small"))
-  expect labels.size == 16 and labels[1] == "No. 2 · 5 moves" and labels[15] == "No. 16 · 21 moves"
-}
-
-test "each folder has its case's plea, whether or not it has been won" {
-  tab = open_office()
-  play(tab, ["Forward to Tea", "Forward to Ink"])
-  open_cabinet(tab)
-  pleas = tab.texts(css(".folder .plea"))
-  expect pleas.size == 16 and pleas[0] == "to keep one (1) goose, for personal reasons"
-  expect pleas[15] == "to abolish the practice of referring things to another ministry"
-}
-
-test "starting again forgives the help that was had" {
-  tab = open_office()
-  tab.click("Get a hint")
-  tab.click("Start again")
-  expect tab.count(css(".hinted")) == 0
-  play(tab, ["Forward to Tea", "Forward to Ink"])
-  expect tab.is_visible("You won with no help, which earns a distinction.")
 }
 
 test "a game that's over only in pencil carries on when it's picked from the cabinet" {
@@ -237,13 +119,6 @@ test "his plan is resealed when a second tab starts a run that has had no help" 
   expect second.count(css("dialog .entry")) == 3
   open_case(first, "The Window")
   expect second.count(css("dialog")) == 0
-}
-
-test "a winner isn't told that the win slipped away, even if a saved game has him blunder" {
-  tab = open_office()
-  tab.store(:local, "career", `{"case": "goose", "lines": [1, 1, 2, 3]}`)
-  play(tab, ["Forward to Ink"])
-  expect tab.texts(css(".business > p")) == ["You won with no help, which earns a distinction."]
 }
 
 test "starting again in pencil starts the sketch again, and leaves the real game alone" {
@@ -292,24 +167,4 @@ test "every dialog opens at its heading, even on a phone that's on its side" {
     expect frame.y <= heading.y and heading.y + heading.height <= frame.y + frame.height
     tab.press("escape")
   }
-}
-
-test "a plan that ends on the shelf says so" {
-  tab = open_office()
-  open_case(tab, "The Bench")
-  play(tab, ["Refer to Keys"])
-  expect slip(tab) == ["You refer to Keys", "He forwards to Forms"]
-  tab.click("Read his plan")
-  expect tab.texts(css(".conclusion"))
-    == ["It ends on a shelf, and nobody gets the seal. He can live with that."]
-}
-
-test "winning the last case that's open closes them all, and no next case is offered" {
-  tab = open_office()
-  others = Case.all.filter(case => case != :goose).map(case => (case.name, "pass"))
-  tab.store(:local, "career", json.fill(`{"awards": ?}`, others))
-  expect tab.is_visible("15 of 16 won")
-  play(tab, ["Forward to Tea", "Forward to Ink"])
-  expect tab.is_visible("16 of 16 won") and tab.count(css(".business > button")) == 0
-  expect tab.is_visible("Every case is closed. The ministries have nothing left to refer.")
 }

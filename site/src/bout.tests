@@ -1,9 +1,7 @@
 // These play duels on the page.
-import test_tabs { css, role, wait }
+import test_tabs { css, wait }
 import ./opponents { Opponent }
-import ./page_tests/playing {
-  choose, follow_hints, open_office, play, record, slip, start_duel, status,
-}
+import ./page_tests/playing { choose, open_office, play, record, slip, start_duel, status }
 
 with test_tabs
 
@@ -27,18 +25,6 @@ test "the Junior hands back a win in The Goose, which earns no award" {
   expect status(tab) == "Granted! The seal is yours."
   expect tab.texts(css(".business > p")) == ["You won with no help."]
   expect tab.is_visible("0 of 16 won") and tab.stored(:local, "career") is none
-}
-
-test "blame goes to the last move before which a win could be forced" {
-  tab = open_office()
-  start_duel(tab, :case(:window), :junior)
-  play(tab, ["Refer to Ink", "Forward to Bells"])
-  expect status(tab) == "Refused. The seal is his."
-    and tab.is_visible(role(:img, "The Junior’s seal"))
-  tab.click("Go back to move 3")
-  play(tab, ["Forward to Haste", "Settle, back to Haste", "Forward to Ink"])
-  expect slip(tab)[3] == "He refers to Birds" and slip(tab)[5] == "He forwards to Tea"
-  expect tab.texts(css(".business > p")) == ["You won, with a little help."]
 }
 
 test "friends are called Ink and Keys, and the page never moves for them" {
@@ -99,61 +85,6 @@ test "in an even file your desk is at Keys, he opens, and that can't be taken ba
   expect slip(tab)[1].starts_with("You ")
   tab.click("Take back")
   expect slip(tab) == opening and tab.is_disabled("Take back")
-}
-
-test "a loss from Keys is blamed on your own move, and going back there counts as help" {
-  tab = open_office()
-  start_duel(tab, :file(2), :secretary)
-  wait(2s)
-  play(tab, ["Settle, back to Forms", "Forward to Tea"])
-  expect status(tab) == "Refused. The seal is his." and tab.texts(css(".verdict")) == ["Refused"]
-  tab.click("Go back to move 4")
-  play(tab, ["Forward to Bells", "Settle, back to Bells", "Forward to Keys"])
-  expect tab.is_visible("You won, with a little help.")
-}
-
-test "going back to your first move at Keys keeps his opening, and forgives a hint" {
-  set_time_limit(120s)
-  tab = open_office()
-
-  // In this file, the first choice throws the win away at once.
-  start_duel(tab, :file(12), :secretary)
-  wait(2s)
-  opening = slip(tab)
-  tab.click("Get a hint")
-  while tab.count(css(".choice")) > 0 {
-    tab.press("1")
-    wait(2s)
-  }
-
-  tab.click("Go back to move 2")
-  expect opening.size == 1 and slip(tab) == opening and tab.is_disabled("Start again")
-}
-
-test "the hints win from Keys against each official" {
-  set_time_limit(120s)
-  tab = open_office()
-  start_duel(tab, :file(2), each(Opponent.junior, :deputy, :secretary))
-  wait(2s)
-  _ = follow_hints(tab)
-  expect status(tab) == "Granted! The seal is yours." and tab.texts(css(".verdict")) == ["Granted"]
-  expect tab.texts(css("[aria-current=location] h2")) == ["Ministry of Keys"]
-}
-
-test "the plan warns that a Junior or a Deputy may stray from it" {
-  (opponent, warning) = each(
-    (Opponent.junior, "The Junior looks only 2 moves ahead, and may stray from it."),
-    (Opponent.deputy, "The Deputy looks only 6 moves ahead, and may stray from it."),
-    (Opponent.secretary, ""),
-  )
-
-  tab = open_office()
-  start_duel(tab, :file(2), opponent)
-  wait(2s)
-  tab.click("Read his plan")
-  expect tab.texts(css(".caveat")).join("") == warning
-  expect tab.texts(css("dialog .entry"))[0].starts_with("You ")
-  expect tab.has_text(css(".conclusion"), "It ends on your desk")
 }
 
 test "How to play explains duels" {

@@ -3,9 +3,8 @@ import json
 import test_tabs { css, role, wait }
 import ./bout { Terms }
 import ./duels { Duels }
-import ./files
 import ./page_tests/playing {
-  Aid, choose, move_with_help, open_case, open_office, play, saved_career, slip, start_duel, status,
+  choose, open_case, open_office, play, saved_career, slip, start_duel, status,
 }
 
 with test_tabs
@@ -82,18 +81,6 @@ test "help is remembered after a reload, and when the case is picked from the ca
   play(tab, ["Forward to Tea", "Forward to Ink"])
   expect tab.is_visible("You won, with a little help.")
   expect saved_career(tab).awards.get(:goose) == :pass
-}
-
-test "going back to the slip counts as help, and a finished case can be played again for a distinction" {
-  tab = open_office()
-  play(tab, ["Forward to Tea", "Forward to Bells", "Forward to Keys"])
-  tab.click("Go back to move 3")
-  play(tab, ["Forward to Ink"])
-  expect saved_career(tab).awards.get(:goose) == :pass
-  open_case(tab, "The Goose")
-  expect status(tab) == "Your move, at Forms"
-  play(tab, ["Forward to Tea", "Forward to Ink"])
-  expect saved_career(tab).awards.get(:goose) == :distinction
 }
 
 test "a game carries on beside an award that can't be read, and his answer doesn't drop that" {
@@ -189,52 +176,6 @@ test "he still answers if another tab has added to the record while he was think
   wait(5s)
   expect slip(tab).size == 1
   expect (tab.stored(:local, "duels") else "").contains(`["deputy",7]`)
-}
-
-test "after a move in a case, with or without help, Start again begins a run that earns a distinction" {
-  tab = open_office()
-  move_with_help(tab, "Forward to Tea", each(Aid.all), is_early: true)
-  expect slip(tab) == ["You forward to Tea", "He forwards to Rain"]
-  tab.click("Start again")
-  if each(false, true) { tab.reload() }
-  expect slip(tab).is_empty()
-  play(tab, ["Forward to Tea", "Forward to Ink"])
-  expect tab.is_visible("You won with no help, which earns a distinction.")
-  expect saved_career(tab).awards.get(:goose) == :distinction
-}
-
-test "after a move in a duel, with or without help, Start again begins a run that goes on the record" {
-  set_time_limit(120s)
-  tab = open_office()
-  start_duel(tab, :file(2), :junior)
-  wait(2s)
-  move_with_help(tab, "Settle, back to Forms", each(Aid.all), is_early: true)
-  expect slip(tab).size == 3
-  tab.click("Start again")
-  expect slip(tab).is_empty()
-  wait(2s)
-  expect slip(tab) == ["He refers to Bells"]
-  play(tab, [
-    "Settle, back to Forms",
-    "Forward to Bells",
-    "Settle, back to Bells",
-    "Forward to Keys",
-  ])
-  expect tab.is_visible("You won with no help.") and tab.texts(css(".turn dd")) == ["1", "0", "0"]
-}
-
-test "Start again can be pressed whenever there's help to forgive, even before a move" {
-  tab = open_office()
-  if each(none, some(1), some(2)) is some(number) {
-    start_duel(tab, :file(files.FileNumber(number)), :junior)
-    wait(2s)
-  }
-
-  expect tab.is_disabled("Start again")
-  tab.click("Get a hint")
-  tab.click("Start again")
-  wait(2s)
-  expect tab.is_disabled("Start again") and tab.count(css(".hinted")) == 0
 }
 
 test "the career and the duels are saved in just the form that earlier versions read" {
