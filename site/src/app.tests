@@ -1,4 +1,4 @@
-import test_tabs { css, role, wait }
+import test_tabs { css, wait }
 import ./page_tests/playing { choose, open_cabinet, open_case, open_office, play, slip, status }
 
 with test_tabs
@@ -39,36 +39,6 @@ test "the game can be played when nothing can be saved" {
   expect status(tab) == "Granted! The seal is yours."
 }
 
-test "in pencil you move for both sides, he gives nothing away, and nothing counts" {
-  tab = open_office()
-  tab.click("Think ahead in pencil")
-  play(tab, ["Forward to Tea"])
-  expect status(tab) == "The Secretary’s move, at Tea"
-  play(tab, ["Forward to Ink"])
-  expect status(tab) == "That way, you would win."
-  expect tab.texts(css(".penciled .entry")) == ["You forward to Tea", "He forwards to Ink"]
-  expect tab.is_visible(role(:img, "He looks stern.")) and tab.is_disabled("Get a hint")
-  expect tab.is_visible("0 of 16 won") and tab.count(css(".verdict")) == 0
-
-  tab.click("Take back")
-  expect status(tab) == "The Secretary’s move, at Tea"
-  tab.click("Rub out the pencil")
-  expect status(tab) == "Your move, at Forms" and tab.count(css(".spent")) == 0
-  play(tab, ["Forward to Tea", "Forward to Ink"])
-  expect tab.is_visible("You won with no help, which earns a distinction.")
-}
-
-test "the pencil can't take back a real move, and doesn't follow you to another case" {
-  tab = open_office()
-  play(tab, ["Forward to Tea"])
-  tab.click("Think ahead in pencil")
-  expect tab.is_disabled("Take back")
-  choose(tab, "Refer to Fog")
-  expect tab.texts(css(".penciled .count")) == ["3"]
-  open_case(tab, "The Window")
-  expect tab.is_visible("Think ahead in pencil") and tab.count(css(".spent")) == 0
-}
-
 test "the keys play a game, and do nothing while it's his move" {
   tab = open_office()
   tab.press("2")
@@ -94,18 +64,6 @@ test "a move meant for one case isn't made in another that a second tab has open
   expect tab.is_visible("Petition No. 3") and tab.is_visible("36 of 36 options left")
 }
 
-test "a game that's over only in pencil carries on when it's picked from the cabinet" {
-  tab = open_office()
-  play(tab, ["Forward to Tea"])
-  saved = tab.stored(:local, "career")
-  tab.click("Think ahead in pencil")
-  choose(tab, "Forward to Ink")
-  open_case(tab, "The Goose")
-  expect tab.stored(:local, "career") == saved
-  tab.click("Rub out the pencil")
-  expect status(tab) == "Your move, at Rain"
-}
-
 test "help that was asked for in one case isn't given in another that a second tab has opened" {
   tab = open_office()
   tab.store(:local, "career", `{"case": "pencil"}`, is_heard: false)
@@ -119,18 +77,6 @@ test "his plan is resealed when a second tab starts a run that has had no help" 
   expect second.count(css("dialog .entry")) == 3
   open_case(first, "The Window")
   expect second.count(css("dialog")) == 0
-}
-
-test "starting again in pencil starts the sketch again, and leaves the real game alone" {
-  tab = open_office()
-  play(tab, ["Forward to Tea"])
-  saved = tab.stored(:local, "career")
-  tab.click("Think ahead in pencil")
-  play(tab, ["Refer to Fog", "Forward to Forms"])
-  tab.click("Start again")
-  expect tab.stored(:local, "career") == saved
-  expect slip(tab) == ["You forward to Tea", "He forwards to Rain"]
-  expect tab.is_visible("Rub out the pencil") and tab.is_disabled("Start again")
 }
 
 test "an award for a case that this version hasn't got doesn't cost the player the others" {

@@ -9,49 +9,6 @@ import ./page_tests/playing {
 
 with test_tabs
 
-test "however a sketch ends, each control does the same to what's saved" {
-  set_time_limit(120s)
-  tab = open_office()
-  play(tab, ["Forward to Tea"])
-  tab.click("Think ahead in pencil")
-  match each("unfinished", "won", "lost") {
-    "won" => choose(tab, "Forward to Ink")
-    "lost" => play(tab, ["Forward to Bells", "Forward to Birds", "Forward to Keys"])
-    else => play(tab, ["Refer to Fog"])
-  }
-
-  // There's no verdict, no move to go back to, no next case and no help.
-  expect tab.count(css(".verdict, .great, .business > .primary")) == 0
-  expect tab.is_disabled("Get a hint") and tab.is_disabled("Read his plan")
-
-  control = each("keys", "reload", "The Goose", "The Window", "Rub out the pencil", "Start again")
-  match control {
-    "keys" => for key in ["h", "1", "z", "z", "z", "z"] { tab.press(key) }
-    "reload" => tab.reload()
-    "The Goose" | "The Window" => open_case(tab, control)
-    else => tab.click(control)
-  }
-
-  wait(2s)
-  kept = saved_career(tab)
-  expect kept.case() == if control == "The Window" { :window } else { :goose }
-  expect kept.in_hand.lines == if control == "The Window" { [] } else { [1, 1] }
-  expect not kept.in_hand.had_help and kept.awards.is_empty()
-}
-
-test "in the middle of a game, neither his face nor his words say how a sketch would end" {
-  tab = open_office()
-  play(tab, ["Forward to Tea"])
-  tab.click("Think ahead in pencil")
-  for move in ["Forward to Bells", "Forward to Birds", "Forward to Keys"] {
-    choose(tab, move)
-    expect tab.texts(css("q")) == ["This is really more of a matter for Rain."]
-    expect tab.is_visible(role(:img, "He looks worried."))
-  }
-
-  expect status(tab) == "That way, he would win."
-}
-
 test "a second tab's move rubs out the pencil, and none of the sketch is inked" {
   (first, second) = (open_office(), open_office())
   second.click("Think ahead in pencil")

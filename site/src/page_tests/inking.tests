@@ -1,6 +1,6 @@
-// These ink sketches in on the page.
+// Inking a sketch in.
 import test_tabs { BrowserTab, css, wait }
-import ../page_tests/playing {
+import ./playing {
   choose, open_cabinet, open_case, open_office, pencil, play, slip, start_duel, status,
 }
 
@@ -90,13 +90,6 @@ test "inking stops at a move that he wouldn't make, and says so until the player
   expect not tab.is_visible(cut_short)
 }
 
-test "How to play explains the button, and lists its key" {
-  tab = open_office()
-  tab.click("How to play")
-  expect tab.has_text(css("dialog"), "Ink it in plays the moves that you’ve penciled")
-  expect tab.has_text(css("dialog .keys"), "Ink it in")
-}
-
 test "a file that's won by inking goes on the record, and leaves the case in hand alone" {
   tab = open_office()
   play(tab, ["Forward to Tea"])
@@ -174,4 +167,11 @@ test "a sketch isn't inked over a move that a second tab has just made" {
   tab.click("Ink it in")
   expect slip(tab) == ["You refer to Haste"] and is_all_in_ink(tab)
   expect tab.is_visible("0 of 16 won")
+}
+
+test "How to play explains the button, and lists its key" {
+  tab = open_office()
+  tab.click("How to play")
+  expect tab.has_text(css("dialog"), "Ink it in plays the moves that you’ve penciled")
+  expect tab.has_text(css("dialog .keys"), "Ink it in")
 }
