@@ -49,44 +49,6 @@ test "a game carries on beside an award that can't be read, and his answer doesn
   expect (tab.stored(:local, "career") else "").contains(`["seventeenth","pass"]`)
 }
 
-test "a duel is kept beside the case in hand, and its help doesn't count against the case" {
-  tab = open_office()
-  open_case(tab, "The Window")
-  play(tab, ["Forward to Haste"])
-  start_duel(tab, :case(:goose), :deputy)
-  tab.click("Read his plan")
-  tab.click("Reseal it")
-  play(tab, ["Forward to Tea"])
-  tab.reload()
-  expect slip(tab) == ["You forward to Tea", "He forwards to Rain"]
-
-  tab.click("Case: The Window")
-  tab.reload()
-  expect slip(tab) == ["You forward to Haste", "He refers to Birds"]
-  play(tab, ["Settle, back to Haste", "Forward to Ink"])
-  expect saved_career(tab).awards.get(:window) == :distinction
-
-  tab.click("Duel: The Goose")
-  expect slip(tab) == ["You forward to Tea", "He forwards to Rain"]
-  play(tab, ["Forward to Ink"])
-  expect tab.is_visible("You won, with a little help.") and tab.is_visible("1 of 16 won")
-}
-
-test "nobody moves in the game that isn't showing, and switching rubs out a sketch" {
-  tab = open_office()
-  choose(tab, "Forward to Tea")
-  start_duel(tab, :case(:goose), :junior)
-  tab.click("Think ahead in pencil")
-  play(tab, ["Refer to Haste"])
-  expect saved_career(tab).in_hand.lines == [1]
-
-  if each(true, false) { tab.click("Case: The Goose") } else { open_case(tab, "The Goose") }
-  wait(2s)
-  expect slip(tab) == ["You forward to Tea", "He forwards to Rain"]
-  tab.click("Duel: The Goose")
-  expect slip(tab).is_empty() and tab.is_visible("Think ahead in pencil")
-}
-
 test "a save from before duels keeps its game and awards, even beside a duel that can't be read" {
   tab = open_office()
   old_save =

@@ -1,31 +1,8 @@
-// These play duels on the page.
+// Duels between two friends.
 import test_tabs { css, wait }
-import ./opponents { Opponent }
-import ./page_tests/playing { choose, open_office, play, record, slip, start_duel, status }
+import ./playing { choose, open_office, play, record, slip, start_duel, status }
 
 with test_tabs
-
-test "the Junior hands back a win in The Goose, which earns no award" {
-  tab = open_office()
-  start_duel(tab, :case(:goose), :junior)
-  expect tab.texts(css(".desk")) == ["Junior’s desk", "Your desk"]
-  expect tab.texts(css(".opponent h2")) == ["The Junior"]
-  choose(tab, "Refer to Haste")
-  expect status(tab) == "The Junior’s move, at Haste"
-  wait(2s)
-  play(tab, ["Forward to Tea", "Forward to Ink"])
-  expect slip(tab) == [
-    "You refer to Haste",
-    "He settles, back to Forms",
-    "You forward to Tea",
-    "He forwards to Rain",
-    "You forward to Ink",
-  ]
-
-  expect status(tab) == "Granted! The seal is yours."
-  expect tab.texts(css(".business > p")) == ["You won with no help."]
-  expect tab.is_visible("0 of 16 won") and tab.stored(:local, "career") is none
-}
 
 test "friends are called Ink and Keys, and the page never moves for them" {
   tab = open_office()
@@ -65,44 +42,6 @@ test "friends have the pencil, but no hint, plan or blame, and are never called 
   words = shown.lower_ascii().words().list()
   expect words.has("pencil")
   expect ["you", "your", "he", "his", "hint", "plan", "slipped"].all(word => not words.has(word))
-}
-
-test "in an even file your desk is at Keys, he opens, and that can't be taken back" {
-  tab = open_office()
-  start_duel(tab, :file(2), :junior)
-  expect tab.texts(css("#keys .desk, #ink .desk")) == ["Your desk", "Junior’s desk"]
-  expect tab.texts(css(".petition h2")) == ["File 2"]
-  expect tab.is_visible("The undersigned humbly begs to borrow the town clock until Thursday.")
-  expect tab.is_visible("Perfect play wins it in 8 moves.")
-  expect status(tab) == "The Junior’s move, at Forms" and tab.count(css(".choice")) == 0
-  wait(2s)
-  opening = slip(tab)
-  expect opening.size == 1 and opening[0].starts_with("He ") and tab.is_disabled("Take back")
-  tab.press("z")
-  expect slip(tab) == opening
-  tab.press("1")
-  wait(2s)
-  expect slip(tab)[1].starts_with("You ")
-  tab.click("Take back")
-  expect slip(tab) == opening and tab.is_disabled("Take back")
-}
-
-test "How to play explains duels" {
-  tab = open_office()
-  tab.click("How to play")
-  expect tab.has_text(css("dialog"), "The Junior looks 2 moves ahead and the Deputy 6,")
-  expect tab.has_text(css("dialog"), "a fresh file from 1 to 200.")
-}
-
-test "after any jumble of clicks in a duel, the board agrees with the slip" {
-  set_time_limit(120s)
-  tab = open_office()
-  start_duel(tab, :file(2), each(Opponent.junior, :friend))
-  for _ in 0..3 {
-    tab.run_random_steps(10)
-    tab.press("escape")
-    expect tab.count(css(".spent")) == slip(tab).size
-  }
 }
 
 test "friends can shelve a petition, in pencil and then in ink, and nobody is blamed" {

@@ -1,5 +1,6 @@
+// The record of files won, and the file that's offered next.
 import test_tabs { css, wait }
-import ../page_tests/playing { follow_hints, open_office, play, record, slip, start_duel }
+import ./playing { follow_hints, open_office, play, record, slip, start_duel }
 
 with test_tabs
 

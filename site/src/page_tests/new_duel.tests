@@ -1,5 +1,6 @@
+// The form that starts a duel.
 import test_tabs { BrowserTab, css, role, wait }
-import ../page_tests/playing { open_challenge, open_office, play, slip, start_duel }
+import ./playing { open_challenge, open_office, play, slip, start_duel }
 
 with test_tabs
 
