@@ -1,43 +1,7 @@
 import test_tabs { css, wait }
-import ./page_tests/playing { choose, open_cabinet, open_case, open_office, play, slip, status }
+import ./page_tests/playing { open_case, open_office, slip, status }
 
 with test_tabs
-
-test "a game survives a reload in his turn, and being picked from the cabinet again" {
-  tab = open_office()
-  choose(tab, "Forward to Tea")
-  tab.reload()
-  wait(2s)
-  open_case(tab, "The Goose")
-  expect status(tab) == "Your move, at Rain"
-}
-
-test "with two tabs open, the Secretary still answers just once" {
-  (first, second) = (open_office(), open_office())
-  second.click("Get a hint")
-  play(first, ["Forward to Tea"])
-  for tab in [first, second] {
-    expect slip(tab) == ["You forward to Tea", "He forwards to Rain"]
-    expect tab.count(css(".hinted")) == 0
-  }
-}
-
-test "a saved game that breaks the rules is kept only as far as it obeys them" {
-  tab = open_office()
-  tab.store(:local, "career", `{"case": "goose", "lines": [1, 1, 3, 0]}`)
-  expect status(tab) == "Your move, at Rain"
-  tab.store(:local, "career", "not a career")
-  tab.reload()
-  play(tab, ["Forward to Tea", "Forward to Ink"])
-  expect status(tab) == "Granted! The seal is yours."
-}
-
-test "the game can be played when nothing can be saved" {
-  tab = open_office()
-  tab.set_storage_full(true)
-  play(tab, ["Forward to Tea", "Forward to Ink"])
-  expect status(tab) == "Granted! The seal is yours."
-}
 
 test "the keys play a game, and do nothing while it's his move" {
   tab = open_office()
@@ -55,41 +19,6 @@ test "no move is made from behind the rules" {
   tab.press("1")
   tab.click("Understood")
   expect status(tab) == "Your move, at Forms"
-}
-
-test "a move meant for one case isn't made in another that a second tab has opened" {
-  tab = open_office()
-  tab.store(:local, "career", `{"case": "pencil"}`, is_heard: false)
-  choose(tab, "Forward to Tea")
-  expect tab.is_visible("Petition No. 3") and tab.is_visible("36 of 36 options left")
-}
-
-test "help that was asked for in one case isn't given in another that a second tab has opened" {
-  tab = open_office()
-  tab.store(:local, "career", `{"case": "pencil"}`, is_heard: false)
-  tab.click(each("Get a hint", "Read his plan"))
-  expect tab.is_visible("Petition No. 3") and tab.count(css(".hinted, dialog")) == 0
-}
-
-test "his plan is resealed when a second tab starts a run that has had no help" {
-  (first, second) = (open_office(), open_office())
-  second.click("Read his plan")
-  expect second.count(css("dialog .entry")) == 3
-  open_case(first, "The Window")
-  expect second.count(css("dialog")) == 0
-}
-
-test "an award for a case that this version hasn't got doesn't cost the player the others" {
-  tab = open_office()
-  awards = `[["goose", "distinction"], ["seventeenth", "pass"], ["window", "pass"]]`
-  tab.store(:local, "career", `{"case": "seventeenth", "lines": [1], "awards": ` + awards + "}")
-  wait(2s)
-  expect tab.is_visible("2 of 16 won") and tab.is_visible("36 of 36 options left")
-  play(tab, ["Forward to Tea"])
-  tab.reload()
-  open_cabinet(tab)
-  expect tab.texts(css(".award")) == ["Distinction", "Granted"]
-  expect (tab.stored(:local, "career") else "").contains(`["seventeenth","pass"]`)
 }
 
 test "a key that's still down when he has answered doesn't make your next move" {

@@ -1,7 +1,8 @@
+// The notice that a damaged save has started afresh.
 import test_tabs { BrowserTab, css, role, wait }
 import ../career { loses_awards, read_career }
 import ../duels { loses_record, read_duels }
-import ../page_tests/playing { open_case, open_office, play, record, slip, start_duel }
+import ./playing { open_case, open_office, play, record, slip, start_duel }
 
 with test_tabs
 
@@ -100,6 +101,25 @@ test "however the page comes upon the damage, it says so exactly if the wins are
   }
 }
 
+test "a sound save with no wins, or only one that was set aside, gets no notice" {
+  tab = open_office()
+  start_duel(tab, :file(1), :junior)
+  tab.store(:local, "career", `{"awards":[],"set_aside":[["seventeenth","pass"]]}`)
+  tab.reload()
+  expect notices(tab).is_empty() and wins(tab) == ("0 of 16 won", "0")
+}
+
+test "there's no notice if only the games in hand, and some of the wins, can't be read" {
+  tab = open_office()
+  tab.store(:local, "career", `{"case":"window","lines":"x","awards":[["goose","pass"],7]}`)
+  tab.store(:local, "duels", `{"in_hand":7,"is_showing":true,"record":[["deputy",7],7]}`)
+  tab.reload()
+  expect notices(tab).is_empty() and tab.count(role(:tab)) == 0
+  expect tab.texts(css(".petition h2")) == ["The Goose"] and slip(tab).is_empty()
+  expect tab.is_visible("1 of 16 won")
+  expect record(tab) == ["0", "1", "0"]
+}
+
 const both_lost = "Your awards and your record couldn’t be read, and have started afresh."
 
 fn open_damaged() -> BrowserTab {
@@ -138,12 +158,19 @@ test "the notice outlasts everything but Dismiss and a real move of the player's
   }
 }
 
-test "a sound save with no wins, or only one that was set aside, gets no notice" {
+test "a notice that's dismissed comes back at each visit, until the damaged save is replaced" {
   tab = open_office()
-  start_duel(tab, :file(1), :junior)
-  tab.store(:local, "career", `{"awards":[],"set_aside":[["seventeenth","pass"]]}`)
+  tab.store(:local, "career", `{`, is_heard: false)
   tab.reload()
-  expect notices(tab).is_empty() and wins(tab) == ("0 of 16 won", "0")
+  expect notices(tab) == [awards_lost]
+  tab.click("Dismiss")
+  expect notices(tab).is_empty()
+  tab.reload()
+  expect notices(tab) == [awards_lost]
+  tab.click("Get a hint")
+  expect notices(tab) == [awards_lost]
+  tab.reload()
+  expect notices(tab).is_empty()
 }
 
 test "the notice is in view, covers no button, and moves none when it goes" {
@@ -162,30 +189,4 @@ test "the notice is in view, covers no button, and moves none when it goes" {
   buttons = tab.bounding_boxes(css(".turn footer button"))
   tab.press("1")
   expect notices(tab).is_empty() and tab.bounding_boxes(css(".turn footer button")) == buttons
-}
-
-test "a notice that's dismissed comes back at each visit, until the damaged save is replaced" {
-  tab = open_office()
-  tab.store(:local, "career", `{`, is_heard: false)
-  tab.reload()
-  expect notices(tab) == [awards_lost]
-  tab.click("Dismiss")
-  expect notices(tab).is_empty()
-  tab.reload()
-  expect notices(tab) == [awards_lost]
-  tab.click("Get a hint")
-  expect notices(tab) == [awards_lost]
-  tab.reload()
-  expect notices(tab).is_empty()
-}
-
-test "there's no notice if only the games in hand, and some of the wins, can't be read" {
-  tab = open_office()
-  tab.store(:local, "career", `{"case":"window","lines":"x","awards":[["goose","pass"],7]}`)
-  tab.store(:local, "duels", `{"in_hand":7,"is_showing":true,"record":[["deputy",7],7]}`)
-  tab.reload()
-  expect notices(tab).is_empty() and tab.count(role(:tab)) == 0
-  expect tab.texts(css(".petition h2")) == ["The Goose"] and slip(tab).is_empty()
-  expect tab.is_visible("1 of 16 won")
-  expect record(tab) == ["0", "1", "0"]
 }
