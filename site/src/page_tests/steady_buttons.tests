@@ -1,9 +1,10 @@
-// These check that the buttons under the choices stay where they are.
+// The buttons under the choices stay where they are.
 import random
 import test_tabs { BoundingBox, BrowserTab, css, wait }
 import ../files
+import ../keys
 import ../opponents
-import ../page_tests/playing { open_case, open_window, pencil, play, slip, start_duel, status }
+import ./playing { open_case, open_window, pencil, play, slip, start_duel, status }
 
 with test_tabs
 
