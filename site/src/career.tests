@@ -1,20 +1,7 @@
-import ./ministries { Side }
+import ./games { goose_win, lines_of, to_ink }
 
-fn play(edit career: Career, side: Side, line: Line) {
-  career.keep(career.in_hand.after_move(side, line))
-}
-
-fn goose(lines: [Line], had_help: Bool = false) -> Bout {
-  Bout { terms: terms_of(:goose), lines, had_help }
-}
-
-test "nobody can move out of turn" {
-  var career = Career()
-  play(edit career, :keys, 1)
-  expect career.in_hand.lines.is_empty()
-  play(edit career, :ink, 1)
-  play(edit career, :ink, 1)
-  expect career.in_hand.lines == [1]
+fn goose(moves: [Str], had_help: Bool = false) -> Bout {
+  Bout { terms: terms_of(:goose), lines: lines_of(:case(:goose), moves), had_help }
 }
 
 test "a later win can raise an award, but never lowers it" {
@@ -24,8 +11,8 @@ test "a later win can raise an award, but never lowers it" {
     (false, Award.distinction),
     (true, Award.distinction),
   ] {
-    career = Career { ..career, in_hand: goose([1, 1], had_help: had_help) }
-    play(edit career, :ink, 0)
+    career = Career { ..career, in_hand: goose(goose_win[..2], had_help: had_help) }
+    career.keep(career.in_hand.after_move(:ink, to_ink))
     expect career.awards.get(:goose) == award
   }
 }
@@ -41,16 +28,9 @@ test "the next case is one that hasn't been won" {
 }
 
 test "a win counts when the Secretary delivers the petition" {
-  var career = Career { in_hand: goose([1]) }
-  play(edit career, :keys, 0)
+  var career = Career { in_hand: goose(["Forward to Tea"]) }
+  career.keep(career.in_hand.after_move(:keys, to_ink))
   expect career.awards.get(:goose) == :distinction
-}
-
-test "only a move that was really made can be gone back to" {
-  // The third of these lines breaks the rules.
-  saved = goose([1, 1, 3, 0])
-  expect saved.rewound_to(each(-1, 0, 3, 5)) == saved
-  expect saved.rewound_to(2) == goose([1], had_help: true)
 }
 
 test "a career is read just as it was saved" (

@@ -1,6 +1,7 @@
 import ./bout { Papers }
 import ./fixtures { new_desk }
 import ./game { Game }
+import ./games { to_ink, to_tea }
 import ./opponents { Opponent }
 import ./search
 
@@ -27,17 +28,23 @@ test "at Keys, nobody moves for him, and his opening move is never taken back" {
 }
 
 test "friends move for both sides, take back one move at a time, and get no help" {
-  moved = new_duel(:case(:goose), :friend).after(:choose(1))
+  moved = new_duel(:case(:goose), :friend).after(:choose(to_tea))
   expect moved.after(each(Step.answer, :ask_for(:hint), :ask_for(:plan))) == moved
-  won = moved.after(:choose(0))
+  won = moved.after(:choose(to_ink))
   expect won.bout().game().ending() == :granted(:ink) and won.career == Career()
-  expect won.after(:take_back).bout().lines == [1]
+  expect won.after(:take_back).bout().lines == [to_tea]
 }
 
 test "a duel on the case in hand leaves it alone, even while it waits for his answer" {
-  in_case = new_desk().after(:choose(1))
+  in_case = new_desk().after(:choose(to_tea))
   terms = Terms { papers: :case(:goose), opponent: :secretary }
-  won = after_all(in_case, [:start_duel(terms), :ask_for(:hint), :choose(1), :answer, :choose(0)])
+  won = after_all(in_case, [
+    :start_duel(terms),
+    :ask_for(:hint),
+    :choose(to_tea),
+    :answer,
+    :choose(to_ink),
+  ])
   expect won.bout().game().ending() == :granted(:ink) and won.career == in_case.career
 
   back = won.after(each(Step.switch_to(:case), :open(:goose)))
@@ -45,7 +52,7 @@ test "a duel on the case in hand leaves it alone, even while it waits for his an
 }
 
 test "switching rubs out a sketch, but picking what's already showing doesn't" {
-  sketching = after_all(new_duel(:case(:goose), :deputy), [:toggle_pencil, :choose(1)])
+  sketching = after_all(new_duel(:case(:goose), :deputy), [:toggle_pencil, :choose(to_tea)])
   expect sketching.after(:switch_to(:duel)) == sketching
   expect sketching.after(each(Step.switch_to(:case), :open(:goose))).sketch is none
 }
@@ -64,12 +71,14 @@ test "a blunder that's penciled for an official isn't inked, and wins nothing" {
   start = each(new_desk(), new_duel(:case(:goose), :junior))
 
   // At Tea, he would be forwarding it to the player's desk.
-  expect penciled(start, [1, 0]).after(:ink_in) == start.after(:choose(1))
+  expect penciled(start, [to_tea, to_ink]).after(:ink_in) == start.after(:choose(to_tea))
 }
 
 test "an option that can't be used ends the inking, as it ends the sketch that's shown" {
   start = new_duel(:case(:goose), :friend)
-  expect penciled(start, [3, 1]).after(:ink_in) == start
+
+  // The last option at Forms doesn't apply to a petition with no seals.
+  expect penciled(start, [3, to_tea]).after(:ink_in) == start
 }
 
 // The model of inking: each of a person's moves is entered by hand, and an official is left to

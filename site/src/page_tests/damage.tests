@@ -2,7 +2,7 @@
 import test_tabs { BrowserTab, css, role, wait }
 import ../career { loses_awards, read_career }
 import ../duels { loses_record, read_duels }
-import ./playing { open_case, open_office, play, record, slip, start_duel }
+import ./playing { open_case, open_office, play, record, slip, start_duel, win_file_2 }
 
 with test_tabs
 
@@ -25,12 +25,7 @@ test "a save that has lost its last character starts afresh, and the page says w
   play(tab, ["Forward to Tea", "Forward to Ink"])
   start_duel(tab, :file(2), :junior)
   wait(2s)
-  play(tab, [
-    "Settle, back to Forms",
-    "Forward to Bells",
-    "Settle, back to Bells",
-    "Forward to Keys",
-  ])
+  win_file_2(tab)
   tab.reload()
   expect notices(tab).is_empty() and wins(tab) == ("1 of 16 won", "1")
 

@@ -1,6 +1,7 @@
 // Duels between two friends.
 import test_tabs { css, wait }
-import ./playing { choose, open_office, play, record, slip, start_duel, status }
+import ../games { file_2_win }
+import ./playing { choose, open_office, pencil, play, record, slip, start_duel, status }
 
 with test_tabs
 
@@ -47,8 +48,7 @@ test "friends have the pencil, but no hint, plan or blame, and are never called 
 test "friends can shelve a petition, in pencil and then in ink, and nobody is blamed" {
   tab = open_office()
   start_duel(tab, :case(:goose), :friend)
-  tab.click("Think ahead in pencil")
-  play(tab, [
+  pencil(tab, [
     "Forward to Bells",
     "Refer to Birds",
     "Forward to Tea",
@@ -69,16 +69,7 @@ test "a file that's won between friends isn't recorded, and offers nothing next"
   start_duel(tab, :file(2), :friend)
   expect tab.is_visible("Perfect play wins it for Keys in 8 moves.")
   expect status(tab) == "Ink to move, at Forms"
-  play(tab, [
-    "Refer to Bells",
-    "Settle, back to Forms",
-    "Forward to Rain",
-    "Forward to Bells",
-    "Refer to Forms",
-    "Settle, back to Bells",
-    "Forward to Birds",
-    "Forward to Keys",
-  ])
+  play(tab, file_2_win)
   expect status(tab) == "Granted! Keys has won." and tab.count(css(".business > button")) == 0
   expect (tab.stored(:local, "duels") else "").contains(`"record":[]`)
   expect record(tab) == ["0", "0", "0"]

@@ -4,7 +4,7 @@ import ../files
 import ../opponents { Opponent }
 import ./playing {
   Aid, choose, follow_hints, move_with_help, open_case, open_office, play, saved_career, slip,
-  start_duel, status,
+  start_duel, status, store_case, win_file_2,
 }
 
 with test_tabs
@@ -146,7 +146,12 @@ test "a loss from Keys is blamed on your own move, and going back there counts a
 
 test "a winner isn't told that the win slipped away, even if a saved game has him blunder" {
   tab = open_office()
-  tab.store(:local, "career", `{"case": "goose", "lines": [1, 1, 2, 3]}`)
+  store_case(tab, :goose, [
+    "Forward to Tea",
+    "Forward to Rain",
+    "Refer to Fog",
+    "Settle, back to Rain",
+  ])
   play(tab, ["Forward to Ink"])
   expect tab.texts(css(".business > p")) == ["You won with no help, which earns a distinction."]
 }
@@ -227,11 +232,6 @@ test "after a move in a duel, with or without help, Start again begins a run tha
   expect slip(tab).is_empty()
   wait(2s)
   expect slip(tab) == ["He refers to Bells"]
-  play(tab, [
-    "Settle, back to Forms",
-    "Forward to Bells",
-    "Settle, back to Bells",
-    "Forward to Keys",
-  ])
+  win_file_2(tab)
   expect tab.is_visible("You won with no help.") and tab.texts(css(".turn dd")) == ["1", "0", "0"]
 }

@@ -1,7 +1,9 @@
 // Inking a sketch in.
 import test_tabs { BrowserTab, css, wait }
+import ../games { abolition_win, file_2_win, goose_win }
 import ./playing {
-  choose, open_cabinet, open_case, open_office, pencil, play, slip, start_duel, status,
+  choose, key_for, open_cabinet, open_case, open_office, pencil, play, slip, start_duel, status,
+  store_case,
 }
 
 with test_tabs
@@ -10,7 +12,6 @@ fn is_all_in_ink(tab: BrowserTab) -> Bool {
   tab.is_visible("Think ahead in pencil") and tab.count(css(".penciled")) == 0
 }
 
-const goose_win: List<Str> = ["Forward to Tea", "Forward to Rain", "Forward to Ink"]
 const cut_short = "The inking stopped where you penciled a move that he wouldn’t make."
 
 test "a penciled win counts for nothing until it's inked in, and then at once" {
@@ -97,15 +98,7 @@ test "a file that's won by inking goes on the record, and leaves the case in han
   start_duel(tab, :file(2), :junior)
   wait(2s)
   expect slip(tab) == ["He refers to Bells"]
-  pencil(tab, [
-    "Settle, back to Forms",
-    "Forward to Rain",
-    "Forward to Bells",
-    "Refer to Forms",
-    "Settle, back to Bells",
-    "Forward to Birds",
-    "Forward to Keys",
-  ])
+  pencil(tab, file_2_win[1..])
   tab.click("Ink it in")
   expect slip(tab).size == 8 and tab.is_visible("You won with no help.")
   expect tab.texts(css(".turn dd")) == ["1", "0", "0"] and tab.is_visible("Next duel: File 3")
@@ -154,7 +147,7 @@ test "the hardest case can be penciled from end to end and inked in, with the so
   tab.click("Unmute")
   open_case(tab, "The Abolition")
   pencil(tab, [])
-  for key in "231122111212213131211".chars { tab.press("{key}") }
+  for move in abolition_win { tab.press(key_for(tab, move)) }
   tab.press("i")
   expect slip(tab).size == 21 and is_all_in_ink(tab)
   expect tab.is_visible("You won with no help, which earns a distinction.")
@@ -163,7 +156,7 @@ test "the hardest case can be penciled from end to end and inked in, with the so
 test "a sketch isn't inked over a move that a second tab has just made" {
   tab = open_office()
   pencil(tab, goose_win)
-  tab.store(:local, "career", `{"case": "goose", "lines": [2]}`, is_heard: false)
+  store_case(tab, :goose, ["Refer to Haste"], is_heard: false)
   tab.click("Ink it in")
   expect slip(tab) == ["You refer to Haste"] and is_all_in_ink(tab)
   expect tab.is_visible("0 of 16 won")

@@ -1,7 +1,10 @@
 // The shortcuts, and what the keys do in a dialog.
 import test_tabs { BrowserTab, css, role, wait }
 import ../keys { commands }
-import ./playing { open_cabinet, open_case, open_office, play, slip, start_duel, status }
+import ../games { abolition_pile }
+import ./playing {
+  open_cabinet, open_case, open_office, play, slip, start_duel, status, store_case,
+}
 
 with test_tabs
 
@@ -30,7 +33,7 @@ test "holding any shortcut does no more than pressing it" {
   tab = open_office()
 
   // There are moves to take back here, and plenty still to make.
-  tab.store(:local, "career", `{"case": "abolition", "lines": [1, 2, 1, 0]}`)
+  store_case(tab, :abolition, abolition_pile[..4])
   if each(false, true) {
     tab.click("Think ahead in pencil")
     for _ in 0..2 { tab.press("2") }

@@ -1,6 +1,7 @@
 // How the page fits a window, and what may cover what.
 import test_tabs { BrowserTab, css }
-import ./playing { open_case, open_challenge, open_office, pencil, play, start_duel }
+import ../games { abolition_pile }
+import ./playing { open_case, open_challenge, open_office, pencil, play, start_duel, store_case }
 
 with test_tabs
 
@@ -73,14 +74,6 @@ test "the stamp covers neither desk's label, on a phone or a laptop" {
   }
 }
 
-// In The Abolition, these moves pile up eleven seals, which is as many as any case allows.
-const deepest_lines = [1, 2, 1, 0, 1, 0, 2, 1, 2, 2, 2, 1, 1, 0, 2, 2, 0, 2]
-
-fn show_deep_game(tab: BrowserTab, moves: Int) {
-  lines = deepest_lines[..moves].map(line => "{line}").join(",")
-  tab.store(:local, "career", "\{\"case\": \"abolition\", \"lines\": [{lines}]}")
-}
-
 fn seals_cover(tab: BrowserTab, target: Str) -> Bool {
   seals = tab.bounding_boxes(css(".token .stacked"))
   tab.bounding_boxes(target).any(box => seals.any(seal => seal.overlaps(box)))
@@ -90,7 +83,7 @@ test "eleven seals at Rain don't hide the dots at Fog" {
   set_time_limit(120s)
   tab = open_office()
   tab.set_reduced_motion(true)
-  show_deep_game(tab, 18)
+  store_case(tab, :abolition, abolition_pile)
   expect tab.count(css(".token .stacked")) == 11
   expect not seals_cover(tab, css("#fog .dot"))
 }
@@ -100,8 +93,8 @@ test "however many seals there are, and wherever, they cover no option" {
   tab = open_office()
   tab.set_reduced_motion(true)
   tab.resize(each(360, 1280), 720)
-  for moves in 2..=deepest_lines.size {
-    show_deep_game(tab, moves)
+  for moves in 2..=abolition_pile.size {
+    store_case(tab, :abolition, abolition_pile[..moves])
     expect not seals_cover(tab, css(".option"))
   }
 }

@@ -3,6 +3,8 @@ import json
 import test_tabs { BrowserTab, css, open_blank_tab, role, wait }
 import ../bout { Papers }
 import ../career { Career }
+import ../cases { Case }
+import ../games { file_2_win, lines_of, moves_of }
 import ../opponents { Opponent }
 
 pub fn open_office() -> BrowserTab { visit_muted(open_blank_tab()) }
@@ -36,6 +38,23 @@ pub fn play(tab: BrowserTab, moves: [Str]) {
 pub fn pencil(tab: BrowserTab, moves: [Str]) {
   tab.click("Think ahead in pencil")
   for move in moves { choose(tab, move) }
+}
+
+// The key that makes this move now.
+pub fn key_for(tab: BrowserTab, move: Str) -> Text {
+  place = tab.texts(css(".choice strong")).find(move) else panic("that isn't one of the choices")
+  "{place + 1}"
+}
+
+// Plays from just after the Junior's opening in file 2, and wins.
+pub fn win_file_2(tab: BrowserTab) {
+  for move in moves_of(:keys, file_2_win) { play(tab, [move]) }
+}
+
+// Saves a case with these moves, as another tab would.
+pub fn store_case(tab: BrowserTab, case: Case, moves: [Str], is_heard: Bool = true) {
+  text = json.fill(`{"case": ?, "lines": ?}`, case, lines_of(:case(case), moves))
+  tab.store(:local, "career", text, is_heard: is_heard)
 }
 
 pub fn status(tab: BrowserTab) -> Text { tab.texts(css(".turn h2")).join("") }

@@ -58,6 +58,8 @@ test "a save from before duels keeps its game and awards, even beside a duel tha
 
 test "a saved game that breaks the rules is kept only as far as it obeys them" {
   tab = open_office()
+
+  // It goes to Tea and then to Rain, where there's nothing to settle.
   tab.store(:local, "career", `{"case": "goose", "lines": [1, 1, 3, 0]}`)
   expect status(tab) == "Your move, at Rain"
   tab.store(:local, "career", "not a career")
@@ -81,6 +83,8 @@ test "an award for a case that this version hasn't got doesn't cost the player t
 
 test "a game carries on beside an award that can't be read, and his answer doesn't drop that" {
   tab = open_office()
+
+  // The petition has been forwarded to Tea.
   tab.store(:local, "career", `{"lines": [1], "awards": [["seventeenth", "pass"]]}`)
   wait(2s)
   play(tab, ["Forward to Ink"])

@@ -4,7 +4,8 @@ import test_tabs { BoundingBox, BrowserTab, css, wait }
 import ../files
 import ../keys
 import ../opponents
-import ./playing { open_case, open_window, pencil, play, slip, start_duel, status }
+import ../games { abolition_win }
+import ./playing { key_for, open_case, open_window, pencil, play, slip, start_duel, status }
 
 with test_tabs
 
@@ -122,9 +123,11 @@ test "the buttons keep their places as the page grows and shrinks, wherever it's
   tab = open_window(width, height)
   open_case(tab, "The Abolition")
   tab.press("p")
-  for keys in ["23112211", "zzzzzzzz"] {
+  for is_growing in [true, false] {
     tab.scroll_by(css(".turn footer"), 0.0, 2000.0)
     wait(1s)
-    for key in keys.chars { expect_steady(tab, "{key}") }
+    for move in abolition_win[..8] {
+      expect_steady(tab, if is_growing { key_for(tab, move) } else { "z" })
+    }
   }
 }
