@@ -19,10 +19,6 @@
 
   color-scheme: light;
   background: var(--baize);
-
-  /* When the page's length changes, neither a new scrollbar nor the browser may shift the buttons. */
-  overflow-y: scroll;
-  overflow-anchor: none;
 }
 
 body {

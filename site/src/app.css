@@ -10,9 +10,7 @@ main {
 .middle { grid-area: middle; position: relative }
 .middle.sketching { border-radius: .5rem; outline: 2px dashed #dde6ecb0; outline-offset: .3rem; background: #dde6ec26; filter: saturate(.7) }
 .left { grid-area: left }
-
-/* What's above the choices has a fixed height, so that it never pushes the buttons down. */
-.right { grid-area: right; --above-turn: 8.2rem }
+.right { grid-area: right }
 .left, .right { display: grid; grid-template-columns: minmax(0, 1fr); gap: 1rem }
 
 /* As the seals pile up, the routing slip gives way to them. */
@@ -30,7 +28,6 @@ main {
   .office { padding-inline: .4rem }
   main { display: flex; flex-direction: column; align-items: stretch; gap: .6rem }
   .left, .right { display: contents }
-  .right { --above-turn: 3.7rem }
   .middle { order: -2 }
   main :global(.opponent), main :global(.notice) { order: -3 }
   main :global(.turn) { order: -1 }

@@ -1,4 +1,3 @@
-import browser
 import widgets/tabs
 import ./career { is_fair_career }
 import ./damage
@@ -16,6 +15,7 @@ import ./views/notice { Notice }
 import ./views/opponent { Adversary }
 import ./views/route { RoutingSlip }
 import ./views/sheet { PetitionSheet }
+import ./views/steady { Steady }
 import ./views/turn { Turn }
 
 // No handler or task can save a career or a duel but one that a step has made, so the claims in
@@ -39,25 +39,9 @@ claim never uses Storage.set except [saves.save_career, saves.save_duels, sounds
 claim never uses saves.save_career except [office.act]
 claim never uses saves.save_duels except [office.act]
 
-// How far down the page the window reaches. The page is kept that long, since if it got shorter
-// the browser would scroll it back, and the buttons would move.
-var scrolled_to = 0.0
-
-task follow_scrolling {
-  loop {
-    // Waiting for "scroll" would move every page test to Chromium.
-    await Window.wait_for(["scrollend", "resize"])
-
-    // A phone lets the page be pulled past its end, which mustn't lengthen it.
-    end = F64(document.document_element.scroll_height)
-    @scrolled_to = min(window.scroll_y + F64(window.inner_height), end)
-  }
-}
-
 view Page() {
-  <div
+  <Steady
     class="office light"
-    style.min-height="{@scrolled_to}px"
     class.at-keys={office.terms.player() == :keys}
     on.keydown={keys.press(event)}
   >
@@ -67,7 +51,7 @@ view Page() {
     } else {
       <tabs.Panel id="trays"><Table/></tabs.Panel>
     }
-  </div>
+  </Steady>
 }
 
 // The game that's showing.

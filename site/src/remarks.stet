@@ -1,4 +1,5 @@
-// What each opponent says.
+// What each opponent says. A remark has to fit a fixed height, so after you change one, measure
+// that again as views/steady.css says.
 import ./bout { Terms }
 import ./cases { Case }
 import ./game { Game, Move }

@@ -1,4 +1,5 @@
-// The words in which the page describes the game.
+// The words in which the page describes the game. The choices have to fit a fixed height, so after
+// you reword them, measure that again as views/steady.css says.
 import ./bout { Terms }
 import ./game { Game, Move }
 import ./ministries { Side, Wax }

@@ -1,5 +1,5 @@
-.opponent { display: grid; grid-template: 100% / 5.5rem 1fr; align-items: center; gap: .8rem; height: var(--above-turn) }
-.opponent > div { display: grid; align-content: safe center; height: 100%; overflow-y: auto }
+.opponent { display: grid; grid-template: 100% / 5.5rem 1fr; align-items: center; gap: .8rem }
+.opponent > div { display: grid; align-content: safe center; height: 100% }
 svg { width: 100%; height: auto; filter: drop-shadow(0 4px 8px #0007) }
 .line { fill: none; stroke-width: 1.6; stroke-linecap: round; transition: d .4s }
 .brows { stroke-width: 3.2 }

@@ -1,11 +1,7 @@
-.turn { container-type: inline-size; outline: none }
+.turn { outline: none }
 
-/* There's room for a note and three of the wordiest choices, and anything longer scrolls. The
-   padding keeps a focus ring from being cut off. */
-.business { --room: 26.5rem; display: flex; flex-direction: column; gap: .5rem; height: var(--room); margin: -.4rem -.4rem 0; padding: .4rem; overflow-y: auto }
+.business { display: flex; flex-direction: column; gap: .5rem }
 .business > :global(*) { flex: none }
-.business.over { height: auto; min-height: var(--room); overflow: visible }
-@container (width >= 20rem) { .business { --room: 23rem } }
 
 h2 { margin: 0 0 .15rem; font-size: 1.2rem; font-weight: 700; text-wrap: wrap }
 
@@ -39,7 +35,6 @@ p { margin: 0 0 .3rem; line-height: 1.35 }
 
 @media (width < 46rem) {
   .turn { padding: .6rem }
-  .business { --room: 22.3rem; gap: .35rem }
-  @container (width >= 20.4rem) { .business { --room: 20.1rem } }
+  .business { gap: .35rem }
   .choice { padding-block: .35rem; font-size: 1rem; line-height: 1.2 }
 }

@@ -26,8 +26,7 @@ pub view Turn() {
   </section>
 }
 
-// All that changes from move to move. It has a fixed height until the real game is over, so that
-// the buttons under it keep their places.
+// All that changes from move to move. If you reword it, see steady.css, which fixes its height.
 view Business() {
   <div class="business" class.over={office.inked.ending() is not none}>
     <h2 aria-live="polite">
