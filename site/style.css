@@ -33,8 +33,8 @@ body {
 .wax-red { --wax: #b8362d; --wax-dark: #7c1d18; --wax-light: #f8cfc4 }
 .wax-gold { --wax: #d29a22; --wax-dark: #7d560b; --wax-light: #fff3cf }
 .wax-blue { --wax: #3467b0; --wax-dark: #1c3c6e; --wax-light: #d3e3fb }
-.by-ink, .at-keys .by-keys { --official: #1b7552; --official-light: #8fe3bb }
-.by-keys, .at-keys .by-ink { --official: #77398c; --official-light: #dcaef0 }
+.by-ink, .at-keys .by-keys { --side-color: #1b7552; --side-light: #8fe3bb }
+.by-keys, .at-keys .by-ink { --side-color: #77398c; --side-light: #dcaef0 }
 
 .paper { padding: 1rem; border-radius: 3px; background: var(--paper); color: var(--ink); box-shadow: var(--lift), inset 0 0 2.5rem #b9a06a30 }
 .paper button:not(.plain, .primary, .ghost) { background: #e9dab2 }

@@ -35,7 +35,7 @@ pub fn Papers.plea(self) -> Text {
 
 // The side that can force a win.
 pub fn Papers.favorite(self) -> Side {
-  if self is :file(number) { files.player(number) } else { :ink }
+  if self is :file(number) { files.favorite(number) } else { :ink }
 }
 
 // How long that takes, counting both sides' moves, when neither makes a mistake.

@@ -10,7 +10,7 @@ pub table Drawer | title: Str {
   byzantine      | "Byzantine"
 }
 
-// `moves` is how long a win takes, counting both officials' moves, when neither makes a mistake.
+// `moves` is how long a win takes, counting both sides' moves, when neither makes a mistake.
 pub table Case | title: Str         | drawer: Drawer | moves: Int {
   goose        | "The Goose"        | :induction     | 3
   window       | "The Window"       | :induction     | 5

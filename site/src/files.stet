@@ -10,8 +10,8 @@ pub type FileNumber = Int where 1 <= it <= file_count
 // The file that someone has asked for, or none if there's no such file.
 pub fn parse_number(text: Str) -> FileNumber? { FileNumber.of(try text.trim().to_int()) }
 
-// The player's side.
-pub fn player(number: FileNumber) -> Side {
+// The side that can force a win. Against an official, that's the player's.
+pub fn favorite(number: FileNumber) -> Side {
   if number % 2 == 1 { :ink } else { :keys }
 }
 

@@ -29,7 +29,7 @@ test "every file can be won from the player's desk whatever he does, and in no f
     // This tries every game to its end, and scores it for Ink, who moves first.
     value = plain_value(rulebook(number), Petition(), option_count)
     expect if number % 2 == 1 { value > 0 } else { value < 0 }
-    expect player(number).desk == if number % 2 == 1 { :ink } else { :keys }
+    expect favorite(number).desk == if number % 2 == 1 { :ink } else { :keys }
     expect option_count + 1 - value.abs() >= 7
   }
 }
@@ -47,7 +47,7 @@ fn chance_of_shelving(book: Rulebook, petition: Petition, side: Side) -> F64 {
 
 test "at most a third of the games against the Junior end shelved" {
   set_time_limit(120s)
-  chances = numbers().map(n => chance_of_shelving(rulebook(n), Petition(), player(n)))
+  chances = numbers().map(n => chance_of_shelving(rulebook(n), Petition(), favorite(n)))
   expect chances.sum() / 200.0 <= 1.0 / 3.0
 }
 
@@ -72,6 +72,6 @@ test "the files are the same as when they were first dealt" {
 }
 
 test "the seeds are the ones that sifting finds" {
-  expect sifting.next_seed(seeds[0], player(2)) == seeds[1]
-  expect sifting.next_seed(seeds[1], player(3)) == seeds[2]
+  expect sifting.next_seed(seeds[0], favorite(2)) == seeds[1]
+  expect sifting.next_seed(seeds[1], favorite(3)) == seeds[2]
 }

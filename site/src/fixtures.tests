@@ -40,7 +40,7 @@ pub fn nested_book() -> Rulebook {
   ])
 }
 
-// The ticket's way of looking ahead, which tries every move and shares nothing with the search.
+// The plain way of looking ahead, which tries every move and shares nothing with the search.
 // These are the options that come out best, from the top down.
 pub fn plain_best_lines(book: Rulebook, petition: Petition, sight: Int) -> List<Line> {
   lines = petition.open_lines(book)

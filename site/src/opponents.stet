@@ -18,7 +18,7 @@ pub fn Opponent.full_name(self) -> Text {
   if self == :friend { "A friend" } else { "The {@title}" }
 }
 
-// The opponents that the page plays.
+// An official is one of the opponents that the page plays, whichever side he's on.
 pub const officials: List<Opponent> = [:junior, :deputy, :secretary]
 
 // His move for the side whose turn it is. A friend makes their own.

@@ -7,7 +7,7 @@ import ./rulebook { Line, Rulebook, lines_per_ministry, option_count }
 // sooner the game is decided, the further it is from zero.
 const best_score = option_count + 1
 
-// What a finished game is worth to the official whose turn it would be.
+// What a finished game is worth to the side whose turn it would be.
 fn final_score(petition: Petition) -> Int {
   // A desk is worth nothing to anyone while a referral remains.
   claim (result > 0) == (petition.at == petition.turn.desk and petition.seals.is_empty())
@@ -19,7 +19,7 @@ fn final_score(petition: Petition) -> Int {
   if winner == petition.turn { size } else { -size }
 }
 
-// What the game is worth to the official whose turn it is, if both play perfectly. This is the
+// What the game is worth to the side whose turn it is, if both play perfectly. This is the
 // plain definition, which tries every move, and the search is proved to agree with it.
 spec fn worth(book: Rulebook, petition: Petition) -> Int {
   minimax(book, petition, petition.options_left)
@@ -77,7 +77,7 @@ fn score(book: Rulebook, petition: Petition) -> Int {
   bounded_score(book, petition, -best_score, best_score)
 }
 
-// Whether the official whose turn it is can force a win in this many moves, counting both sides'.
+// Whether the side whose turn it is can force a win in this many moves, counting both sides'.
 pub fn can_win_within(book: Rulebook, petition: Petition, moves: Size) -> Bool {
   needed = max(petition.options_left - moves, 0) + 1
   bounded_score(book, petition, needed - 1, needed) == needed
@@ -85,10 +85,10 @@ pub fn can_win_within(book: Rulebook, petition: Petition, moves: Size) -> Bool {
 
 // How many of the options that are open now would throw away a win or a draw.
 fn count_traps(book: Rulebook, petition: Petition) -> Int {
-  prospect = forecast(book, petition)
+  expected = forecast(book, petition)
   var traps = 0
   for line in petition.open_lines(book) {
-    if forecast(book, petition.after(book, line)) != prospect { traps += 1 }
+    if forecast(book, petition.after(book, line)) != expected { traps += 1 }
   }
 
   traps
@@ -127,18 +127,18 @@ pub spec fn is_perfect(book: Rulebook, petition: Petition, line: Line) -> Bool {
   petition.can_use(book, line) and -worth(book, petition.after(book, line)) == worth(book, petition)
 }
 
-// How the game ends if both officials play perfectly from here.
+// How the game ends if both sides play perfectly from here.
 pub fn forecast(book: Rulebook, petition: Petition) -> Ending {
   claim if petition.ending(book) is some(ending) { result == ending }
   claim (result == Ending.granted(petition.turn)) == (worth(book, petition) > 0)
   claim (result == :shelved) == (worth(book, petition) == 0)
 
-  outlook = bounded_score(book, petition, -1, 1)
-  if outlook == 0 { return :shelved }
-  :granted(if outlook > 0 { petition.turn } else { petition.turn.rival() })
+  lead = bounded_score(book, petition, -1, 1)
+  if lead == 0 { return :shelved }
+  :granted(if lead > 0 { petition.turn } else { petition.turn.rival() })
 }
 
-// How many moves, counting both sides', the official who can force a win needs for it.
+// How many moves, counting both sides', the side that can force a win needs for it.
 pub spec fn moves_to_win(book: Rulebook, petition: Petition) -> Int {
   petition.options_left + 1 - worth(book, petition).abs()
 }
@@ -152,7 +152,7 @@ pub spec fn after_perfect(book: Rulebook, start: Petition, lines: [Line]) -> Pet
 
 pub data Plan { lines: List<Line>, end: Petition }
 
-// Both officials' best moves, from here to the end of the game.
+// Both sides' best moves, from here to the end of the game.
 pub fn plan(book: Rulebook, petition: Petition) -> Plan {
   claim after_perfect(book, petition, result.lines) == some(result.end)
   claim result.end.ending(book) == some(forecast(book, petition))

@@ -61,7 +61,7 @@ pub fn deed_text(terms: Terms, move: Move) -> Text {
   }
 }
 
-// What a move does to the seals, and what it leaves for the next official.
+// What a move does to the seals, and what it leaves for the other side.
 pub fn consequence_text(terms: Terms, book: Rulebook, move: Move) -> Text {
   change = match move.action {
     :forward(_) => ""

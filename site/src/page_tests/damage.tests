@@ -16,7 +16,7 @@ fn wins(tab: BrowserTab) -> (Text, Text) {
   (tab.texts(css("header small")).join(""), record(tab)[0])
 }
 
-fn cut_short(text: Str) -> Text { text[..text.size - 1] }
+fn truncated(text: Str) -> Text { text[..text.size - 1] }
 
 test "a save that has lost its last character starts afresh, and the page says which" {
   set_time_limit(120s)
@@ -33,7 +33,7 @@ test "a save that has lost its last character starts afresh, and the page says w
     ("career", awards_lost, ("0 of 16 won", "1")),
     ("duels", record_lost, ("1 of 16 won", "0")),
   )
-  damaged = cut_short(tab.stored(:local, key) else panic("nothing is saved"))
+  damaged = truncated(tab.stored(:local, key) else panic("nothing is saved"))
   tab.store(:local, key, damaged, is_heard: false)
   tab.reload()
   expect notices(tab) == [notice] and wins(tab) == left
@@ -41,13 +41,13 @@ test "a save that has lost its last character starts afresh, and the page says w
 }
 
 // Each of these has one win.
-table Save | text: Str | notice: Str {
-  career   | `{"case":"window","lines":[1,2],"had_help":false,"awards":[["goose","pass"]],"set_aside":[]}` | awards_lost
-  duels    | `{"in_hand":null,"is_showing":false,"record":[["junior",2]],"set_aside":[]}` | record_lost
+table IntactSave | text: Str | notice: Str {
+  career         | `{"case":"window","lines":[1,2],"had_help":false,"awards":[["goose","pass"]],"set_aside":[]}` | awards_lost
+  duels          | `{"in_hand":null,"is_showing":false,"record":[["junior",2]],"set_aside":[]}` | record_lost
 }
 
 test "wherever a save is damaged, that's noticed exactly if its wins are gone" {
-  (save, damage) = (each(Save.all), each("cut", "dropped", "changed"))
+  (save, damage) = (each(IntactSave.all), each("cut", "dropped", "changed"))
   for at in 0..save.text.size {
     (head, tail) = (save.text[..at], save.text[at + 1..])
     text = match damage {
@@ -66,16 +66,16 @@ test "wherever a save is damaged, that's noticed exactly if its wins are gone" {
 
 test "however the page comes upon the damage, it says so exactly if the wins are gone" {
   set_time_limit(120s)
-  save = each(Save.all)
+  save = each(IntactSave.all)
   tab = open_office()
-  for sound in Save.all { tab.store(:local, sound.name, sound.text) }
+  for intact in IntactSave.all { tab.store(:local, intact.name, intact.text) }
   if save == :duels { start_duel(tab, :case(:window), :junior) }
   way = each("reload", "told", "move", "answer", "hint", "another game")
   if way == "answer" { tab.press("1") }
 
   // A tab that was frozen hears nothing, and only finds the damage as it saves.
   is_json = each(false, true)
-  text = if is_json { "\{}" } else { cut_short(save.text) }
+  text = if is_json { "\{}" } else { truncated(save.text) }
   tab.store(:local, save.name, text, is_heard: way == "told")
   match way {
     "reload" => tab.reload()
@@ -119,8 +119,8 @@ const both_lost = "Your awards and your record couldn’t be read, and have star
 
 fn open_damaged() -> BrowserTab {
   tab = open_office()
-  for save in Save.all {
-    tab.store(:local, save.name, cut_short(save.text), is_heard: false)
+  for save in IntactSave.all {
+    tab.store(:local, save.name, truncated(save.text), is_heard: false)
   }
 
   tab.reload()

@@ -12,7 +12,7 @@ fn is_all_in_ink(tab: BrowserTab) -> Bool {
   tab.is_visible("Think ahead in pencil") and tab.count(css(".penciled")) == 0
 }
 
-const cut_short = "The inking stopped where you penciled a move that he wouldn’t make."
+const inking_note = "The inking stopped where you penciled a move that he wouldn’t make."
 
 test "a penciled win counts for nothing until it's inked in, and then at once" {
   tab = open_office()
@@ -66,7 +66,7 @@ test "if inking leaves him to move, he answers after his usual pause" {
   tab.click("Ink it in")
   wait(1300ms)
   expect slip(tab) == ["You forward to Tea"] and status(tab) == "The Secretary’s move, at Tea"
-  expect not tab.is_visible(cut_short)
+  expect not tab.is_visible(inking_note)
   wait(200ms)
   expect slip(tab) == ["You forward to Tea", "He forwards to Rain"]
 }
@@ -76,11 +76,11 @@ test "inking stops at a move that he wouldn't make, and says so until the player
   pencil(tab, ["Forward to Tea", "Forward to Ink"])
 
   // Nothing gives his choice away beforehand.
-  expect not tab.is_disabled("Ink it in") and not tab.is_visible(cut_short)
+  expect not tab.is_disabled("Ink it in") and not tab.is_visible(inking_note)
   tab.click("Ink it in")
-  expect slip(tab) == ["You forward to Tea"] and is_all_in_ink(tab) and tab.is_visible(cut_short)
+  expect slip(tab) == ["You forward to Tea"] and is_all_in_ink(tab) and tab.is_visible(inking_note)
   wait(2s)
-  expect slip(tab) == ["You forward to Tea", "He forwards to Rain"] and tab.is_visible(cut_short)
+  expect slip(tab) == ["You forward to Tea", "He forwards to Rain"] and tab.is_visible(inking_note)
   expect tab.is_visible("0 of 16 won")
   match each("move", "take back", "second tab") {
     "move" => choose(tab, "Forward to Ink")
@@ -88,7 +88,7 @@ test "inking stops at a move that he wouldn't make, and says so until the player
     else => open_case(open_office(), "The Window")
   }
 
-  expect not tab.is_visible(cut_short)
+  expect not tab.is_visible(inking_note)
 }
 
 test "a file that's won by inking goes on the record, and leaves the case in hand alone" {

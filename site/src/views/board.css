@@ -22,7 +22,7 @@
   font: 700 8.5cqw / 1.15 var(--font-typed);
   letter-spacing: .1em;
   text-transform: uppercase;
-  color: var(--official, #5d5546);
+  color: var(--side-color, #5d5546);
   background: #fffaecf0;
   border: .14em double;
   border-radius: .12em;

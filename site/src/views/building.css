@@ -54,7 +54,7 @@ h2 small { font-size: .76em; font-style: italic; font-weight: 400; letter-spacin
 .back { width: .85em; height: .85em; stroke-width: 3 }
 
 .steps { height: 1.3em; margin: 0; background: repeating-linear-gradient(#c9bb98 0 .36em, #9c8f70 .36em .434em); clip-path: polygon(2% 0, 98% 0, 100% 100%, 0 100%) }
-.desk { display: grid; place-items: center; background: var(--official); color: #fff; font-weight: 700; font-variant: small-caps; letter-spacing: .06em }
+.desk { display: grid; place-items: center; background: var(--side-color); color: #fff; font-weight: 700; font-variant: small-caps; letter-spacing: .06em }
 
 @container (width < 520px) {
   .building { padding: 1.4cqw .5cqw .4cqw; font-size: 3.1cqw }

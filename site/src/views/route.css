@@ -1,6 +1,6 @@
 .route { margin: 0; padding: 0; list-style: none; font-size: .95rem }
 li { display: flex; align-items: center; gap: .35rem; min-height: 1.5rem; line-height: 1.1 }
-b { color: var(--official) }
+b { color: var(--side-color) }
 .penciled { font-style: italic; color: #566470; background: #e4ebee }
 .count { flex: none; width: 1.1rem; font: .75rem var(--font-typed); text-align: right; color: var(--faded-ink) }
 
