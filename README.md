@@ -80,14 +80,14 @@ Each of these is proved for any printed options, and whatever has been saved, ap
 4. **A game's recorded moves lead, each from the one before, to its petition.** They're legal and numbered from 1. Replaying them, or the first few, brings the game back as it was then, and stops at any illegal move (game.stet).
 5. **Every official finds a legal move whenever there is one, and the Secretary's is perfect.** The Junior and the Deputy take the quickest win within sight, or else avoid a loss within sight, or delay it longest. Among equals they take the option that's printed nearest the bottom (search.stet, opponents.stet). How far they see is only tested.
 6. **An official's moves are of his own choosing, even when they're inked.** His answer is one move. With the pencil down, a person's legal choice is made. No other step but inking adds a move, so the page never moves for a friend (`makes_chosen_move`, `makes_no_other_move`, `inks_the_sketch`). That he's asked to answer is only tested.
-7. **His plan is perfect play, from where the game stands to the ending that it names.** He expects to win only if he can force that within his sight, and then wins in no more moves than he expected (outlook.stet, guarantees.stet). The hint, and the number in his boast, are only tested.
+7. **His plan is perfect play, from where the game stands to the ending that it names.** He expects to win only if he can force that within his sight, and then wins in no more moves than he expected, whatever the player tries (outlook.stet, guarantees.stet). The hint, and the number in his boast, are only tested.
 8. **The move that's blamed for a loss is the player's own, and the last before which a win could be forced.** In a finished game that could have been won, a move is blamed exactly when the player didn't win (outlook.stet). That the page and *Go back* name it is only tested.
 9. **A real move is only lost when the player asks.** That's by taking back, going back or starting again with the pencil down, by starting a new duel, or by opening another case, or the same one once it's over (`loses_moves_only_on_request`).
 10. **Going back restores the game as it was just before that move.** Taking back drops your last move and any answer, or one move between friends, and never an official's opening (`goes_back_as_asked`).
 11. **Nothing that's penciled touches the real game, what's saved or the help that's given, until it's inked in.** In pencil, the player can change what's saved only by inking or by picking another game (`saves_nothing_in_pencil`, desk.stet). How a sketch grows and shrinks, and that his face and words give nothing away about it, are only tested.
 12. **Inking keeps every move that was made, adds the sketch's in order, and puts the pencil down.** It stops early only at a move that the rules forbid, or that an official wouldn't make. It isn't help, forgives none, and does nothing without a sketched move (`inks_the_sketch`). Its button, and the note that it stopped, are only tested.
 13. **Nothing done in a duel changes the case in hand, its help or any award.** Nothing done in a case changes the duel or the record, and switching changes neither. The game that was last picked is the one that shows, and no sketch or help follows from a case to a duel, or back (`keeps_games_apart`, `shows_picked_game`).
-14. **A step that wins a case earns its award, and no other step gives or raises one.** An award is never lowered or lost (career.stet). Which case is offered next is only tested.
+14. **A step that wins a case earns its award, and no other step gives or raises one.** It's a distinction if there was no help. An award is never lowered or lost (career.stet). Which case is offered next is only tested.
 15. **The record gains a file exactly when it's won against an official with no help, and never falls.** The next file is the first after it that isn't on his record, going round from 200 to 1 (duels.stet). When that's offered is only tested.
 16. **No run earns a distinction or a place on the record if a hint or the plan was shown in it, or a move was taken back** (guarantees.stet). Nothing else counts as help, and friends get no hint or plan (`counts_help_shown`, `counts_no_other_help`, `forgives_help_only_in_new_run`).
 17. **With the pencil down, *Start again* always begins a run with no help.** It clears the moves, and puts away any hint or plan (`starts_again_unhelped`). That it can be pressed whenever there's a move of yours to clear, or help to forgive, is only tested.

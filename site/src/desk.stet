@@ -137,8 +137,9 @@ fn with_inked(start: Bout, sketch: [Line]) -> Bout {
 
   var bout = copy start
   for done, line in sketch {
-    invariant bout.terms == start.terms and bout.had_help == start.had_help
     invariant bout.game().moves.size == was.moves.size + done
+
+    // The prover finds this by itself, but it's the heart of the proof: so far, all is as sketched.
     invariant promises.is_inked(start.terms, was, sketch, bout.game())
 
     game = bout.game()
