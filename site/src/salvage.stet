@@ -23,9 +23,9 @@ Outline is Json
 // object, or has something else in place of a list.
 pub fn salvage<Rest: Json + Owned, Win: Json + Owned>(text: Str, list: Str) -> Salvage<Rest, Win>? {
   outline = try json.try_decode<Outline>(text)
-  save = json.parse(text) catch _ { return none }
-  listed = save.at(list).opt_list(f: entry => entry.raw()) catch _ { return none }
-  emptied = json.object().raw(list, "[]").raw("set_aside", "[]").finish()
+  members = try json.try_decode<Map<Text, RawJson>>(text)
+  listed = try json.try_decode<List<RawJson>?>(members.get(list)?.text() else "null")
+  emptied = "\{\"{list}\": [], \"set_aside\": []}"
   rest = json.merged(text, emptied) catch _ { return none }
 
   var wins = List<Win>(), set_aside = List<RawJson>()
