@@ -4,6 +4,7 @@ import ./bout { Bout, Terms, carries_on }
 import ./career { Career, is_fair_career }
 import ./cases { Case }
 import ./duels { Duels, is_fair_duels }
+import ./game { replay_restores }
 import ./promises
 import ./rulebook { Line }
 
@@ -135,19 +136,20 @@ fn with_inked(start: Bout, sketch: [Line]) -> Bout {
   claim promises.is_inked(start.terms, was, sketch, now)
   claim promises.stops_for_good_reason(start.terms, was, sketch, now)
 
-  var bout = copy start
+  var game = start.game()
+  made = game.moves.size
   for done, line in sketch {
-    invariant bout.game().moves.size == was.moves.size + done
+    invariant game.moves.size == was.moves.size + done
+    invariant promises.is_inked(start.terms, was, sketch, game)
 
-    // The prover finds this by itself, but it's the heart of the proof: so far, all is as sketched.
-    invariant promises.is_inked(start.terms, was, sketch, bout.game())
-
-    game = bout.game()
-    if not bout.terms.allows(game.book, game.petition, line) { break }
-    bout = bout.after_move(game.petition.turn, line)
+    if not start.terms.allows(game.book, game.petition, line) { break }
+    _ = game.play(line)
   }
 
-  bout
+  if game.moves.size == made { return start }
+  lines = game.lines()
+  proof replay_restores(game, lines)
+  Bout { ..start, lines }
 }
 
 // Puts the game that's showing back in its tray, which rewards a win.
